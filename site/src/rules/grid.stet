@@ -1,0 +1,106 @@
+// What the game maker has painted. Strips and tiles are worked out from this and are never written
+// back, so a grid has no memory of the order of its strokes.
+import ./terrain { Terrain }
+
+// The whole map is tiled again as the brush moves, and this size keeps that quick.
+pub const max_side = 64
+
+pub type Side = Int where 1 <= it <= max_side, "Choose from 1 to 64 cells."
+
+// A place on the map, counted from 0 at the top left.
+pub data Spot { x: Int, y: Int }
+
+pub data Cell { terrain: Terrain, is_locked: Bool = false }
+
+// What a stroke does to each cell that it covers.
+pub type Mark = paint(Terrain) | lock | unlock
+
+// `cells` goes row by row, from the top.
+pub type Grid {
+  pub readonly width: Side,
+  pub readonly height: Side,
+  pub readonly cells: List<Cell>,
+}
+  claim @cells.size == @width * @height
+
+pub fn Grid.new(width: Side, height: Side, cell_at: fn(Spot) -> Cell) -> Grid {
+  cells = List.filled_by(width * height, i => cell_at(Spot { x: i % width, y: i / width }))
+  Grid { width, height, cells }
+}
+
+pub fn Grid.has(self, spot: Spot) -> Bool { 0 <= spot.x < @width and 0 <= spot.y < @height }
+
+pub fn Grid.spot_of(self, index: Size) -> Spot { Spot { x: index % @width, y: index / @width } }
+
+pub fn Grid.index_of(self, spot: Spot) -> Size {
+  require @has(spot)
+  claim result < @cells.size and @spot_of(result) == spot
+
+  spot.y * @width + spot.x
+}
+
+pub fn Grid.at(self, spot: Spot) -> Cell {
+  require @has(spot)
+
+  @cells[@index_of(spot)]
+}
+
+// Returns the spot on the map that's closest to this one.
+pub fn Grid.nearest(self, spot: Spot) -> Spot {
+  claim @has(result)
+  claim if @has(spot) { result == spot }
+
+  Spot { x: spot.x.clamp(0, @width - 1), y: spot.y.clamp(0, @height - 1) }
+}
+
+// A lock only keeps strips out, so painting by hand changes a locked cell and leaves it locked.
+fn Cell.marked(self, mark: Mark) -> Cell {
+  match mark {
+    :paint(terrain) => Cell { ..self, terrain }
+    :lock => Cell { ..self, is_locked: true }
+    :unlock => Cell { ..self, is_locked: false }
+  }
+}
+
+// Returns the grid after one stroke. Spots that are off the map are ignored.
+pub fn Grid.marked(self, spots: [Spot], mark: Mark) -> Grid {
+  claim result.width == @width and result.height == @height
+  claim every i, cell in @cells {
+    result.cells[i] == if spots.has(@spot_of(i)) { cell.marked(mark) } else { cell }
+  }
+
+  var cells = @cells
+  for spot in spots {
+    if @has(spot) { cells[@index_of(spot)] = @at(spot).marked(mark) }
+  }
+
+  Grid { ..self, cells }
+}
+
+// Writes a letter for each cell, which is a capital if the cell is locked.
+pub fn Grid.rows(self) -> List<Text> {
+  @cells.chunks(@width).map(row => row.map(cell => cell.letter()).join(""))
+}
+
+// Reads what `rows` wrote. Returns none unless it's a rectangle of known letters, within the limit.
+pub fn Grid.from_rows(rows: [Text]) -> Grid? {
+  height = try Side.of(rows.size)
+  width = try Side.of(rows[0].size)
+  var cells = List<Cell>()
+  for row in rows {
+    if row.size != width { return none }
+    for letter in row.chars { cells.push(try Cell.from_letter("{letter}")) }
+  }
+
+  if cells.size != width * height { return none }
+  Grid { width, height, cells }
+}
+
+fn Cell.letter(self) -> Text {
+  if @is_locked { @terrain.letter.upper_ascii() } else { @terrain.letter }
+}
+
+fn Cell.from_letter(letter: Str) -> Cell? {
+  terrain = try Terrain.all.first_where(it => it.letter == letter.lower_ascii())
+  Cell { terrain, is_locked: letter != terrain.letter }
+}
