@@ -10,6 +10,18 @@ pub type Side = Int where 1 <= it <= max_side, "Choose from 1 to 64 cells."
 // A place on the map, counted from 0 at the top left.
 pub data Spot { x: Int, y: Int }
 
+// The eight neighbors of a cell, clockwise from the top.
+pub table Direction | dx: Int | dy: Int {
+  north             | 0       | -1
+  northeast         | 1       | -1
+  east              | 1       | 0
+  southeast         | 1       | 1
+  south             | 0       | 1
+  southwest         | -1      | 1
+  west              | -1      | 0
+  northwest         | -1      | -1
+}
+
 pub data Cell { terrain: Terrain, is_locked: Bool = false }
 
 // What a stroke does to each cell that it covers.
@@ -32,6 +44,8 @@ pub fn Grid.has(self, spot: Spot) -> Bool { 0 <= spot.x < @width and 0 <= spot.y
 
 pub fn Grid.spot_of(self, index: Size) -> Spot { Spot { x: index % @width, y: index / @width } }
 
+pub fn Grid.spots(self) -> List<Spot> { List.filled_by(@cells.size, i => @spot_of(i)) }
+
 pub fn Grid.index_of(self, spot: Spot) -> Size {
   require @has(spot)
   claim result < @cells.size and @spot_of(result) == spot
@@ -51,6 +65,21 @@ pub fn Grid.nearest(self, spot: Spot) -> Spot {
   claim if @has(spot) { result == spot }
 
   Spot { x: spot.x.clamp(0, @width - 1), y: spot.y.clamp(0, @height - 1) }
+}
+
+// Returns the terrain of a neighbor. The ground is taken to go on past the map's border, so that
+// the border doesn't look like a shore.
+pub fn Grid.beside(self, spot: Spot, toward: Direction) -> Terrain {
+  @at(@nearest(Spot { x: spot.x + toward.dx, y: spot.y + toward.dy })).terrain
+}
+
+// Returns the grid with a new terrain for each cell that isn't locked.
+pub fn Grid.with_unlocked(self, terrain_at: fn(Spot) -> Terrain) -> Grid {
+  cells = List.filled_by(@cells.size, i => {
+    if @cells[i].is_locked { @cells[i] } else { Cell { terrain: terrain_at(@spot_of(i)) } }
+  })
+
+  Grid { ..self, cells }
 }
 
 // A lock only keeps strips out, so painting by hand changes a locked cell and leaves it locked.

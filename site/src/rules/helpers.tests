@@ -1,6 +1,35 @@
-import ./grid { Grid }
+import random
+import ./grid { Cell, Grid }
+import ./terrain { Terrain }
+import ./touching { Rules, all_pairs }
 
 // Reads a map whose rows have spaces between them, such as "ww wG".
 pub fn grid_of(rows: Str) -> Grid {
   Grid.from_rows(rows.split(' ').map(row => "{row}")) else panic("the test's map is misspelled")
+}
+
+// Reads the pairs that may touch, each with its lower terrain first, such as "ws sg".
+pub fn rules_of(pairs: Str) -> Rules {
+  Rules { pairs: Set.of(all_pairs.filter(it => pairs.contains("{it.low.letter}{it.high.letter}"))) }
+}
+
+// There are 64 sets of rules, with one bit of `number` for each pair.
+pub fn numbered_rules(number: Int) -> Rules {
+  var rules = rules_of("")
+  for i, pair in all_pairs { rules.set(pair, (number >> i) % 2 == 1) }
+  rules
+}
+
+// Makes a map of overlapping blocks, so that it has both wide fields and crowded corners.
+pub fn random_grid(seed: u64, locks: Int = 0) -> Grid {
+  var rng = random.new(seed)
+  base = Terrain.all[rng.below(4)]
+  var painted = Grid(9, 7, _ => Cell { terrain: base })
+  for _ in 0..rng.below(16) {
+    (x, y, side) = (rng.below(9), rng.below(7), 1 + rng.below(4))
+    block = painted.spots().filter(it => x <= it.x < x + side and y <= it.y < y + side)
+    painted = painted.marked(block, :paint(Terrain.all[rng.below(4)]))
+  }
+
+  painted.marked(List.filled_by(locks, _ => painted.spot_of(rng.below(63))), :lock)
 }

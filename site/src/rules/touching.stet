@@ -1,0 +1,66 @@
+// Which terrains may touch, and what has to lie between those that may not.
+import ./terrain { Terrain }
+
+// Two different terrains.
+pub data Pair { low: Terrain, high: Terrain } where low.is_below(high)
+
+pub const all_pairs: List<Pair> = [
+  Pair { low: :water, high: :sand },
+  Pair { low: :sand, high: :grass },
+  Pair { low: :grass, high: :cliff },
+  Pair { low: :water, high: :grass },
+  Pair { low: :sand, high: :cliff },
+  Pair { low: :water, high: :cliff },
+]
+
+// The pairs that may touch, at a side or a corner. A terrain may always touch itself.
+pub data Rules { pairs: Set<Pair> }
+
+// Each terrain touches only the one below it and the one above it.
+pub fn Rules.usual() -> Rules {
+  Rules { pairs: Set.of(all_pairs.filter(pair => Int(pair.high) == Int(pair.low) + 1)) }
+}
+
+pub fn Rules.may_touch(self, a: Terrain, b: Terrain) -> Bool {
+  if a == b { return true }
+  @pairs.has(if a.is_below(b) { Pair { low: a, high: b } } else { Pair { low: b, high: a } })
+}
+
+pub fn Rules.set(edit self, pair: Pair, may_touch: Bool) {
+  if may_touch { @pairs.add(pair) } else { _ = @pairs.swap_remove(pair) }
+}
+
+// Returns the fewest terrains that lead from one to the other, which is no terrains if the two may
+// touch. Returns none if nothing joins them.
+pub fn Rules.between(self, from: Terrain, to: Terrain) -> List<Terrain>? {
+  if @may_touch(from, to) { return [] }
+  firsts = Terrain.all.filter(it => @may_touch(from, it))
+  lasts = Terrain.all.filter(it => @may_touch(it, to))
+  if firsts.first_where(it => lasts.has(it)) is some(only) { return [only] }
+
+  // With four terrains, no more than two can lie between.
+  for first in firsts {
+    if lasts.first_where(it => @may_touch(first, it)) is some(last) { return [first, last] }
+  }
+
+  none
+}
+
+// Whether the strip between two unlocked terrains is cut from `mine`, which is usually the higher
+// one. But if the rules link all four in a chain, strips that are two deep only fit together when
+// they're all pushed the same way along it.
+pub fn Rules.gives_way(self, mine: Terrain, other: Terrain) -> Bool {
+  order = @chain() else return other.is_below(mine)
+  order.first_where(it => it == mine or it == other) != mine
+}
+
+// Returns all four terrains in order from the lower end, if each touches only the next.
+fn Rules.chain(self) -> List<Terrain>? {
+  for pair in all_pairs {
+    if @between(pair.low, pair.high) is some([first, last]) {
+      return [pair.low, first, last, pair.high]
+    }
+  }
+
+  none
+}
