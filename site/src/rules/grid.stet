@@ -11,15 +11,15 @@ pub type Side = Int where 1 <= it <= max_side, "Choose from 1 to 64 cells."
 pub data Spot { x: Int, y: Int }
 
 // The eight neighbors of a cell, clockwise from the top.
-pub table Direction | dx: Int | dy: Int {
-  north             | 0       | -1
-  northeast         | 1       | -1
-  east              | 1       | 0
-  southeast         | 1       | 1
-  south             | 0       | 1
-  southwest         | -1      | 1
-  west              | -1      | 0
-  northwest         | -1      | -1
+pub table Direction | dx: Int | dy: Int | initials: Str {
+  north             | 0       | -1      | "N"
+  northeast         | 1       | -1      | "NE"
+  east              | 1       | 0       | "E"
+  southeast         | 1       | 1       | "SE"
+  south             | 0       | 1       | "S"
+  southwest         | -1      | 1       | "SW"
+  west              | -1      | 0       | "W"
+  northwest         | -1      | -1      | "NW"
 }
 
 pub data Cell { terrain: Terrain, is_locked: Bool = false }
@@ -71,6 +71,12 @@ pub fn Grid.nearest(self, spot: Spot) -> Spot {
 // the border doesn't look like a shore.
 pub fn Grid.beside(self, spot: Spot, toward: Direction) -> Terrain {
   @at(@nearest(Spot { x: spot.x + toward.dx, y: spot.y + toward.dy })).terrain
+}
+
+pub fn Grid.neighbors(self, spot: Spot) -> [Terrain; 8] {
+  var found = [Terrain.water; 8]
+  for toward in Direction.all { found[Int(toward)] = @beside(spot, toward) }
+  found
 }
 
 // Returns the grid with a new terrain for each cell that isn't locked.

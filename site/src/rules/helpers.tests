@@ -1,5 +1,6 @@
 import random
-import ./grid { Cell, Grid }
+import ./grid { Cell, Grid, Spot }
+import ./piece { Piece }
 import ./terrain { Terrain }
 import ./touching { Rules, all_pairs }
 
@@ -32,4 +33,10 @@ pub fn random_grid(seed: u64, locks: Int = 0) -> Grid {
   }
 
   painted.marked(List.filled_by(locks, _ => painted.spot_of(rng.below(63))), :lock)
+}
+
+// Returns the piece for the middle of a map of three rows and three columns.
+pub fn piece_of(rows: Str) -> Piece {
+  (ground, middle) = (grid_of(rows), Spot { x: 1, y: 1 })
+  Piece.fitting(ground.at(middle).terrain, ground.neighbors(middle))
 }
