@@ -1,0 +1,44 @@
+// A project is all that the game maker decides, and a layout is all that follows from it.
+import ./grid { Grid, Mark, Spot }
+import ./missing { Want }
+import ./strips
+import ./tileset { Tileset }
+import ./tiling { Tile }
+import ./touching { Rules }
+
+pub data Project { painted: Grid, rules: Rules, tileset: Tileset, seed: u32 }
+
+// `ground` is the painting with its strips, and `tiles` has one tile for each of its cells.
+pub data Layout { ground: Grid, tiles: List<Tile>, wants: List<Want>, clashes: List<Spot> }
+
+pub fn Project.new(painted: Grid) -> Project {
+  Project { painted, rules: Rules.usual(), tileset: Tileset.starter(), seed: 1 }
+}
+
+pub fn Project.layout(self) -> Layout {
+  claim result.tiles.size == @painted.cells.size
+
+  // A locked cell ends up with a piece of the terrain that was painted there.
+  claim every i, cell in @painted.cells {
+    if cell.is_locked { result.tiles[i].piece().terrain == cell.terrain }
+  }
+
+  claim result.wants.sum(want => want.count) == result.tiles.count(tile => tile is :missing(_))
+
+  ground = strips.lay(@painted, @rules)
+  tiles = tiling.choose(ground, @tileset, @seed)
+  clashes = ground.spots().filter(spot => strips.is_clashing(ground, @rules, spot))
+  Layout { ground, tiles, wants: missing.list(tiles), clashes }
+}
+
+// Two strokes give the same tiles in either order, unless they disagree about a cell, in which case
+// the two orders don't paint the same terrain.
+pub proof fn strokes_commute(start: Project, a: [Spot], mark_a: Mark, b: [Spot], mark_b: Mark) {
+  require mark_a == mark_b
+    or (mark_a is :paint(_)) != (mark_b is :paint(_))
+    or every spot in a { not b.has(spot) }
+
+  spec a_first = Project { ..start, painted: start.painted.marked(a, mark_a).marked(b, mark_b) }
+  spec b_first = Project { ..start, painted: start.painted.marked(b, mark_b).marked(a, mark_a) }
+  claim a_first.layout().tiles == b_first.layout().tiles
+}

@@ -1,0 +1,63 @@
+import random
+import ./grid { Cell }
+import ./helpers { grid_of, numbered_rules, piece_of, random_grid, rules_of }
+import ./names
+import ./sheet
+
+fn wants_of(project: Project) -> List<Text> {
+  project.layout().wants.map(it => "{it.count} {names.of_shape(it.piece)}")
+}
+
+fn numbers_of(project: Project) -> List<Int> {
+  project.layout().tiles.map(it => sheet.number_of(it.piece()))
+}
+
+test "the starter tileset covers a plump island but not a thin bar" {
+  expect wants_of(Project(grid_of("wwww wssw wssw wwww"))).is_empty()
+  expect wants_of(Project(grid_of("wwwwww wssssw wwwwww")))
+    == ["2 East-west neck", "1 East tip", "1 West tip"]
+}
+
+test "a piece leaves the list once it's drawn" {
+  var project = Project(grid_of("wwwwww wssssw wwwwww"))
+  project.tileset.set([piece_of("www sss www")], true)
+  expect wants_of(project) == ["1 East tip", "1 West tip"]
+}
+
+test "letting two terrains touch takes the strip away, and wants pieces for the new border" {
+  var project = Project(grid_of("www ggg ggg"))
+  expect wants_of(project).is_empty()
+  project.rules = rules_of("ws sg gc wg")
+  expect project.layout().wants == [Want { piece: piece_of("www ggg ggg"), count: 3 }]
+}
+
+test "the seed changes the looks of center pieces, and nothing else" {
+  project = Project(grid_of("wwwssss wwwssss wwwssss"))
+  reseeded = Project { ..project, seed: 2 }
+  expect numbers_of(project) != numbers_of(reseeded)
+  for i, tile in project.layout().tiles {
+    expect tile.piece().around == reseeded.layout().tiles[i].piece().around
+  }
+}
+
+test "a stroke leaves the tiles that are far from it alone" {
+  before = numbers_of(Project(grid_of("cccccccccccc")))
+  expect numbers_of(Project(grid_of("wccccccccccc")))[4..] == before[4..]
+}
+
+test "painting a map cell by cell, in any order and over anything, gives the same tiles" (
+  seed: u64,
+) {
+  target = Project { ..Project(random_grid(seed, locks: 4)), rules: numbered_rules(Int(seed % 64)) }
+  var strokes = List<(Spot, Mark)>(), rng = random.new(seed)
+  for spot in target.painted.spots() {
+    cell = target.painted.at(spot)
+    strokes.push((spot, :paint(cell.terrain)))
+    strokes.push((spot, if cell.is_locked { :lock } else { :unlock }))
+  }
+
+  rng.shuffle(edit strokes)
+  var painted = random_grid(seed +% 1, locks: 9)
+  for (spot, mark) in strokes { painted = painted.marked([spot], mark) }
+  expect numbers_of(Project { ..target, painted }) == numbers_of(target)
+}

@@ -1,0 +1,38 @@
+// Chooses a tile for each cell. The choice reads only the cell's neighbors, its position, the seed
+// and the tileset.
+import ./grid { Grid, Spot }
+import ./noise
+import ./piece { Piece, center_looks }
+import ./tileset { Tileset }
+
+// A cell never gets a near match in place of the piece that it wants.
+pub type Tile = drawn(Piece) | missing(Piece)
+
+pub fn Tile.piece(self) -> Piece {
+  match self {
+    :drawn(wanted) | :missing(wanted) => wanted
+  }
+}
+
+// Returns a tile for each of the ground's cells, in the same order.
+pub fn choose(ground: Grid, available: Tileset, seed: u32) -> List<Tile> {
+  claim result.size == ground.cells.size
+  claim every i, tile in result {
+    wanted = piece_for(ground, ground.spot_of(i), seed)
+    tile == if available.has(wanted) { Tile.drawn(wanted) } else { Tile.missing(wanted) }
+  }
+
+  ground.spots().map(spot => {
+    wanted = piece_for(ground, spot, seed)
+    if available.has(wanted) { Tile.drawn(wanted) } else { Tile.missing(wanted) }
+  })
+}
+
+fn piece_for(ground: Grid, spot: Spot, seed: u32) -> Piece {
+  shape = Piece.fitting(ground.at(spot).terrain, ground.neighbors(spot))
+  if shape.is_center() {
+    Piece { ..shape, look: noise.below(center_looks, spot.x, spot.y, seed) }
+  } else {
+    shape
+  }
+}
