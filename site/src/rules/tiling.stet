@@ -2,8 +2,11 @@
 // and the tileset.
 import ./grid { Grid, Spot }
 import ./noise
-import ./piece { Piece, center_looks }
+import ./piece { Piece }
 import ./tileset { Tileset }
+
+// The later looks of a center piece catch the eye, so they come up less often.
+const look_odds = [0, 0, 0, 0, 0, 0, 0, 0, 1, 1, 1, 1, 2, 2, 2, 3]
 
 // A cell never gets a near match in place of the piece that it wants.
 pub type Tile = drawn(Piece) | missing(Piece)
@@ -31,7 +34,7 @@ pub fn choose(ground: Grid, available: Tileset, seed: u32) -> List<Tile> {
 fn piece_for(ground: Grid, spot: Spot, seed: u32) -> Piece {
   shape = Piece.fitting(ground.at(spot).terrain, ground.neighbors(spot))
   if shape.is_center() {
-    Piece { ..shape, look: noise.below(center_looks, spot.x, spot.y, seed) }
+    Piece { ..shape, look: look_odds[noise.below(look_odds.size, spot.x, spot.y, seed)] }
   } else {
     shape
   }

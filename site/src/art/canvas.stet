@@ -1,0 +1,29 @@
+// Puts tiles on the browser's canvases.
+import browser
+import ../rules/tiling { Tile }
+import ./pictures
+import ./textures { tile_size }
+
+// A map uses the same few tiles many times over, so each is drawn just once.
+var images = Map<Tile, ImageData>()
+
+// Fills a canvas with tiles, row by row, and leaves it clear where there's none.
+pub fn show(target: HTMLCanvasElement, tiles: [Tile?], columns: Int) {
+  target.width = columns * tile_size
+  target.height = tiles.size.ceil_div(columns) * tile_size
+  pen = target.get_context("2d", will_read_frequently: true) else return
+  for i, slot in tiles {
+    tile = slot else continue
+    pen.put_image_data(image_of(tile), i % columns * tile_size, i / columns * tile_size)
+  }
+}
+
+fn image_of(tile: Tile) -> ImageData {
+  if @images.get(tile) is some(image) { return image }
+
+  var bytes = List<u8>()
+  for color in pictures.of_tile(tile) { bytes.put_be32(u32((color << 8) | 0xff)) }
+  image = ImageData(Uint8ClampedArray(bytes), tile_size)
+  @images[tile] = image
+  image
+}
