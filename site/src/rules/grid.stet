@@ -22,6 +22,8 @@ pub table Direction | dx: Int | dy: Int | initials: Str {
   northwest         | -1      | -1      | "NW"
 }
 
+pub fn Spot.step(self, toward: Direction) -> Spot { Spot { x: @x + toward.dx, y: @y + toward.dy } }
+
 pub data Cell { terrain: Terrain, is_locked: Bool = false }
 
 // What a stroke does to each cell that it covers.
@@ -70,7 +72,7 @@ pub fn Grid.nearest(self, spot: Spot) -> Spot {
 // Returns the terrain of a neighbor. The ground is taken to go on past the map's border, so that
 // the border doesn't look like a shore.
 pub fn Grid.beside(self, spot: Spot, toward: Direction) -> Terrain {
-  @at(@nearest(Spot { x: spot.x + toward.dx, y: spot.y + toward.dy })).terrain
+  @at(@nearest(spot.step(toward))).terrain
 }
 
 pub fn Grid.neighbors(self, spot: Spot) -> [Terrain; 8] {
