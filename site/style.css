@@ -1,9 +1,17 @@
 @import "stet/look";
 
-/* The build works out the page's colors from this one. `stet doc PAGE-PARTS.look` has the other settings, and the classes. */
-@palette { color: #2a5bd7 }
+@palette { color: #e9c46a; gray: cool }
 
-canvas {
-  width: 896px;
-  image-rendering: pixelated;
+.app {
+  display: grid;
+  grid-template: auto minmax(0, 1fr) / 14rem minmax(0, 1fr) 24rem;
+  height: 100dvh;
+}
+
+.app > main {
+  display: grid;
+  grid-template: minmax(0, 1fr) auto / minmax(0, 1fr);
+  gap: 0.75rem;
+  padding: 0.75rem;
+  background: var(--sidebar);
 }

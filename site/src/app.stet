@@ -1,16 +1,11 @@
-import browser
-import ./art/canvas
-import ./rules/sample
+import ./views/stage { Stage }
+import ./views/toolbox { Toolbox }
+import ./views/top_bar { TopBar }
 
 view Page() {
-  live layout = sample.island().layout()
-
-  <main class="flow">
-    <h1>"Self Joining Tile Map"</h1>
-    <canvas
-      role="img"
-      aria-label="The map"
-      on.mount={canvas.show(element, @layout.tiles.map(tile => some(tile)), @layout.ground.width)}
-    ></canvas>
-  </main>
+  <div class="app dark">
+    <TopBar/>
+    <Toolbox/>
+    <main><Stage/></main>
+  </div>
 }

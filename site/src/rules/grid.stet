@@ -106,7 +106,7 @@ pub fn Grid.marked(self, spots: [Spot], mark: Mark) -> Grid {
     result.cells[i] == if spots.has(@spot_of(i)) { cell.marked(mark) } else { cell }
   }
 
-  var cells = @cells
+  var cells = copy @cells
   for spot in spots {
     if @has(spot) { cells[@index_of(spot)] = @at(spot).marked(mark) }
   }

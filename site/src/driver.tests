@@ -1,0 +1,73 @@
+// What the page tests share: opening a small map, painting on it and reading it back.
+import json
+import test_tabs { BrowserTab, TestColor, css, open_blank_tab }
+import ./art/pictures
+import ./art/textures
+import ./rules/terrain { Terrain }
+import ./rules/helpers { grid_of }
+import ./rules/project { Project }
+import ./rules/saved { Saved }
+
+// Opens the page on a map whose rows have spaces between them, with a brush of one cell.
+pub fn open_map(rows: Str) -> BrowserTab {
+  tab = open_blank_tab()
+  tab.resize(1400, 900)
+  tab.store(:local, "project", json.encode(Saved.of(Project(grid_of(rows)))))
+  tab.visit("/")
+  tab.type("Brush size", "1")
+  tab
+}
+
+pub fn stored(tab: BrowserTab) -> Saved {
+  Saved.read(tab.stored(:local, "project") else "") else panic("no project is stored")
+}
+
+pub fn stored_rows(tab: BrowserTab) -> Text { stored(tab).rows.join(" ") }
+
+// Returns where a cell's middle is, in pixels from the map's corner.
+pub fn middle_of(tab: BrowserTab, x: Int, y: Int) -> (F64, F64) {
+  cell = tab.bounding_box(css(".board")).width / F64(stored(tab).rows[0].size)
+  ((F64(x) + 0.5) * cell, (F64(y) + 0.5) * cell)
+}
+
+pub fn point_at(tab: BrowserTab, x: Int, y: Int) {
+  (left, top) = middle_of(tab, x, y)
+  tab.point_at(css(".board"), left, top)
+}
+
+pub fn press_at(tab: BrowserTab, x: Int, y: Int) {
+  point_at(tab, x, y)
+  tab.pointer_down()
+}
+
+pub fn click_at(tab: BrowserTab, x: Int, y: Int) {
+  press_at(tab, x, y)
+  tab.pointer_up()
+}
+
+// Reads the canvas, and returns each cell's terrain as a letter, or "?" if it's marked as missing.
+pub fn drawn_rows(tab: BrowserTab) -> Text {
+  rows = stored(tab).rows
+  pixel = tab.bounding_box(css(".board")).width / F64(16 * rows[0].size)
+  lines = List.filled_by(rows.size, y => List.filled_by(rows[0].size, x => {
+    letter_for(
+      tab.color_at(css(".board canvas"), (F64(16 * x) + 8.5) * pixel, (F64(16 * y) + 8.5) * pixel)
+    )
+  }))
+
+  lines.map(letters => letters.join("")).join(" ")
+}
+
+fn letter_for(seen: TestColor) -> Text {
+  color = (seen.r << 16) | (seen.g << 8) | seen.b
+  if color == pictures.missing_pink { return "?" }
+  if pictures.rock_face.has(color) { return "c" }
+  for ground in Terrain.all {
+    shades = textures.shades_of(ground)
+    if [shades.base, shades.light, shades.dark, shades.deep, shades.accent].has(color) {
+      return ground.letter
+    }
+  }
+
+  "({color.hex(6)})"
+}

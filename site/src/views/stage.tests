@@ -1,0 +1,111 @@
+import test_tabs { css, open_tab, wait }
+import ../driver { click_at, drawn_rows, middle_of, open_map, point_at, press_at, stored_rows }
+
+with test_tabs
+
+test "a stroke shows with its strips as it's dragged, and is one step to undo" {
+  tab = open_map("cccccc cccccc cccccc")
+  tab.click("Water")
+  press_at(tab, 0, 0)
+  point_at(tab, 0, 2)
+  expect drawn_rows(tab) == "wsgccc wsgccc wsgccc"
+  tab.pointer_up()
+  expect stored_rows(tab) == "wccccc wccccc wccccc"
+
+  tab.click("Undo")
+  expect drawn_rows(tab) == "cccccc cccccc cccccc" and tab.is_disabled("Undo")
+  tab.click("Redo")
+  tab.reload()
+  expect drawn_rows(tab) == "wsgccc wsgccc wsgccc"
+}
+
+test "a strip leaves a cell that's locked, and comes back when it's unlocked" {
+  tab = open_map("wwwggg")
+  expect drawn_rows(tab) == "wwwsgg"
+  tab.click("Lock")
+  click_at(tab, 3, 0)
+  expect drawn_rows(tab) == "wwsggg"
+  tab.click("Unlock")
+  click_at(tab, 3, 0)
+  expect drawn_rows(tab) == "wwwsgg"
+}
+
+test "a box may end off the map, and a fill stops at other paint" {
+  tab = open_map("wwww wwww")
+  tab.click("Box")
+  press_at(tab, 1, 1)
+  tab.point_at(css(".board"), middle_of(tab, 2, 0).0, -30.0)
+  tab.pointer_up()
+  tab.click("Fill")
+  tab.click("Cliff")
+  click_at(tab, 3, 0)
+  expect stored_rows(tab) == "wggc wggc"
+}
+
+test "a stroke that changes nothing is no step, and nor is a right click" {
+  tab = open_map("gww")
+  click_at(tab, 0, 0)
+  tab.right_click(css(".board"))
+  expect stored_rows(tab) == "gww" and tab.is_disabled("Undo")
+}
+
+test "a finger paints, unless it's interrupted or joined by another" {
+  tab = open_map("ssss")
+  (x, y) = middle_of(tab, 0, 0)
+  tab.finger_down(css(".board"), x, y)
+  expect drawn_rows(tab) == "gsss"
+  tab.cancel_touch()
+  expect drawn_rows(tab) == "ssss"
+
+  tab.finger_down(css(".board"), x, y)
+  tab.finger_down(css(".board"), 5.0 * x, y, finger: 2)
+  tab.finger_up()
+  tab.finger_up(finger: 2)
+  expect drawn_rows(tab) == "ssss"
+
+  tab.finger_down(css(".board"), x, y)
+  tab.finger_move(css(".board"), 3.0 * x, y)
+  tab.finger_up()
+  expect stored_rows(tab) == "ggss"
+}
+
+test "Move pans a zoomed map without painting, and the brush then lands where it points" {
+  tab = open_map("wwwwwwww wwwwwwww wwwwwwww")
+  tab.click("Zoom in")
+  tab.click("Move")
+  wait(1s)
+  left = tab.bounding_box(css(".board")).x
+  press_at(tab, 4, 1)
+  point_at(tab, 3, 1)
+  wait(1s)
+  tab.pointer_up()
+  panned = tab.bounding_box(css(".board")).x
+  expect panned < left - 100.0 and tab.is_disabled("Undo")
+
+  tab.click("Sand")
+  press_at(tab, 5, 1)
+  point_at(tab, 6, 1)
+  tab.pointer_up()
+  expect stored_rows(tab) == "wwwwwwww wwwwwssw wwwwwwww"
+  expect tab.bounding_box(css(".board")).x == panned
+}
+
+test "two tabs that paint at once keep each other's strokes" {
+  first = open_map("ssss")
+  click_at(first, 0, 0)
+  second = open_tab("/")
+  second.type("Brush size", "1")
+  press_at(first, 1, 0)
+  click_at(second, 3, 0)
+  expect first.is_disabled("Undo")
+  first.pointer_up()
+  expect stored_rows(first) == "ggsg" and drawn_rows(second) == "ggsg"
+}
+
+test "painting goes on when the browser's storage is full" {
+  tab = open_map("ssss")
+  tab.set_storage_full(true)
+  click_at(tab, 0, 0)
+  click_at(tab, 1, 0)
+  expect drawn_rows(tab) == "ggss" and stored_rows(tab) == "ssss"
+}
