@@ -15,3 +15,9 @@
   padding: 0.75rem;
   background: var(--sidebar);
 }
+
+/* This is the pink of a missing tile on the map, darkened to carry white text. */
+.badge.missing {
+  background: #d4106f;
+  color: white;
+}

@@ -1,3 +1,4 @@
+import ./views/inspector { Inspector }
 import ./views/stage { Stage }
 import ./views/toolbox { Toolbox }
 import ./views/top_bar { TopBar }
@@ -6,6 +7,6 @@ view Page() {
   <div class="app dark">
     <TopBar/>
     <Toolbox/>
-    <main><Stage/></main>
+    <main><Stage/><Inspector/></main>
   </div>
 }

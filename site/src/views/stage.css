@@ -12,6 +12,10 @@
   user-select: none;
 }
 
+.board.paints {
+  cursor: crosshair;
+}
+
 .board :global(canvas) {
   position: absolute;
   width: 100%;

@@ -2,6 +2,7 @@
 import extra/zoomable { Zoomable }
 import ../rules/grid { Spot, max_side }
 import ../state/painting
+import ./overlay { Overlay }
 import ./tiles { Tiles }
 
 pub view Stage() {
@@ -31,6 +32,7 @@ view Board() {
 
   <div
     class="board"
+    class.paints={painting.tool != :move}
     style.--shape={F64(painting.painted.width) / F64(painting.painted.height)}
     on.pointerdown={press(event)}
     on.pointermove={move(event)}
@@ -44,6 +46,7 @@ view Board() {
       tiles={painting.layout.tiles}
       columns={painting.painted.width}
     />
+    <Overlay/>
   </div>
 }
 

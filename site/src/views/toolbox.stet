@@ -3,6 +3,7 @@ import icons { Icon }
 import ../rules/grid { Mark }
 import ../rules/terrain { Terrain }
 import ../state/painting { Tool }
+import ./overlay { OverlaySwitches }
 import ./tiles { Swatch }
 
 pub view Toolbox() {
@@ -34,6 +35,7 @@ pub view Toolbox() {
         />
       </label>
     </section>
+    <section><h2>"Show"</h2><OverlaySwitches/></section>
   </aside>
 }
 
