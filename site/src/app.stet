@@ -1,4 +1,5 @@
 import ./views/inspector { Inspector }
+import ./views/side_panel { SidePanel }
 import ./views/stage { Stage }
 import ./views/toolbox { Toolbox }
 import ./views/top_bar { TopBar }
@@ -8,5 +9,6 @@ view Page() {
     <TopBar/>
     <Toolbox/>
     <main><Stage/><Inspector/></main>
+    <SidePanel/>
   </div>
 }

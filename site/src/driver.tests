@@ -60,7 +60,7 @@ pub fn drawn_rows(tab: BrowserTab) -> Text {
 
 fn letter_for(seen: TestColor) -> Text {
   color = (seen.r << 16) | (seen.g << 8) | seen.b
-  if color == pictures.missing_pink { return "?" }
+  if color == 0xffffff { return "?" }  // Only the question mark is pure white.
   if pictures.rock_face.has(color) { return "c" }
   for ground in Terrain.all {
     shades = textures.shades_of(ground)

@@ -1,8 +1,9 @@
 // SVG paths for the marks that lie over the map. One unit is one cell.
 import ../rules/grid { Spot }
 
+// It's in a corner, so that it doesn't hide the mark of a missing tile.
 pub const padlock =
-  "m.3 .46h.4v.3h-.4zm.06 0v-.08a.14 .14 0 0 1 .28 0v.08h-.07v-.08a.07 .07 0 0 0 -.14 0v.08z"
+  "m.6 .68h.32v.24h-.32zm.04 0v-.06a.12 .12 0 0 1 .24 0v.06h-.06v-.06a.06 .06 0 0 0 -.12 0v.06z"
 
 pub const hatching = "m0 .5l.5 -.5m.5 0l-1 1m.5 0l.5 -.5"
 
@@ -23,6 +24,11 @@ pub fn border(spots: [Spot]) -> Text {
   }
 
   path
+}
+
+// Covers the map, with a hole at each of these cells. The holes are wound the other way.
+pub fn all_but(spots: [Spot], width: Int, height: Int) -> Text {
+  "M0 0h{width}v{height}h-{width}z{stamped("v1h1v-1z", spots)}"
 }
 
 pub fn grid_lines(width: Int, height: Int) -> Text {

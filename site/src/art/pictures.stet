@@ -11,7 +11,7 @@ const foam = 0xeef9fb
 const shallows = 0x5fb0dc
 pub const rock_face: List<Color> = [0x8a7468, 0x786359, 0x64514d]
 const rock_foot = 0x463a3e
-pub const missing_pink = 0xff2d95
+const missing_pink = 0xff2d95
 const white = 0xffffff
 
 const question_mark: List<Text> = [

@@ -1,6 +1,7 @@
 // A project is all that the game maker decides, and a layout is all that follows from it.
 import ./grid { Grid, Mark, Spot }
 import ./missing { Want }
+import ./piece { Piece }
 import ./strips
 import ./tileset { Tileset }
 import ./tiling { Tile }
@@ -29,6 +30,12 @@ pub fn Project.layout(self) -> Layout {
   tiles = tiling.choose(ground, @tileset, @seed)
   clashes = ground.spots().filter(spot => strips.is_clashing(ground, @rules, spot))
   Layout { ground, tiles, wants: missing.list(tiles), clashes }
+}
+
+pub fn Layout.missing_count(self) -> Int { @wants.sum(want => want.count) }
+
+pub fn Layout.spots_wanting(self, wanted: Piece) -> List<Spot> {
+  @ground.spots().filter(spot => @tiles[@ground.index_of(spot)].piece() == wanted)
 }
 
 // Two strokes give the same tiles in either order, unless they disagree about a cell, in which case

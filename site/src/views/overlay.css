@@ -31,6 +31,11 @@
   stroke-width: 0.16;
 }
 
+.shade {
+  fill: rgb(8 10 20 / 0.45);
+}
+
+.spotlight,
 .cursor {
   stroke: white;
   stroke-width: 0.07;

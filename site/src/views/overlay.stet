@@ -2,6 +2,7 @@
 import ../art/paths
 import ../rules/stroke
 import ../state/painting
+import ../state/spotlight
 
 var shows_grid = false
 var shows_strips = false
@@ -22,6 +23,10 @@ pub view Overlay() {
     }
     <path class="locks" d={paths.stamped(paths.padlock, @locks)}/>
     <path class="clashes" d={paths.border(painting.layout.clashes)}/>
+    if not spotlight.spots.is_empty() {
+      <path class="shade" d={paths.all_but(spotlight.spots, @painted.width, @painted.height)}/>
+      <path class="spotlight" d={paths.border(spotlight.spots)}/>
+    }
     if painting.cursor is some(spot) {
       <path class="cursor" d={paths.border(stroke.disc(spot, @diameter))}/>
     }

@@ -1,0 +1,94 @@
+// The list for the artist.
+import fields
+import icons { Icon }
+import extra/data_table
+import ../rules/missing { Want }
+import ../rules/names
+import ../rules/piece { Piece }
+import ../rules/sheet
+import ../state/editor
+import ../state/painting
+import ../state/spotlight
+import ./tiles { Thumbnail }
+
+pub data Line { number: Int, count: Int }
+pub Line is fields.Fields
+
+// The order is the point of this list, so the columns don't sort it.
+const columns = [
+  data_table.column("piece", "Piece", width: 210, cell_class: "wrap", has_data: false),
+  data_table.column("count", "Cells", sortable: false, width: 56),
+  data_table.actions_column("Draw", width: 68),
+]
+
+pub view MissingPanel() {
+  live wants = painting.layout.wants
+  live cells = painting.layout.missing_count()
+
+  if @wants.is_empty() {
+    <div class="empty">
+      <Icon name={icons.circle_check}/>
+      <h2>"Every cell has a tile"</h2>
+      <p>
+        "Paint something thin, or let two more terrains touch, and the pieces that it needs will be listed here."
+      </p>
+    </div>
+  } else {
+    <header class="row">
+      <h2>"{@wants.size.with_noun("piece", "pieces")} for {@cells.with_noun("cell", "cells")}"</h2>
+      <button class="small end" on.click={draw(@wants.map(want => want.piece))}>"Draw all"</button>
+    </header>
+    <p class="muted">
+      "The pink cells want these, most wanted first. Export the list for your artist, or have the page draw a stand-in."
+    </p>
+    <WantTable wants={@wants}/>
+  }
+}
+
+view WantTable(wants: List<Want>) {
+  live lines = wants.map(want => Line { number: sheet.number_of(want.piece), count: want.count })
+  live table = data_table.table(@lines, line => "{line.number}", columns, is_paged: false)
+
+  <data_table.Table table={@table} label="Missing pieces" cards={false} class="wants">
+    view row(index, row) {
+      <data_table.TableRow
+        table={@table}
+        index={index}
+        row={row}
+        cell={LineCell}
+        on.pointerenter={spotlight.shine_on(row.record.piece())}
+        on.pointerleave={spotlight.turn_off()}
+        on.focusin={spotlight.shine_on(row.record.piece())}
+        on.focusout={spotlight.turn_off()}
+      />
+    }
+  </data_table.Table>
+}
+
+view LineCell(line: Line, field: Text) {
+  wanted = line.piece()
+
+  match field {
+    "piece" => <div class="piece">
+      <Thumbnail shape={wanted}/>
+      <div>
+        <strong>{names.of_shape(wanted)}</strong>
+        <small class="muted">"{names.of_family(wanted.family())} · tile {line.number}"</small>
+      </div>
+    </div>
+    "count" => <span class="count">"{line.count}"</span>
+    else => <button class="small" aria-label="Draw tile {line.number}" on.click={draw([wanted])}>
+      "Draw"
+    </button>
+  }
+}
+
+fn Line.piece(self) -> Piece {
+  sheet.piece_at(@number) else panic("a line is made from a piece")
+}
+
+fn draw(pieces: [Piece]) {
+  // The row is about to go, and won't hear the pointer leave.
+  spotlight.turn_off()
+  editor.change(it => it.tileset.set(pieces, true))
+}

@@ -1,0 +1,33 @@
+import test_tabs { css }
+import ../driver { click_at, drawn_rows, open_map }
+
+with test_tabs
+
+test "each marked cell is counted, and the most wanted piece is first" {
+  tab = open_map("wwwwww ssssww wwwwww wwwwsw")
+  expect drawn_rows(tab) == "wwwwww ????ww wwwwww wwww?w"
+  expect tab.is_visible("3 pieces for 5 cells") and tab.texts(css("[role=tab] .missing")) == ["5"]
+  expect tab.texts(css(".piece strong")) == ["East-west neck", "East tip", "North tip"]
+  expect tab.texts(css(".count")) == ["3", "1", "1"]
+}
+
+test "drawing a piece mends its cells, and can be undone" {
+  tab = open_map("wswsggcg")
+  expect tab.texts(css(".piece small")) == ["Sand on water · tile 25", "Cliff on grass · tile 265"]
+  tab.click("Draw tile 265")
+  expect drawn_rows(tab) == "w?wsggcg" and tab.is_visible("1 piece for 1 cell")
+  tab.click("Undo")
+  expect drawn_rows(tab) == "w?wsgg?g" and tab.count(css(".spotlight")) == 0
+  tab.click("Draw all")
+  expect drawn_rows(tab) == "wswsggcg" and tab.is_visible("Every cell has a tile")
+}
+
+test "the list follows the brush, and a row picks out its cells" {
+  tab = open_map("wwww")
+  expect tab.is_visible("Every cell has a tile")
+  click_at(tab, 2, 0)
+  tab.hover(css(".piece"))
+  expect tab.attribute(css(".spotlight"), "d") == "M2 0h1M2 1h1M2 0v1M3 0v1"
+  tab.hover("Grass")
+  expect tab.count(css(".spotlight")) == 0
+}

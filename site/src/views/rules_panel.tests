@@ -1,0 +1,31 @@
+import test_tabs { css }
+import ../driver { drawn_rows, open_map }
+
+with test_tabs
+
+test "each pair says what lies between, and the map does that" {
+  tab = open_map("wcccc")
+  tab.click("Rules")
+  expect tab.texts(css(".panel li small"))[2..] == [
+    "They may touch.",
+    "A strip of sand is cut from the grass.",
+    "A strip of grass is cut from the cliff.",
+    "A strip of sand and grass is cut from the cliff.",
+  ]
+  expect drawn_rows(tab) == "wsgcc"
+
+  tab.click("Water and cliff")
+  expect drawn_rows(tab) == "w?ccc" and tab.is_checked("Water and cliff")
+  tab.click("Undo")
+  expect drawn_rows(tab) == "wsgcc" and not tab.is_checked("Water and cliff")
+}
+
+test "a terrain that's cut off from the others gets a warning" {
+  tab = open_map("ggcc ggcc")
+  tab.click("Rules")
+  expect tab.count(css(".alert")) == 0
+  tab.click("Grass and cliff")
+  expect tab.texts(css(".panel li small"))[2] == "No strip can join them."
+  expect tab.texts(css(".alert"))[0].starts_with("4 cells, outlined in orange")
+  expect tab.texts(css("[role=tab] .warning")) == ["4"]
+}

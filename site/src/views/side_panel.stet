@@ -1,0 +1,40 @@
+import widgets/tabs
+import ../state/painting
+import ./missing_panel { MissingPanel }
+import ./rules_panel { RulesPanel }
+
+table Section | label: Str {
+  missing     | "Missing"
+  rules       | "Rules"
+}
+
+pub view SidePanel() {
+  var selected = Section.missing
+
+  <aside class="side-panel" aria-label="Pieces and rules">
+    <tabs.Tabs
+      id="side"
+      aria-label="Panels"
+      items={Section.all}
+      selected={@selected}
+      on.select={@selected = value}
+    >
+      view label(section) { {section.label} <Count section={section}/> }
+    </tabs.Tabs>
+    <tabs.Panel id="side" class="panel">
+      match @selected {
+        :missing => <MissingPanel/>
+        :rules => <RulesPanel/>
+      }
+    </tabs.Panel>
+  </aside>
+}
+
+// How many cells need the attention of this section, if any do.
+view Count(section: Section) {
+  live unfitted = painting.layout.missing_count()
+  live clashing = painting.layout.clashes.size
+
+  if section == :missing and @unfitted > 0 { <span class="badge missing">"{@unfitted}"</span> }
+  if section == :rules and @clashing > 0 { <span class="badge warning">"{@clashing}"</span> }
+}
