@@ -1,3 +1,5 @@
+import widgets/toasts
+import widgets/tooltips
 import ./views/inspector { Inspector }
 import ./views/side_panel { SidePanel }
 import ./views/stage { Stage }
@@ -10,5 +12,7 @@ view Page() {
     <Toolbox/>
     <main><Stage/><Inspector/></main>
     <SidePanel/>
+    <toasts.ToastList/>
+    <tooltips.Tooltips/>
   </div>
 }

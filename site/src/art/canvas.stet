@@ -2,7 +2,7 @@
 import browser
 import ../rules/tiling { Tile }
 import ./pictures
-import ./textures { tile_size }
+import ../rules/sheet { tile_size }
 
 // A map uses the same few tiles many times over, so each is drawn just once.
 var images = Map<Tile, ImageData>()

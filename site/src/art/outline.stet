@@ -3,7 +3,7 @@
 import ../rules/grid { Direction }
 import ../rules/piece { Piece, corners, sides }
 import ../rules/terrain { Terrain }
-import ./textures { tile_size }
+import ../rules/sheet { tile_size }
 
 const size = F64(tile_size)
 

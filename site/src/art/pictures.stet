@@ -5,7 +5,8 @@ import ../rules/piece { Piece }
 import ../rules/terrain { Terrain }
 import ../rules/tiling { Tile }
 import ./outline { Outline }
-import ./textures { Color, shades_of, tile_size }
+import ./textures { Color, shades_of }
+import ../rules/sheet { tile_size }
 
 const foam = 0xeef9fb
 const shallows = 0x5fb0dc

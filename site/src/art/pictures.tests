@@ -1,5 +1,4 @@
 import ../rules/helpers { piece_of }
-import ../rules/sheet
 
 fn pixel(rows: Str, x: Int, y: Int) -> Color { of_piece(piece_of(rows))[y * tile_size + x] }
 

@@ -2,9 +2,6 @@
 import ../rules/noise
 import ../rules/terrain { Terrain }
 
-// A tile is this many pixels each way.
-pub const tile_size = 16
-
 // Written as 0xRRGGBB.
 pub type Color = Int
 

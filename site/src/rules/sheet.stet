@@ -2,8 +2,12 @@
 // number never changes as the tileset grows, and a map that was exported earlier stays right.
 import ./piece { Family, Piece, center_looks }
 import ./terrain { Terrain }
+import ./grid { Direction }
 
 pub const columns = 16
+
+// A tile is this many pixels each way.
+pub const tile_size = 16
 
 // `slots` goes row by row. Each family begins a row, which leaves some slots empty.
 type Sheet { slots: List<Piece?> = [], numbers: Map<Piece, Int> = Map() }
@@ -23,18 +27,25 @@ pub fn piece_at(number: Int) -> Piece? {
 
 pub fn pieces() -> List<Piece> { whole.numbers.keys() }
 
+// The families of edges and corners, in the order that they lie on the sheet.
+pub fn families() -> List<Family> {
+  Set.of(pieces().filter(it => not it.is_center()).map(it => it.family())).keys()
+}
+
+pub fn members_of(family: Family) -> List<Piece> { pieces().filter(it => it.family() == family) }
+
 fn Sheet.laid_out() -> Sheet {
   var sheet = Sheet {}
   sheet.add_rows(
     Terrain.all.flat_map(it => List.filled_by(center_looks, look => Piece.center(it, look)))
   )
 
-  var families = Map<Family, List<Piece>>()
+  var grouped = Map<Family, List<Piece>>()
   for shape in Terrain.all.flat_map(transitions_of).sorted_by(it => it.family().under.size) {
-    families.get_or_insert(shape.family(), []).push(shape)
+    grouped.get_or_insert(shape.family(), []).push(shape)
   }
 
-  for _, members in families {
+  for _, members in grouped {
     sheet.add_rows(
       members.sorted_by(
         it => (it.inner_corners().size, it.edges().size, it.around.map(side => Int(side)))
@@ -54,18 +65,18 @@ fn Sheet.add_rows(edit self, members: [Piece]) {
   while @slots.size % columns != 0 { @slots.push(none) }
 }
 
-// Finds a terrain's edges and corners by trying every ring of neighbors that are no higher than it.
+// Finds a terrain's edges and corners by starting from its center piece, and lowering each neighbor
+// in turn in every piece that's been found so far.
 fn transitions_of(top: Terrain) -> List<Piece> {
-  levels = Int(top) + 1
-  var found = Set<Piece>()
-  for ring in 0..levels.pow(8) {
-    var neighbors = [top; 8], rest = ring
-    for edit neighbor in neighbors {
-      neighbor = Terrain.all[rest % levels]
-      rest /= levels
+  var found = Set.of([Piece.center(top)])
+  for toward in Direction.all {
+    for known in found.keys() {
+      for lower in Terrain.all[..Int(top)] {
+        var neighbors = copy known.around
+        neighbors[Int(toward)] = lower
+        found.add(Piece.fitting(top, neighbors))
+      }
     }
-
-    found.add(Piece.fitting(top, neighbors))
   }
 
   found.keys().filter(it => not it.is_center())

@@ -1,15 +1,23 @@
 import widgets/tabs
 import ../state/painting
+import ../state/spotlight
 import ./missing_panel { MissingPanel }
 import ./rules_panel { RulesPanel }
+import ./tileset_panel { TilesetPanel }
 
 table Section | label: Str {
   missing     | "Missing"
   rules       | "Rules"
+  tileset     | "Tileset"
 }
 
 pub view SidePanel() {
   var selected = Section.missing
+
+  fn select(section: Section) {
+    @selected = section
+    spotlight.turn_off()
+  }
 
   <aside class="side-panel" aria-label="Pieces and rules">
     <tabs.Tabs
@@ -17,7 +25,7 @@ pub view SidePanel() {
       aria-label="Panels"
       items={Section.all}
       selected={@selected}
-      on.select={@selected = value}
+      on.select={select(value)}
     >
       view label(section) { {section.label} <Count section={section}/> }
     </tabs.Tabs>
@@ -25,6 +33,7 @@ pub view SidePanel() {
       match @selected {
         :missing => <MissingPanel/>
         :rules => <RulesPanel/>
+        :tileset => <TilesetPanel/>
       }
     </tabs.Panel>
   </aside>

@@ -1,5 +1,6 @@
 import icons { Icon }
 import ../state/editor
+import ./export_menu { ExportMenu }
 
 pub view TopBar() {
   <header class="top-bar">
@@ -21,5 +22,6 @@ pub view TopBar() {
     >
       <Icon name={icons.redo_2}/>
     </button>
+    <ExportMenu/>
   </header>
 }

@@ -1,0 +1,56 @@
+// The files that a game and an artist get.
+import csv
+import ./names
+import ./project { Layout }
+import ./sheet
+import ./tiled
+import ./tileset { Tileset }
+import ./tiling { Tile }
+
+// A missing cell is 0, which engines read as "no tile", and not the number of an empty slot.
+fn tile_numbers(layout: Layout) -> List<Int> {
+  layout.tiles.map(tile => if tile is :drawn(shape) { sheet.number_of(shape) } else { 0 })
+}
+
+pub fn numbers_csv(layout: Layout) -> Text {
+  rows = tile_numbers(layout).chunks(layout.ground.width).map(row => row.map(number => "{number}"))
+  to_csv(rows)
+}
+
+pub fn missing_csv(layout: Layout) -> Text {
+  var rows: List<List<Text>> = [["cells", "tile", "family", "shape", "example x", "example y"]]
+  for want in layout.wants {
+    example = layout.spots_wanting(want.piece)[0]
+    rows.push([
+      "{want.count}",
+      "{sheet.number_of(want.piece)}",
+      names.of_family(want.piece.family()),
+      names.of_shape(want.piece),
+      "{example.x}",
+      "{example.y}",
+    ])
+  }
+
+  to_csv(rows)
+}
+
+fn to_csv(rows: [List<Text>]) -> Text {
+  var writer = csv.Writer.for_programs(',', line_ending: :lf)
+  for row in rows { writer.write_row(row) }
+  writer.take_text()
+}
+
+pub fn tiled_json(layout: Layout) -> Text {
+  tiled.write(layout.ground.width, layout.ground.height, tile_numbers(layout))
+}
+
+// Returns what goes in each slot of the sheet's picture. A piece that isn't drawn leaves a gap.
+pub fn sheet_tiles(available: Tileset) -> List<Tile?> {
+  List.filled_by(sheet.slot_count(), slot => {
+    if sheet.piece_at(slot + 1) is some(shape) and available.has(shape) {
+      Tile.drawn(shape)
+    } else {
+      none
+    }
+  })
+}

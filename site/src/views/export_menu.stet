@@ -1,0 +1,62 @@
+import browser
+import icons { Icon }
+import widgets/menus
+import widgets/toasts
+import ../art/canvas
+import ../rules/exports
+import ../rules/sheet
+import ../rules/tiled
+import ../rules/tiling { Tile }
+import ../state/editor
+import ../state/painting
+
+table Export   | label: Str            | file_name: Str {
+  numbers      | "Tile numbers"        | "map.csv"
+  tiled_map    | "Map for Tiled"       | "map.tmj"
+  tile_sheet   | "Tile sheet"          | tiled.sheet_file
+  missing_list | "List for the artist" | "missing.csv"
+  picture      | "Picture of the map"  | "map.png"
+}
+
+pub view ExportMenu() {
+  <menus.Menu class="primary">
+    view label() { <Icon name={icons.download}/>"Export" }
+    for choice in Export.all {
+      <menus.MenuItem on.click={download(choice)}>
+        {choice.label}<small class="muted end">{choice.file_name}</small>
+      </menus.MenuItem>
+    }
+  </menus.Menu>
+}
+
+fn download(choice: Export) {
+  (layout, name) = (painting.layout, choice.file_name)
+  match choice {
+    :numbers => download_map(name, exports.numbers_csv(layout))
+    :tiled_map => download_map(name, exports.tiled_json(layout))
+    :tile_sheet =>
+      download_picture(name, exports.sheet_tiles(editor.current.tileset), sheet.columns)
+    :missing_list => Files.download(File([exports.missing_csv(layout)], name))
+    :picture => download_picture(name, layout.tiles.map(tile => some(tile)), layout.ground.width)
+  }
+}
+
+fn download_map(name: Str, text: Str) {
+  Files.download(File([text], name))
+  gaps = painting.layout.missing_count()
+  if gaps > 0 {
+    toasts.show("{name} has a 0 for {gaps.with_noun("cell", "cells")} with no tile yet.")
+  }
+}
+
+action download_picture(name: Text, tiles: List<Tile?>, columns: Int) {
+  queue if running
+
+  target = document.create_element("canvas")
+  canvas.show(target, tiles, columns)
+  if await target.blob("image/png") is some(picture) {
+    Files.download(File([picture], name))
+  } else {
+    toasts.show("This browser couldn't make {name}.", kind: :error)
+  }
+}

@@ -1,0 +1,65 @@
+// Every transition, family by family, to tick off as it's drawn.
+import ../rules/names
+import ../rules/piece { Family, Piece }
+import ../rules/sheet
+import ../state/editor
+import ../state/spotlight
+import ./tiles { Thumbnail }
+
+pub view TilesetPanel() {
+  <h2>"Which pieces are drawn?"</h2>
+  <p class="muted">
+    "The dim ones aren't yet. Click a piece to add it or take it out, until this matches the art that you have."
+  </p>
+  <div>
+    for i, family in sheet.families() key i {
+      <FamilyDetails family={family} starts_open={i == 0}/>
+    }
+  </div>
+}
+
+view FamilyDetails(family: Family, starts_open: Bool) {
+  var is_open = starts_open
+  live name = names.of_family(family)
+  live members = sheet.members_of(family)
+  live drawn = @members.count(member => editor.current.tileset.has(member))
+
+  <details open={@is_open}>
+    <summary on.click.prevent={@is_open = not @is_open}>
+      <span>{@name}</span><small class="muted">"{@drawn} of {@members.size}"</small>
+    </summary>
+    // There are over a thousand pieces in all, so only those that show get a canvas.
+    if @is_open {
+      <div class="pieces">
+        for i, member in @members key i { <PieceToggle shape={member}/> }
+      </div>
+      <div class="row">
+        <button class="small" aria-label="Add all: {@name}" on.click={set(@members, true)}>
+          "Add all"
+        </button>
+        <button class="small" aria-label="Take all out: {@name}" on.click={set(@members, false)}>
+          "Take all out"
+        </button>
+      </div>
+    }
+  </details>
+}
+
+view PieceToggle(shape: Piece) {
+  live is_drawn = editor.current.tileset.has(shape)
+  live label = "Tile {sheet.number_of(shape)}: {names.of_shape(shape)}"
+
+  <button
+    class="plain"
+    aria-label={@label}
+    aria-pressed={@is_drawn}
+    data-tip={@label}
+    on.click={set([shape], not @is_drawn)}
+    on.pointerenter={spotlight.shine_on(shape)}
+    on.pointerleave={spotlight.turn_off()}
+  >
+    <Thumbnail shape={shape}/>
+  </button>
+}
+
+fn set(pieces: [Piece], is_drawn: Bool) { editor.change(it => it.tileset.set(pieces, is_drawn)) }
