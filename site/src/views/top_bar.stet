@@ -1,6 +1,7 @@
 import icons { Icon }
 import ../state/editor
 import ./export_menu { ExportMenu }
+import ./project_buttons { ProjectButtons }
 
 pub view TopBar() {
   <header class="top-bar">
@@ -22,6 +23,7 @@ pub view TopBar() {
     >
       <Icon name={icons.redo_2}/>
     </button>
+    <ProjectButtons/>
     <ExportMenu/>
   </header>
 }

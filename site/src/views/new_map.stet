@@ -1,0 +1,52 @@
+import widgets/dialog
+import ../rules/grid { Cell, Grid, Side }
+import ../rules/islands
+import ../state/editor
+
+table Start | label: Str {
+  island    | "A random island"
+  sea       | "Open water"
+  meadow    | "A field of grass"
+}
+
+pub view NewMapDialog(on.close) {
+  var width: Side? = 32
+  var height: Side? = 26
+  var start = Start.island
+
+  fn create() {
+    (some(across), some(down)) = (@width, @height) else return
+    painted = first_coat(@start, across, down)
+    editor.change(it => it.painted = painted)
+    on.close()
+  }
+
+  <dialog.Dialog aria-label="New map" on.close={on.close()}>
+    <form on.submit={create()}>
+      <h2>"New map"</h2>
+      <p class="muted">
+        "Your rules, tileset and seed stay as they are, and Undo brings the old map back."
+      </p>
+      <label>"Width in cells" <input inputmode="numeric" value={edit @width}/></label>
+      <label>"Height in cells" <input inputmode="numeric" value={edit @height}/></label>
+      <label>
+        "Start with"
+        <select value={edit @start}>
+          for choice in Start.all { <option value={choice.name}>{choice.label}</option> }
+        </select>
+      </label>
+      <footer>
+        <button type="button" on.click={on.close()}>"Cancel"</button>
+        <button class="primary" disabled={@width is none or @height is none}>"Create"</button>
+      </footer>
+    </form>
+  </dialog.Dialog>
+}
+
+fn first_coat(start: Start, width: Side, height: Side) -> Grid {
+  match start {
+    :island => islands.paint(width, height, u32(Random.below(1_000_000)))
+    :sea => Grid(width, height, _ => Cell { terrain: :water })
+    :meadow => Grid(width, height, _ => Cell { terrain: :grass })
+  }
+}
