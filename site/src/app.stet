@@ -1,5 +1,7 @@
 import widgets/toasts
 import widgets/tooltips
+import ./state/commands
+import ./views/help { Help }
 import ./views/inspector { Inspector }
 import ./views/side_panel { SidePanel }
 import ./views/stage { Stage }
@@ -7,11 +9,12 @@ import ./views/toolbox { Toolbox }
 import ./views/top_bar { TopBar }
 
 view Page() {
-  <div class="app dark">
+  <div class="app dark" on.keydown={commands.press(event)}>
     <TopBar/>
     <Toolbox/>
     <main><Stage/><Inspector/></main>
     <SidePanel/>
+    if commands.shows_help { <Help/> }
     <toasts.ToastList/>
     <tooltips.Tooltips/>
   </div>

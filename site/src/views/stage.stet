@@ -1,9 +1,11 @@
 // The map, in a frame that zooms and pans.
 import extra/zoomable { Zoomable }
-import ../rules/grid { Spot, max_side }
+import ../rules/grid { Direction, Spot, max_side }
 import ../state/painting
 import ./overlay { Overlay }
 import ./tiles { Tiles }
+
+type Painter = pointer(id: Int) | keyboard
 
 pub view Stage() {
   <section class="stage">
@@ -12,8 +14,8 @@ pub view Stage() {
 }
 
 view Board() {
-  // The pointer that began the latest stroke.
-  var painter = 0
+  // Only what began a stroke can move it or finish it.
+  var painter = Painter.keyboard
 
   // A press that doesn't paint goes on to the frame, which pans with it.
   fn press(event: PointerEvent) {
@@ -22,23 +24,45 @@ view Board() {
     painting.point_at(spot_under(event))
     if event.button != 0 or painting.tool == :move { return }
     event.stop_propagation()
-    @painter = event.id
+    @painter = :pointer(event.id)
     painting.begin_stroke()
   }
 
   fn move(event: PointerEvent) {
-    if not painting.is_painting or event.id == @painter { painting.point_at(spot_under(event)) }
+    if not painting.is_painting or @painter == :pointer(event.id) {
+      painting.point_at(spot_under(event))
+    }
+  }
+
+  fn press_key(event: KeyEvent) {
+    if painting.is_painting and @painter != :keyboard { return }
+    if arrow(event.key) is some(toward) {
+      event.prevent_default()
+      painting.point_at(painting.painted.nearest(key_cursor().step(toward)))
+    } else if event.key == " " {
+      event.prevent_default()
+      if event.repeat { return }
+      @painter = :keyboard
+      painting.point_at(key_cursor())
+      painting.begin_stroke()
+    }
   }
 
   <div
     class="board"
+    role="application"
+    aria-label="Map painter. The arrow keys move, and Space paints."
+    tabindex="0"
     class.paints={painting.tool != :move}
     style.--shape={F64(painting.painted.width) / F64(painting.painted.height)}
     on.pointerdown={press(event)}
     on.pointermove={move(event)}
-    on.pointerup={if event.id == @painter { painting.finish_stroke() }}
+    on.pointerup={if @painter == :pointer(event.id) { painting.finish_stroke() }}
     on.pointercancel={painting.cancel_stroke()}
     on.pointerleave={if not event.touch { painting.point_away() }}
+    on.keydown={press_key(event)}
+    on.keyup={if event.key == " " and @painter == :keyboard { painting.finish_stroke() }}
+    on.blur={if @painter == :keyboard { painting.cancel_stroke() }}
   >
     <Tiles
       role="img"
@@ -48,6 +72,20 @@ view Board() {
     />
     <Overlay/>
   </div>
+}
+
+table arrow(key: Str) -> Direction? {
+  "ArrowUp"    => :north
+  "ArrowRight" => :east
+  "ArrowDown"  => :south
+  "ArrowLeft"  => :west
+  else         => none
+}
+
+// The keys go on from where the pointer is, or else start in the middle.
+fn key_cursor() -> Spot {
+  painted = painting.painted
+  painted.nearest(painting.cursor else Spot { x: painted.width / 2, y: painted.height / 2 })
 }
 
 // A drag may go on past the map's edges, and is followed for a map's length beyond them.

@@ -1,8 +1,8 @@
 // What to paint, and what to paint it with.
 import icons { Icon }
-import ../rules/grid { Mark }
 import ../rules/terrain { Terrain }
-import ../state/painting { Tool }
+import ../state/commands { Order }
+import ../state/painting
 import ./overlay { OverlaySwitches }
 import ./tiles { Swatch }
 
@@ -11,17 +11,17 @@ pub view Toolbox() {
     <section class="marks">
       <h2>"Paint"</h2>
       for ground in Terrain.all {
-        <MarkButton mark={Mark.paint(ground)}><Swatch ground={ground}/>{ground.label}</MarkButton>
+        <Choice order={:pick(:paint(ground))}><Swatch ground={ground}/>{ground.label}</Choice>
       }
-      <MarkButton mark={Mark.lock}><Icon name={icons.lock}/>"Lock"</MarkButton>
-      <MarkButton mark={Mark.unlock}><Icon name={icons.lock_open}/>"Unlock"</MarkButton>
+      <Choice order={:pick(:lock)}><Icon name={icons.lock}/>"Lock"</Choice>
+      <Choice order={:pick(:unlock)}><Icon name={icons.lock_open}/>"Unlock"</Choice>
     </section>
     <section class="tools">
       <h2>"With"</h2>
-      <ToolButton tool={Tool.brush}><Icon name={icons.paintbrush}/>"Brush"</ToolButton>
-      <ToolButton tool={Tool.box}><Icon name={icons.square}/>"Box"</ToolButton>
-      <ToolButton tool={Tool.fill}><Icon name={icons.paint_bucket}/>"Fill"</ToolButton>
-      <ToolButton tool={Tool.move}><Icon name={icons.hand}/>"Move"</ToolButton>
+      <Choice order={:wield(:brush)}><Icon name={icons.paintbrush}/>"Brush"</Choice>
+      <Choice order={:wield(:box)}><Icon name={icons.square}/>"Box"</Choice>
+      <Choice order={:wield(:fill)}><Icon name={icons.paint_bucket}/>"Fill"</Choice>
+      <Choice order={:wield(:move)}><Icon name={icons.hand}/>"Move"</Choice>
       <label class="size">
         <span>"Size {painting.diameter}"</span>
         <input
@@ -39,14 +39,16 @@ pub view Toolbox() {
   </aside>
 }
 
-view MarkButton(mark: Mark, children: view()) {
-  <button class="choice" aria-pressed={painting.mark == mark} on.click={painting.choose_mark(mark)}>
-    children()
-  </button>
-}
+view Choice(order: Order, children: view()) {
+  command = commands.of(order)
 
-view ToolButton(tool: Tool, children: view()) {
-  <button class="choice" aria-pressed={painting.tool == tool} on.click={painting.choose_tool(tool)}>
+  <button
+    class="choice"
+    aria-pressed={order == :pick(painting.mark) or order == :wield(painting.tool)}
+    data-tip={command.label}
+    data-tip-keys={command.keys.upper_ascii()}
+    on.click={commands.run(order)}
+  >
     children()
   </button>
 }
