@@ -4,6 +4,7 @@ import ../rules/terrain { Terrain }
 import ../state/commands { Order }
 import ../state/painting
 import ./overlay { OverlaySwitches }
+import ./seed_field { SeedField }
 import ./tiles { Swatch }
 
 pub view Toolbox() {
@@ -36,6 +37,7 @@ pub view Toolbox() {
       </label>
     </section>
     <section><h2>"Show"</h2><OverlaySwitches/></section>
+    <section><h2>"Seed"</h2><SeedField/></section>
   </aside>
 }
 
