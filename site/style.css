@@ -21,3 +21,17 @@
   background: #d4106f;
   color: white;
 }
+
+/* Without room for three columns, the lists go below the map. */
+@media (width < 70rem) {
+  .app {
+    grid-template: auto max(70dvh, 26rem) auto / 14rem minmax(0, 1fr);
+    height: auto;
+  }
+}
+
+@media (width < 44rem) {
+  .app {
+    grid-template: auto auto calc(85vw + 8rem) auto / minmax(0, 1fr);
+  }
+}

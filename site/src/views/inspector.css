@@ -29,3 +29,19 @@ p {
   flex: none;
   border-radius: 4px;
 }
+
+@media (width < 44rem) {
+  .inspector {
+    --thumbnail-size: 32px;
+    gap: 0.375rem;
+    font-size: 0.75rem;
+  }
+
+  .neighbors {
+    width: 32px;
+  }
+
+  .badge.warning {
+    display: none;
+  }
+}

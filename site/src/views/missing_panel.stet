@@ -16,7 +16,7 @@ pub Line is fields.Fields
 
 // The order is the point of this list, so the columns don't sort it.
 const columns = [
-  data_table.column("piece", "Piece", width: 210, cell_class: "wrap", has_data: false),
+  data_table.column("piece", "Piece", width: 200, cell_class: "wrap", has_data: false),
   data_table.column("count", "Cells", sortable: false, width: 56),
   data_table.actions_column("Draw", width: 68),
 ]

@@ -25,3 +25,12 @@
 .panel :global(h2) {
   font-size: 1rem;
 }
+
+@media (width < 70rem) {
+  .side-panel {
+    grid-column: 1 / -1;
+    min-height: 24rem;
+    border-top: 1px solid var(--border);
+    border-left: none;
+  }
+}

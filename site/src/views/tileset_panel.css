@@ -1,12 +1,5 @@
-details {
-  margin: 0;
-  padding-block: 0.5rem;
-  border-top: 1px solid var(--border);
-}
-
-summary small {
-  float: right;
-  margin-left: auto;
+summary span {
+  flex: 1;
 }
 
 .pieces {
@@ -14,7 +7,7 @@ summary small {
   display: grid;
   grid-template-columns: repeat(auto-fill, minmax(38px, 1fr));
   gap: 4px;
-  margin-block: 0.625rem;
+  margin-block: 0 0.625rem;
 }
 
 .pieces button {
@@ -23,6 +16,6 @@ summary small {
 }
 
 .pieces [aria-pressed="false"] :global(canvas) {
-  opacity: 0.3;
+  opacity: 0.4;
   filter: grayscale(0.8);
 }

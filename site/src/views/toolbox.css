@@ -54,3 +54,35 @@ h2 {
 .size input {
   min-width: 0;
 }
+
+@media (width < 44rem) {
+  .toolbox {
+    grid-template-columns: 1fr 1fr;
+    align-items: start;
+    gap: 0.5rem;
+    padding: 0.75rem;
+    border-right: none;
+  }
+
+  .marks,
+  .tools {
+    grid-column: 1 / -1;
+    grid-template-columns: repeat(6, 1fr);
+  }
+
+  :is(.marks, .tools) h2,
+  .toolbox :global(small) {
+    display: none;
+  }
+
+  .choice {
+    --thumbnail-size: 32px;
+  }
+
+  .size {
+    grid-column: span 2;
+    grid-template-columns: minmax(0, 1fr);
+    gap: 0;
+    margin: 0 0 0 0.25rem;
+  }
+}

@@ -16,4 +16,24 @@ h1 {
 p {
   flex: 1;
   margin: 0;
+  overflow: hidden;
+  text-overflow: ellipsis;
+  white-space: nowrap;
+}
+
+@media (width < 44rem) {
+  .top-bar {
+    flex-wrap: wrap;
+    justify-content: space-between;
+    gap: 0.25rem 0;
+    padding-inline: 0.75rem;
+  }
+
+  h1 {
+    width: 100%;
+  }
+
+  p {
+    display: none;
+  }
 }
