@@ -1,4 +1,4 @@
-import test_tabs { css, open_tab, role }
+import test_tabs { css, open_blank_tab, open_tab, role }
 
 with test_tabs
 
@@ -19,4 +19,16 @@ test "the page fits a phone and a tablet" {
     button = tab.bounding_box("Draw tile 27")
     expect button.x + button.width <= F64(width - 16)
   }
+}
+
+test "a stored map that can't be read is replaced by the sample, with a warning" {
+  tab = open_blank_tab()
+  tab.store(:local, "project", `{"rows":["ww","w"],"touching":[],"pieces":[],"seed":1}`)
+  tab.visit("/")
+  expect tab.is_visible("5 pieces for 9 cells") and tab.has_text(css(".toast"), "couldn't be read")
+}
+
+test "random clicks and keys don't break the page" {
+  set_time_limit(120s)
+  open_tab("/").run_random_steps(60)
 }

@@ -1,6 +1,7 @@
 // The project that's open. Each change is saved in the browser, and is one step for Undo.
 import storage
 import extra/undo
+import widgets/toasts
 import ../rules/project { Project }
 import ../rules/sample
 import ../rules/saved { Saved }
@@ -19,6 +20,16 @@ live stored = storage.slot(
 pub live current = @stored.value.project() else panic("only a whole project is read or stored")
 pub live can_undo = @history.can_undo()
 pub live can_redo = @history.can_redo()
+
+task warn_if_unreadable {
+  run while @stored.is_unreadable
+
+  toasts.show(
+    "The map that was kept in this browser couldn't be read, so this is the sample.",
+    kind: :warning,
+    duration: 0s,
+  )
+}
 
 pub fn replace(changed: Project) {
   written = Saved.of(changed)

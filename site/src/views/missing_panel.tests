@@ -31,3 +31,22 @@ test "the list follows the brush, and a row picks out its cells" {
   tab.hover("Grass")
   expect tab.count(css(".spotlight")) == 0
 }
+
+test "a piece moves up the list as more cells want it" {
+  tab = open_map("wswsggcgggg")
+  expect tab.texts(css(".piece small"))[0] == "Sand on water · tile 25"
+  tab.click("Cliff")
+  click_at(tab, 9, 0)
+  expect tab.texts(css(".piece small"))[0] == "Cliff on grass · tile 265"
+  expect tab.texts(css(".count")) == ["2", "1"]
+}
+
+test "the map isn't left dim by a row that went while the pointer was on it" {
+  tab = open_map("wsw")
+  tab.click("Draw all")
+  tab.click("Undo")
+  tab.hover(css(".piece"))
+  tab.press("ctrl+shift+z")
+  tab.hover(css(".board"))
+  expect tab.is_visible("Every cell has a tile") and tab.count(css(".spotlight")) == 0
+}

@@ -2,6 +2,7 @@
 import extra/zoomable { Zoomable }
 import ../rules/grid { Direction, Spot, max_side }
 import ../state/painting
+import ../state/spotlight
 import ./overlay { Overlay }
 import ./tiles { Tiles }
 
@@ -55,6 +56,7 @@ view Board() {
     tabindex="0"
     class.paints={painting.tool != :move}
     style.--shape={F64(painting.painted.width) / F64(painting.painted.height)}
+    on.pointerenter={spotlight.turn_off()}
     on.pointerdown={press(event)}
     on.pointermove={move(event)}
     on.pointerup={if @painter == :pointer(event.id) { painting.finish_stroke() }}
