@@ -24,7 +24,10 @@ pub fn Project.layout(self) -> Layout {
     if cell.is_locked { result.tiles[i].piece().terrain == cell.terrain }
   }
 
-  claim result.wants.sum(want => want.count) == result.tiles.count(tile => tile is :missing(_))
+  // No cell shows a piece that hasn't been drawn, and the artist isn't asked for one that has.
+  claim every tile in result.tiles { (tile is :drawn(_)) == @tileset.has(tile.piece()) }
+  claim every want in result.wants { not @tileset.has(want.piece) }
+  claim result.missing_count() == result.tiles.count(tile => tile is :missing(_))
 
   ground = strips.lay(@painted, @rules)
   tiles = tiling.choose(ground, @tileset, @seed)

@@ -33,6 +33,19 @@ pub fn Rules.set(edit self, pair: Pair, may_touch: Bool) {
 // Returns the fewest terrains that lead from one to the other, which is no terrains if the two may
 // touch. Returns none if nothing joins them.
 pub fn Rules.between(self, from: Terrain, to: Terrain) -> List<Terrain>? {
+  // The strips themselves break no rule.
+  claim match result {
+    some([]) => @may_touch(from, to)
+    some([only]) => @may_touch(from, only) and @may_touch(only, to)
+    some([a, b]) => @may_touch(from, a) and @may_touch(a, b) and @may_touch(b, to)
+    some(_) => false
+    none => every a: Terrain {
+      every b: Terrain {
+        not (@may_touch(from, a) and @may_touch(a, b) and @may_touch(b, to))
+      }
+    }
+  }
+
   if @may_touch(from, to) { return [] }
   firsts = Terrain.all.filter(it => @may_touch(from, it))
   lasts = Terrain.all.filter(it => @may_touch(it, to))
