@@ -3,10 +3,10 @@ import json
 import test_tabs { BrowserTab, TestColor, css, open_blank_tab }
 import ./art/pictures
 import ./art/textures
-import ./rules/terrain { Terrain }
 import ./rules/helpers { grid_of }
 import ./rules/project { Project }
 import ./rules/saved { Saved }
+import ./rules/terrain { Terrain }
 
 // Opens the page on a map whose rows have spaces between them, with a brush of one cell.
 pub fn open_map(rows: Str) -> BrowserTab {
@@ -45,20 +45,22 @@ pub fn click_at(tab: BrowserTab, x: Int, y: Int) {
   tab.pointer_up()
 }
 
-// Reads the canvas, and returns each cell's terrain as a letter, or "?" if it's marked as missing.
 pub fn drawn_rows(tab: BrowserTab) -> Text {
   rows = stored(tab).rows
-  pixel = tab.bounding_box(css(".board")).width / F64(16 * rows[0].size)
-  lines = List.filled_by(rows.size, y => List.filled_by(rows[0].size, x => {
-    letter_for(
-      tab.color_at(css(".board canvas"), (F64(16 * x) + 8.5) * pixel, (F64(16 * y) + 8.5) * pixel)
-    )
+  read_canvas(tab, css(".board canvas"), rows[0].size, rows.size)
+}
+
+// Returns the terrain in the middle of each tile as a letter, or "?" if it's marked as missing.
+pub fn read_canvas(tab: BrowserTab, target: Str, columns: Size, rows: Size) -> Text {
+  pixel = tab.bounding_box(target).width / F64(16 * columns)
+  lines = List.filled_by(rows, y => List.filled_by(columns, x => {
+    letter_for(tab.color_at(target, (F64(16 * x) + 8.5) * pixel, (F64(16 * y) + 8.5) * pixel))
   }))
 
   lines.map(letters => letters.join("")).join(" ")
 }
 
-fn letter_for(seen: TestColor) -> Text {
+pub fn letter_for(seen: TestColor) -> Text {
   color = (seen.r << 16) | (seen.g << 8) | seen.b
   if color == 0xffffff { return "?" }  // Only the question mark is pure white.
   if pictures.rock_face.has(color) { return "c" }

@@ -1,8 +1,8 @@
 // Puts tiles on the browser's canvases.
 import browser
+import ../rules/sheet { tile_size }
 import ../rules/tiling { Tile }
 import ./pictures
-import ../rules/sheet { tile_size }
 
 // A map uses the same few tiles many times over, so each is drawn just once.
 var images = Map<Tile, ImageData>()

@@ -2,8 +2,8 @@
 // Two tiles that meet agree on that depth along their shared side, which is why their borders join.
 import ../rules/grid { Direction }
 import ../rules/piece { Piece, corners, sides }
-import ../rules/terrain { Terrain }
 import ../rules/sheet { tile_size }
+import ../rules/terrain { Terrain }
 
 const size = F64(tile_size)
 

@@ -2,11 +2,11 @@
 import math { tau }
 import ../rules/noise
 import ../rules/piece { Piece }
+import ../rules/sheet { tile_size }
 import ../rules/terrain { Terrain }
 import ../rules/tiling { Tile }
 import ./outline { Outline }
 import ./textures { Color, shades_of }
-import ../rules/sheet { tile_size }
 
 const foam = 0xeef9fb
 const shallows = 0x5fb0dc

@@ -15,3 +15,7 @@ test "each exported number finds that cell's own tile on the exported sheet" (se
 
   expect numbers.count(number => number == 0) == layout.missing_count()
 }
+
+test "the sheet has the center pieces and the drawn transitions, and gaps for the rest" {
+  expect sheet_tiles(Tileset.starter()).count(slot => slot is not none) == 4 * 4 + 3 * 39
+}

@@ -1,8 +1,8 @@
 // Every piece has a fixed slot on the tile sheet, whether or not it has been drawn yet. So a tile's
 // number never changes as the tileset grows, and a map that was exported earlier stays right.
+import ./grid { Direction }
 import ./piece { Family, Piece, center_looks }
 import ./terrain { Terrain }
-import ./grid { Direction }
 
 pub const columns = 16
 

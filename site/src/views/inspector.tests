@@ -1,5 +1,5 @@
 import test_tabs { BrowserTab, css }
-import ../driver { open_map, point_at }
+import ../driver { open_map, point_at, read_canvas }
 
 with test_tabs
 
@@ -19,4 +19,10 @@ test "pointing at a cell tells its piece, its number and where its terrain came 
     "Breaks a rule",
     "Wants tile 67",
   ]
+}
+
+test "the neighbors are shown where they lie, with their strips" {
+  tab = open_map("wgg ggg ggg ccg")
+  point_at(tab, 1, 2)
+  expect read_canvas(tab, css(".neighbors"), 3, 3) == "ssg ggg ccg"
 }

@@ -1,5 +1,5 @@
 import test_tabs { css }
-import ../driver { click_at, drawn_rows, open_map }
+import ../driver { click_at, drawn_rows, letter_for, open_map }
 
 with test_tabs
 
@@ -9,6 +9,12 @@ test "each marked cell is counted, and the most wanted piece is first" {
   expect tab.is_visible("3 pieces for 5 cells") and tab.texts(css("[role=tab] .missing")) == ["5"]
   expect tab.texts(css(".piece strong")) == ["East-west neck", "East tip", "North tip"]
   expect tab.texts(css(".count")) == ["3", "1", "1"]
+}
+
+test "a row shows the piece that's wanted" {
+  tab = open_map("wsw")
+  across = [1.0, 24.0, 47.0].map(x => letter_for(tab.color_at(css(".piece canvas"), x, 1.0)))
+  expect across == ["w", "s", "w"]
 }
 
 test "drawing a piece mends its cells, and can be undone" {

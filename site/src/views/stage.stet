@@ -90,7 +90,7 @@ fn key_cursor() -> Spot {
   painted.nearest(painting.cursor else Spot { x: painted.width / 2, y: painted.height / 2 })
 }
 
-// A drag may go on past the map's edges, and is followed for a map's length beyond them.
+// A drag may go on past the map's edges, and is followed for a good way beyond them.
 fn spot_under(event: PointerEvent) -> Spot {
   x = (event.x / event.width * F64(painting.painted.width)).floor()
   y = (event.y / event.height * F64(painting.painted.height)).floor()
