@@ -5,7 +5,7 @@ import ./terrain { Terrain }
 // The whole map is tiled again as the brush moves, and this size keeps that quick.
 pub const max_side = 64
 
-pub type Side = Int where 1 <= it <= max_side, "Choose from 1 to 64 cells."
+pub type Side = Int where 1 <= it <= max_side
 
 // A place on the map, counted from 0 at the top left.
 pub data Spot { x: Int, y: Int }

@@ -1,5 +1,5 @@
 import widgets/dialog
-import ../rules/grid { Cell, Grid, Side }
+import ../rules/grid { Cell, Grid, Side, max_side }
 import ../rules/islands
 import ../state/editor
 
@@ -35,6 +35,9 @@ pub view NewMapDialog(on.close) {
           for choice in Start.all { <option value={choice.name}>{choice.label}</option> }
         </select>
       </label>
+      if @width is none or @height is none {
+        <p class="danger" role="status">"A map is from 1 to {max_side} cells each way."</p>
+      }
       <footer>
         <button type="button" on.click={on.close()}>"Cancel"</button>
         <button class="primary" disabled={@width is none or @height is none}>"Create"</button>

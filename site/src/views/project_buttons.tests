@@ -10,7 +10,7 @@ test "a new map needs a size within the limit, keeps the rules, and can be undon
   tab.click("New")
   for mistake in ["", "0", "65", "wide"] {
     tab.type("Width in cells", mistake)
-    expect tab.is_disabled("Create")
+    expect tab.is_disabled("Create") and tab.is_visible("A map is from 1 to 64 cells each way.")
   }
 
   tab.type("Width in cells", "3")

@@ -21,6 +21,12 @@ p {
   white-space: nowrap;
 }
 
+@media (width < 70rem) {
+  p {
+    visibility: hidden;
+  }
+}
+
 @media (width < 44rem) {
   .top-bar {
     flex-wrap: wrap;
