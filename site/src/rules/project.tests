@@ -2,6 +2,7 @@ import random
 import ./grid { Cell }
 import ./helpers { grid_of, numbered_rules, piece_of, random_grid, rules_of }
 import ./names
+import ./sample
 import ./sheet
 
 fn wants_of(project: Project) -> List<Text> {
@@ -66,4 +67,37 @@ test "with the rules in a ring, a beach that runs into a sea cliff is reported" 
   project = Project { ..Project(grid_of("wwww ggcc ggcc")), rules: rules_of("ws sg gc wc") }
   expect project.layout().ground.rows() == ["wwww", "sscc", "ggcc"]
   expect project.layout().clashes.map(it => (it.x, it.y)) == [(1, 1), (2, 1), (2, 2)]
+}
+
+// Lays out three of each row, under the usual rules plus water and cliff.
+fn with_sea_cliffs(rows: [Str]) -> Layout {
+  painted = grid_of(rows.map(row => "{row} {row} {row}").join(" "))
+  Project { ..Project(painted), rules: rules_of("ws sg gc wc") }.layout()
+}
+
+test "allowing sea cliffs leaves the sample island as it was" {
+  allowed = Project { ..sample.island(), rules: rules_of("ws sg gc wc") }.layout()
+  expect allowed.clashes == []
+  expect allowed.tiles == sample.island().layout().tiles
+}
+
+test "where sea cliffs are allowed, they stay, and other borders get their usual strips" {
+  (painted, shown) = each(
+    ("wwwgccc", "wwwsgcc"),
+    ("sssccc", "sssgcc"),
+    ("wwwccc", "wwwccc"),
+    ("wwwgccccccccwww", "wwwsgcccccccwww"),
+    ("wwwgCcc", "wwsgCcc"),
+  )
+  layout = with_sea_cliffs([painted])
+  expect layout.ground.rows() == [shown, shown, shown]
+  expect layout.clashes == []
+}
+
+test "a beach and a sea cliff are each whole, and only clash where they meet" {
+  layout = with_sea_cliffs(["wwwggg", "wwwggg", "wwwccc", "wwwccc"])
+  rows = layout.ground.rows()
+  expect rows[..6].all(row => row == "wwwsgg") and rows[7..].all(row => row == "wwwccc")
+  expect rows[6] == "wwwcgc"
+  expect layout.clashes.map(it => (it.x, it.y)) == [(3, 5), (3, 6)]
 }

@@ -29,3 +29,16 @@ test "a terrain that's cut off from the others gets a warning" {
   expect tab.texts(css(".alert"))[0].starts_with("4 cells, outlined in orange")
   expect tab.texts(css("[role=tab] .warning")) == ["4"]
 }
+
+test "with sea cliffs allowed, a desert is told of a strip of grass, and gets one" {
+  tab = open_map("sssccc sssccc sssccc")
+  tab.click("Rules")
+  tab.click("Water and cliff")
+  expect tab.texts(css(".panel li small"))[3..] == [
+    "A strip of sand is cut from the grass.",
+    "A strip of grass is cut from the cliff.",
+    "They may touch.",
+  ]
+  expect drawn_rows(tab) == "sssgcc sssgcc sssgcc"
+  expect tab.count(css(".alert")) == 0
+}
