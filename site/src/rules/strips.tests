@@ -1,5 +1,5 @@
 import ./helpers { grid_of, numbered_rules, random_grid, rules_of }
-import ./touching { all_pairs }
+import ./touching { Pair, all_pairs }
 
 fn laid(rows: Str, pairs: Str = "ws sg gc") -> Text {
   lay(grid_of(rows), rules_of(pairs)).rows().join(" ")
@@ -31,7 +31,8 @@ test "a clash is left where locks leave no room, or nothing joins the terrains" 
   expect count_clashing(grid_of("ws sg"), Rules.usual()) == 2
 }
 
-// In a ring, each terrain touches two others, so there are two kinds of strip for one pair.
+// In a ring, each terrain touches two others, so there are two kinds of strip for one pair. Rings
+// have their own tests, below.
 fn is_ring(rules: Rules) -> Bool {
   Terrain.all.all(a => Terrain.all.count(b => a != b and rules.may_touch(a, b)) == 2)
 }
@@ -82,5 +83,96 @@ test "a straight border gets just the strips that the rules name" {
     }
 
     expect lay(grid_of("{low}{high}"), rules).rows() == [expected]
+  }
+}
+
+// A ring of rules, as README.md gives it: a chain, and the pair that joins its ends.
+data Ring { rules: Rules, chain: Rules, shortcut: Pair }
+
+fn rings() -> List<Ring> {
+  [("ws sg gc", Terrain.cliff), ("wg sg sc", Terrain.cliff), ("ws sc gc", Terrain.grass)].map(
+    ((chain, high)) => Ring {
+      rules: rules_of("{chain} w{high.letter}"),
+      chain: rules_of(chain),
+      shortcut: Pair { low: :water, high },
+    }
+  )
+}
+
+fn are_within(cells: Int, a: Spot, b: Spot) -> Bool {
+  (a.x - b.x).abs() <= cells and (a.y - b.y).abs() <= cells
+}
+
+fn spots_touching(painted: Grid, mine: Terrain, other: Terrain) -> List<Spot> {
+  painted.spots().filter(it => painted.at(it).terrain == mine and painted.neighbors(it).has(other))
+}
+
+fn Ring.sea_cliffs(self, painted: Grid) -> List<Spot> {
+  spots_touching(painted, @shortcut.high, @shortcut.low)
+}
+
+test "there are no other rings" {
+  rules = numbered_rules(each(0..64))
+  expect is_ring(rules) == rings().any(it => it.rules == rules)
+}
+
+test "a ring gives the same ground as its chain, if no sea cliff is painted" (seed: u64) {
+  drawn = random_grid(seed, locks: Int(seed % 5))
+  for ring in rings() {
+    painted = drawn.marked(ring.sea_cliffs(drawn), :paint(:sand))
+    expect lay(painted, ring.rules).rows() == lay(painted, ring.chain).rows()
+  }
+}
+
+test "a ring leaves a forbidden contact only within two cells of a sea cliff" (seed: u64) {
+  for ring in rings() {
+    for painted in [random_grid(seed), random_grid(seed, locks: 1 + Int(seed % 8))] {
+      if not locks_leave_room(painted, ring.chain) { continue }
+      (ground, sea_cliffs) = (lay(painted, ring.rules), ring.sea_cliffs(painted))
+      for spot in ground.spots().filter(it => is_clashing(ground, ring.rules, it)) {
+        expect sea_cliffs.any(it => are_within(2, it, spot))
+      }
+    }
+  }
+}
+
+test "a sea cliff and its water stay as painted, unless a lock beside them pushes a strip there" (
+  seed: u64,
+) {
+  painted = random_grid(seed, locks: Int(seed % 5))
+  locks = painted.spots().filter(it => painted.at(it).is_locked)
+  for ring in rings() {
+    ground = lay(painted, ring.rules)
+    sea = spots_touching(painted, ring.shortcut.low, ring.shortcut.high)
+    for spot in (sea + ring.sea_cliffs(painted)).filter(it => ground.at(it) != painted.at(it)) {
+      beside = locks.filter(it => are_within(1, it, spot)).map(it => painted.at(it).terrain)
+      expect beside.any(it => not ring.rules.may_touch(it, painted.at(spot).terrain))
+    }
+  }
+}
+
+test "without locks, every strip is one that the rules name for the terrain under it" (seed: u64) {
+  painted = random_grid(seed)
+  for number in 0..64 {
+    rules = numbered_rules(number)
+    ground = lay(painted, rules)
+    for spot in painted.spots().filter(it => ground.at(it) != painted.at(it)) {
+      (under, strip) = (painted.at(spot).terrain, ground.at(spot).terrain)
+      others = Terrain.all.filter(it => rules.gives_way(under, it))
+      expect others.any(it => (rules.between(under, it) else []).has(strip))
+    }
+  }
+}
+
+test "locking one side of a straight border pushes the named strips to the other" {
+  rules = numbered_rules(each(0..64))
+  for pair in all_pairs {
+    (low, high) = (pair.low.letter.repeat(4), pair.high.letter.repeat(4))
+    (locked_low, locked_high) = (low.upper_ascii(), high.upper_ascii())
+    strip = (rules.between(pair.low, pair.high) else []).map(it => it.letter).join("")
+    expect lay(grid_of("{locked_low}{high}"), rules).rows()
+      == ["{locked_low}{strip}{high[strip.size..]}"]
+    expect lay(grid_of("{low}{locked_high}"), rules).rows()
+      == ["{low[strip.size..]}{strip}{locked_high}"]
   }
 }
