@@ -36,7 +36,21 @@ The claims are in site/src/rules, and hold for calls that return. Nothing about 
 
 **Strips are laid where they're needed.**
 - Proved: in the strip that's named for a pair, each terrain may touch the next, and one is found whenever one or two terrains can link the pair.
-- Only tested, on random maps under all 64 sets of rules: a strip lies only beside a forbidden contact, and none of those is left, apart from three cases. Those are locks that leave no room, terrains that nothing links, and rules that form a ring, as when a beach runs into a cliff that may touch water but not sand. The cells that are left are outlined in orange and counted under Rules.
+- Only tested, on random maps under all 64 sets of rules: a strip lies only beside a forbidden contact, and none of those is left, apart from three cases. Those are locks that leave no room for the strips, terrains that nothing links, and the cells within two of a sea cliff in a ring of rules (see below). The cells that are left are outlined in orange and counted under Rules.
+- Only tested: without locks, each strip is one that Rules names, and locking one side of a straight border pushes that strip to the other.
+
+**Allowing sea cliffs leaves the other strips alone.** The usual rules plus "Water and cliff" form a ring, in which each terrain may touch just two others. A *sea cliff* is a cliff cell that's painted touching water. These are only tested, on random maps:
+- With no sea cliff, the ground is exactly what the usual rules give, with or without locks.
+- A sea cliff and the water that it touches stay as painted, unless locked sand or grass pushes a strip onto either.
+- Where a beach runs into a sea cliff, a forbidden contact may remain, but only within two cells of a sea cliff.
+
+The other two rings work alike. In each, one pair plays the part of water and cliff, and the strips follow the chain that's left without it. That pair always has water in it, so that no strip is a moat.
+
+| The pairs that may not touch | The pair that plays water and cliff | The chain that plays the usual rules |
+|-|-|-|
+| Water and grass, sand and cliff | Water and cliff | Water, sand, grass, cliff |
+| Water and sand, grass and cliff | Water and cliff | Water, grass, sand, cliff |
+| Water and cliff, sand and grass | Water and grass, with grass as the cliff | Water, sand, cliff, grass |
 
 ## Where the brief was silent
 

@@ -65,8 +65,8 @@ test "painting a map cell by cell, in any order and over anything, gives the sam
 
 test "with the rules in a ring, a beach that runs into a sea cliff is reported" {
   project = Project { ..Project(grid_of("wwww ggcc ggcc")), rules: rules_of("ws sg gc wc") }
-  expect project.layout().ground.rows() == ["wwww", "sscc", "ggcc"]
-  expect project.layout().clashes.map(it => (it.x, it.y)) == [(1, 1), (2, 1), (2, 2)]
+  expect project.layout().ground.rows() == ["wwww", "sscc", "gggc"]
+  expect project.layout().clashes.map(it => (it.x, it.y)) == [(1, 1), (2, 1)]
 }
 
 // Lays out three of each row, under the usual rules plus water and cliff.

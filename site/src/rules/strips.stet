@@ -4,20 +4,22 @@
 // terrain that leaves room for the strips in between. Locked cells hold their ground first, and
 // then the terrain that doesn't give way. A pass reads one grid and writes another, so the order in
 // which it visits the cells makes no difference.
+//
+// A ring of rules gets the strips of its chain, apart from where its shortcut is painted.
 import ./grid { Direction, Grid, Spot }
 import ./terrain { Terrain }
-import ./touching { Rules }
+import ./touching { Pair, Rules }
 
 const deepest_strip = 2
 
-// A cell that holds its ground, and how many steps away it is. A diagonal counts as one step.
-data Holder { terrain: Terrain, distance: Int }
+// A cell that holds its ground, and how many steps away it is.
+data Holder { spot: Spot, terrain: Terrain, distance: Int }
 
 // What the rules say about one terrain and another. These are looked up for every two cells that
 // are near each other, so they're worked out in advance. `gap` is how many cells of strip go
 // between the two, and is 0 if nothing joins them.
 data Relation { is_joined: Bool, gap: Int, gives_way: Bool }
-type Relations { rows: List<List<Relation>> }
+type Relations { rows: List<List<Relation>>, shortcut: Pair? }
 
 type Pass = around_locks | everywhere
 
@@ -35,8 +37,10 @@ pub fn lay(painted: Grid, rules: Rules) -> Grid {
 }
 
 fn Relations.new(rules: Rules) -> Relations {
+  links = rules.for_strips()
   Relations {
-    rows: Terrain.all.map(mine => Terrain.all.map(other => Relation(rules, mine, other))),
+    rows: Terrain.all.map(mine => Terrain.all.map(other => Relation(links, mine, other))),
+    shortcut: rules.shortcut(),
   }
 }
 
@@ -53,7 +57,13 @@ fn Relations.get(self, mine: Terrain, other: Terrain) -> Relation { @rows[Int(mi
 
 fn run_pass(ground: Grid, relations: Relations, pass: Pass) -> Grid {
   ground.with_unlocked(spot => {
-    best_fit(ground.at(spot).terrain, holders_near(ground, spot, relations, pass), relations)
+    mine = ground.at(spot).terrain
+    var holders = holders_near(ground, spot, relations, pass)
+    if relations.shortcut?.partner_of(mine) is some(partner) {
+      spare_shortcut(edit holders, ground, spot, partner)
+    }
+
+    best_fit(mine, holders, relations)
   })
 }
 
@@ -62,15 +72,35 @@ fn holders_near(ground: Grid, spot: Spot, relations: Relations, pass: Pass) -> L
   var holders = List<Holder>()
   for y in max(spot.y - deepest_strip, 0)..min(spot.y + deepest_strip + 1, ground.height) {
     for x in max(spot.x - deepest_strip, 0)..min(spot.x + deepest_strip + 1, ground.width) {
-      other = ground.at(Spot { x, y })
+      there = Spot { x, y }
+      other = ground.at(there)
       if other.is_locked or (pass == :everywhere and relations.get(mine, other.terrain).gives_way) {
-        distance = max((x - spot.x).abs(), (y - spot.y).abs())
-        holders.push(Holder { terrain: other.terrain, distance })
+        holders.push(Holder { spot: there, terrain: other.terrain, distance: steps(spot, there) })
       }
     }
   }
 
   holders
+}
+
+// A diagonal counts as one step.
+fn steps(from: Spot, to: Spot) -> Int { max((to.x - from.x).abs(), (to.y - from.y).abs()) }
+
+// Drops the holders whose demands would put a strip between a cell and `partner`, which is the
+// terrain at the other end of a ring's shortcut.
+fn spare_shortcut(edit holders: List<Holder>, ground: Grid, spot: Spot, partner: Terrain) {
+  mine = ground.at(spot).terrain
+  if holders.all(it => it.terrain == mine) { return }  // Most cells have nothing to drop.
+
+  // Where the two touch, a strip on either would clash with the other, so only a lock forces one.
+  if ground.neighbors(spot).has(partner) {
+    holders.retain(it => it.terrain != partner and ground.at(it.spot).is_locked)
+    return
+  }
+
+  // From two cells away, the partner only needs room for strips if a third terrain lies between.
+  thirds = Direction.all.filter(it => ground.beside(spot, it) != mine).map(it => spot.step(it))
+  holders.retain(it => it.terrain != partner or thirds.any(third => steps(third, it.spot) == 1))
 }
 
 // Returns the terrain closest to `mine` that suits every holder. If none does, a strip wouldn't

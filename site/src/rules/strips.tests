@@ -136,7 +136,7 @@ test "a ring leaves a forbidden contact only within two cells of a sea cliff" (s
   }
 }
 
-test "a sea cliff and its water stay as painted, unless a lock beside them pushes a strip there" (
+test "a sea cliff and its water stay as painted, unless a lock pushes a strip onto either" (
   seed: u64,
 ) {
   painted = random_grid(seed, locks: Int(seed % 5))
@@ -144,11 +144,24 @@ test "a sea cliff and its water stay as painted, unless a lock beside them pushe
   for ring in rings() {
     ground = lay(painted, ring.rules)
     sea = spots_touching(painted, ring.shortcut.low, ring.shortcut.high)
-    for spot in (sea + ring.sea_cliffs(painted)).filter(it => ground.at(it) != painted.at(it)) {
+    shore = sea + ring.sea_cliffs(painted)
+    pushed = shore.filter(spot => {
       beside = locks.filter(it => are_within(1, it, spot)).map(it => painted.at(it).terrain)
-      expect beside.any(it => not ring.rules.may_touch(it, painted.at(spot).terrain))
+      beside.any(it => not ring.rules.may_touch(it, painted.at(spot).terrain))
+    })
+
+    for spot in shore.filter(it => ground.at(it) != painted.at(it) and not pushed.has(it)) {
+      across = pushed.filter(it => painted.at(it).terrain != painted.at(spot).terrain)
+      expect across.any(it => are_within(1, it, spot))
     }
   }
+}
+
+test "a lock leaves a sea cliff alone, unless it needs a strip there" {
+  expect laid("wwwcCc", pairs: "ws sg gc wc") == "wwwcCc"
+  expect laid("wWwccc", pairs: "ws sg gc wc") == "wWwccc"
+  expect laid("Gwwccc", pairs: "ws sg gc wc") == "Gswccc"
+  expect laid("gGwccc", pairs: "ws sg gc wc") == "gGsgcc"
 }
 
 test "without locks, every strip is one that the rules name for the terrain under it" (seed: u64) {

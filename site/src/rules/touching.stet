@@ -4,6 +4,11 @@ import ./terrain { Terrain }
 // Two different terrains.
 pub data Pair { low: Terrain, high: Terrain } where low.is_below(high)
 
+// Returns none if `mine` isn't one of the two.
+pub fn Pair.partner_of(self, mine: Terrain) -> Terrain? {
+  if mine == @low { @high } else if mine == @high { @low } else { none }
+}
+
 pub const all_pairs: List<Pair> = [
   Pair { low: :water, high: :sand },
   Pair { low: :sand, high: :grass },
@@ -30,6 +35,43 @@ pub fn Rules.set(edit self, pair: Pair, may_touch: Bool) {
   if may_touch { @pairs.add(pair) } else { _ = @pairs.swap_remove(pair) }
 }
 
+// If each terrain may touch just two others, the rules form a ring, and a strip could go either way
+// around it. Strips that go different ways don't fit together, so one pair is a shortcut, which may
+// be painted but which no strip takes. It's water and the higher terrain that water may touch, so
+// that no strip is a moat. Returns none unless the rules form a ring.
+pub fn Rules.shortcut(self) -> Pair? {
+  is_ring = Terrain.all.all(a => Terrain.all.count(b => a != b and @may_touch(a, b)) == 2)
+  if not is_ring { return none }
+  Pair { low: :water, high: if @may_touch(:water, :cliff) { :cliff } else { :grass } }
+}
+
+// Returns the rules that strips follow. Without its shortcut, a ring is a chain.
+pub fn Rules.for_strips(self) -> Rules {
+  // Only a shortcut is left out.
+  claim every a: Terrain {
+    every b: Terrain {
+      result.may_touch(a, b) == (@may_touch(a, b) and @shortcut()?.partner_of(a) != b)
+    }
+  }
+
+  // Without it, strips can still join any two terrains.
+  claim if @shortcut() is not none {
+    every from: Terrain {
+      every to: Terrain {
+        any a: Terrain {
+          any b: Terrain {
+            result.may_touch(from, a) and result.may_touch(a, b) and result.may_touch(b, to)
+          }
+        }
+      }
+    }
+  }
+
+  var links = copy self
+  if @shortcut() is some(pair) { links.set(pair, false) }
+  links
+}
+
 // Returns the fewest terrains that lead from one to the other, which is no terrains if the two may
 // touch. Returns none if nothing joins them.
 pub fn Rules.between(self, from: Terrain, to: Terrain) -> List<Terrain>? {
@@ -47,15 +89,23 @@ pub fn Rules.between(self, from: Terrain, to: Terrain) -> List<Terrain>? {
   }
 
   if @may_touch(from, to) { return [] }
-  firsts = Terrain.all.filter(it => @may_touch(from, it))
-  lasts = Terrain.all.filter(it => @may_touch(it, to))
+  links = @for_strips()
+  firsts = Terrain.all.filter(it => links.may_touch(from, it))
+  lasts = Terrain.all.filter(it => links.may_touch(it, to))
   if firsts.first_where(it => lasts.has(it)) is some(only) { return [only] }
 
   // With four terrains, no more than two can lie between.
   for first in firsts {
-    if lasts.first_where(it => @may_touch(first, it)) is some(last) { return [first, last] }
+    if lasts.first_where(it => links.may_touch(first, it)) is some(last) { return [first, last] }
   }
 
+  prove every a: Terrain {
+    every b: Terrain {
+      not (links.may_touch(from, a) and links.may_touch(a, b) and links.may_touch(b, to))
+    }
+  }
+
+  prove @shortcut() is none
   none
 }
 
@@ -63,7 +113,7 @@ pub fn Rules.between(self, from: Terrain, to: Terrain) -> List<Terrain>? {
 // one. But if the rules link all four in a chain, strips that are two deep only fit together when
 // they're all pushed the same way along it.
 pub fn Rules.gives_way(self, mine: Terrain, other: Terrain) -> Bool {
-  order = @chain() else return other.is_below(mine)
+  order = @for_strips().chain() else return other.is_below(mine)
   order.first_where(it => it == mine or it == other) != mine
 }
 

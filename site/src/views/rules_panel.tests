@@ -42,3 +42,11 @@ test "with sea cliffs allowed, a desert is told of a strip of grass, and gets on
   expect drawn_rows(tab) == "sssgcc sssgcc sssgcc"
   expect tab.count(css(".alert")) == 0
 }
+
+test "where a beach runs into a sea cliff, the two cells are outlined and counted" {
+  tab = open_map("{"wwwggg ".repeat(6)}{"wwwccc ".repeat(6)}".trim())
+  tab.click("Rules")
+  tab.click("Water and cliff")
+  expect tab.texts(css(".alert"))[0].starts_with("2 cells, outlined in orange")
+  expect tab.attribute(css(".clashes"), "d") == "M3 5h1M3 5v1M4 5v1M3 7h1M3 6v1M4 6v1"
+}
