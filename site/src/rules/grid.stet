@@ -69,13 +69,39 @@ pub fn Grid.nearest(self, spot: Spot) -> Spot {
   Spot { x: spot.x.clamp(0, @width - 1), y: spot.y.clamp(0, @height - 1) }
 }
 
-// Returns the terrain of a neighbor. The ground is taken to go on past the map's border, so that
-// the border doesn't look like a shore.
+// The terrain at a position, as the claims read it. The ground is taken to go on past the map's
+// border, so that the border doesn't look like a shore.
+pub spec fn Grid.terrain_at(self, x: Int, y: Int) -> Terrain {
+  opaque
+
+  @cells[max(0, min(y, @height - 1)) * @width + max(0, min(x, @width - 1))].terrain
+}
+
+// The terrains around a position, clockwise from the one above it. It doesn't use Direction, so
+// that a slip in that table can't hide in the claims too.
+pub spec fn Grid.around(self, x: Int, y: Int) -> [Terrain; 8] {
+  [
+    @terrain_at(x, y - 1),
+    @terrain_at(x + 1, y - 1),
+    @terrain_at(x + 1, y),
+    @terrain_at(x + 1, y + 1),
+    @terrain_at(x, y + 1),
+    @terrain_at(x - 1, y + 1),
+    @terrain_at(x - 1, y),
+    @terrain_at(x - 1, y - 1),
+  ]
+}
+
+// Returns the terrain of a neighbor.
 pub fn Grid.beside(self, spot: Spot, toward: Direction) -> Terrain {
+  claim result == @terrain_at(spot.x + toward.dx, spot.y + toward.dy)
+
   @at(@nearest(spot.step(toward))).terrain
 }
 
 pub fn Grid.neighbors(self, spot: Spot) -> [Terrain; 8] {
+  claim result == @around(spot.x, spot.y)
+
   var found = [Terrain.water; 8]
   for toward in Direction.all { found[Int(toward)] = @beside(spot, toward) }
   found

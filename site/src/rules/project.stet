@@ -18,6 +18,13 @@ pub fn Project.new(painted: Grid) -> Project {
 
 pub fn Project.layout(self) -> Layout {
   claim result.tiles.size == @painted.cells.size
+  claim result.ground.width == @painted.width and result.ground.height == @painted.height
+
+  // Each cell's piece fits its eight neighbors, on the ground that's shown.
+  claim every i, cell in result.ground.cells {
+    (x, y) = (i % result.ground.width, i / result.ground.width)
+    result.tiles[i].piece().fits(cell.terrain, result.ground.around(x, y))
+  }
 
   // A locked cell ends up with a piece of the terrain that was painted there.
   claim every i, cell in @painted.cells {

@@ -21,6 +21,10 @@ pub fn Tile.piece(self) -> Piece {
 pub fn choose(ground: Grid, available: Tileset, seed: u32) -> List<Tile> {
   claim result.size == ground.cells.size
   claim every i, tile in result {
+    tile.piece().fits(ground.cells[i].terrain, ground.around(i % ground.width, i / ground.width))
+  }
+
+  claim every i, tile in result {
     wanted = piece_for(ground, ground.spot_of(i), seed)
     tile == if available.has(wanted) { Tile.drawn(wanted) } else { Tile.missing(wanted) }
   }
@@ -32,6 +36,8 @@ pub fn choose(ground: Grid, available: Tileset, seed: u32) -> List<Tile> {
 }
 
 fn piece_for(ground: Grid, spot: Spot, seed: u32) -> Piece {
+  claim result.fits(ground.at(spot).terrain, ground.around(spot.x, spot.y))
+
   shape = Piece.fitting(ground.at(spot).terrain, ground.neighbors(spot))
   if shape.is_center() {
     Piece { ..shape, look: look_odds[noise.below(look_odds.size, spot.x, spot.y, seed)] }
