@@ -25,8 +25,12 @@ pub fn list(tiles: [Tile]) -> List<Want> {
 
   claim result.sum(want => want.count) == tiles.count(tile => tile is :missing(_))
 
-  // The most wanted piece comes first.
+  // The most wanted piece comes first, and then the one with the lower number.
   claim every i in 1..result.size { result[i - 1].count >= result[i].count }
+  claim every i in 1..result.size {
+    (a, b) = (result[i - 1], result[i])
+    if a.count == b.count { sheet.number_of(a.piece) <= sheet.number_of(b.piece) }
+  }
 
   var counts = Map<Piece, Int>()
   for i, tile in tiles {

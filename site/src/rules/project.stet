@@ -2,6 +2,7 @@
 import ./grid { Grid, Mark, Spot }
 import ./missing { Want }
 import ./piece { Piece }
+import ./sheet
 import ./strips
 import ./tileset { Tileset }
 import ./tiling { Tile }
@@ -34,7 +35,30 @@ pub fn Project.layout(self) -> Layout {
   // No cell shows a piece that hasn't been drawn, and the artist isn't asked for one that has.
   claim every tile in result.tiles { (tile is :drawn(_)) == @tileset.has(tile.piece()) }
   claim every want in result.wants { not @tileset.has(want.piece) }
+
+  // Each missing piece has one row, with the number of cells that want it. There are no other rows.
+  claim every tile in result.tiles {
+    if tile is :missing(wanted) {
+      any want in result.wants { want.piece == wanted }
+    }
+  }
+
+  claim every want in result.wants {
+    want.count > 0 and want.count == result.tiles.count(tile => tile == :missing(want.piece))
+  }
+
+  claim every i, a in result.wants {
+    every j, b in result.wants { i == j or a.piece != b.piece }
+  }
+
   claim result.missing_count() == result.tiles.count(tile => tile is :missing(_))
+
+  // The most wanted piece comes first, and then the one with the lower number.
+  claim every i in 1..result.wants.size { result.wants[i - 1].count >= result.wants[i].count }
+  claim every i in 1..result.wants.size {
+    (a, b) = (result.wants[i - 1], result.wants[i])
+    if a.count == b.count { sheet.number_of(a.piece) <= sheet.number_of(b.piece) }
+  }
 
   ground = strips.lay(@painted, @rules)
   tiles = tiling.choose(ground, @tileset, @seed)

@@ -3,7 +3,6 @@ import ./grid { Cell }
 import ./helpers { grid_of, numbered_rules, piece_of, random_grid, rules_of }
 import ./names
 import ./sample
-import ./sheet
 
 fn wants_of(project: Project) -> List<Text> {
   project.layout().wants.map(it => "{it.count} {names.of_shape(it.piece)}")
