@@ -10,6 +10,11 @@ pub type Side = Int where 1 <= it <= max_side
 // A place on the map, counted from 0 at the top left.
 pub data Spot { x: Int, y: Int }
 
+// How many cells apart two spots are. Those that touch, at a side or a corner, are 1 apart.
+pub spec fn distance(a: Spot, b: Spot) -> Int {
+  max(max(a.x - b.x, b.x - a.x), max(a.y - b.y, b.y - a.y))
+}
+
 // The eight neighbors of a cell, clockwise from the top.
 pub table Direction | dx: Int | dy: Int | initials: Str {
   north             | 0       | -1      | "N"
@@ -46,7 +51,19 @@ pub fn Grid.has(self, spot: Spot) -> Bool { 0 <= spot.x < @width and 0 <= spot.y
 
 pub fn Grid.spot_of(self, index: Size) -> Spot { Spot { x: index % @width, y: index / @width } }
 
-pub fn Grid.spots(self) -> List<Spot> { List.filled_by(@cells.size, i => @spot_of(i)) }
+pub fn Grid.spots(self) -> List<Spot> {
+  claim every spot: Spot { result.has(spot) == @has(spot) }
+  claim every j in 0..result.size {
+    every i in 0..j { result[i] != result[j] }
+  }
+
+  all = List.filled_by(@cells.size, i => @spot_of(i))
+  prove every spot: Spot {
+    if @has(spot) { all[@index_of(spot)] == spot }
+  }
+
+  all
+}
 
 pub fn Grid.index_of(self, spot: Spot) -> Size {
   require @has(spot)
@@ -57,6 +74,7 @@ pub fn Grid.index_of(self, spot: Spot) -> Size {
 
 pub fn Grid.at(self, spot: Spot) -> Cell {
   require @has(spot)
+  claim result == @cell(spot)
 
   @cells[@index_of(spot)]
 }
@@ -69,12 +87,18 @@ pub fn Grid.nearest(self, spot: Spot) -> Spot {
   Spot { x: spot.x.clamp(0, @width - 1), y: spot.y.clamp(0, @height - 1) }
 }
 
-// The terrain at a position, as the claims read it. The ground is taken to go on past the map's
-// border, so that the border doesn't look like a shore.
-pub spec fn Grid.terrain_at(self, x: Int, y: Int) -> Terrain {
+// The cell at a spot, as the claims read it. None of them relies on what it gives off the map.
+pub spec fn Grid.cell(self, spot: Spot) -> Cell {
   opaque
 
-  @cells[max(0, min(y, @height - 1)) * @width + max(0, min(x, @width - 1))].terrain
+  if @has(spot) { @cells[spot.y * @width + spot.x] } else { Cell { terrain: :water } }
+}
+
+pub spec fn Grid.terrain(self, spot: Spot) -> Terrain { @cell(spot).terrain }
+
+// The ground is taken to go on past the map's border, so that the border doesn't look like a shore.
+pub spec fn Grid.terrain_at(self, x: Int, y: Int) -> Terrain {
+  @terrain(Spot { x: max(0, min(x, @width - 1)), y: max(0, min(y, @height - 1)) })
 }
 
 // The terrains around a position, clockwise from the one above it. It doesn't use Direction, so

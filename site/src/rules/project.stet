@@ -60,6 +60,16 @@ pub fn Project.layout(self) -> Layout {
     if a.count == b.count { sheet.number_of(a.piece) <= sheet.number_of(b.piece) }
   }
 
+  // The orange cells are just those that touch a terrain that they may not, and each is counted
+  // once.
+  claim every spot: Spot {
+    result.clashes.has(spot) == strips.has_forbidden_contact(result.ground, @rules, spot)
+  }
+
+  claim every j in 0..result.clashes.size {
+    every i in 0..j { result.clashes[i] != result.clashes[j] }
+  }
+
   ground = strips.lay(@painted, @rules)
   tiles = tiling.choose(ground, @tileset, @seed)
   clashes = ground.spots().filter(spot => strips.is_clashing(ground, @rules, spot))

@@ -6,7 +6,7 @@
 // which it visits the cells makes no difference.
 //
 // A ring of rules gets the strips of its chain, apart from where its shortcut is painted.
-import ./grid { Direction, Grid, Spot }
+import ./grid { Direction, Grid, Spot, distance }
 import ./terrain { Terrain }
 import ./touching { Pair, Rules }
 
@@ -118,7 +118,17 @@ fn suits(mine: Terrain, holders: [Holder], relations: Relations) -> Bool {
 
 // Whether a cell touches a terrain that it may not, as it can where locks leave no room for a
 // strip.
+pub spec fn has_forbidden_contact(ground: Grid, rules: Rules, spot: Spot) -> Bool {
+  ground.has(spot) and any other: Spot {
+    ground.has(other)
+      and distance(spot, other) == 1
+      and not rules.may_touch(ground.terrain(spot), ground.terrain(other))
+  }
+}
+
 pub fn is_clashing(ground: Grid, rules: Rules, spot: Spot) -> Bool {
+  claim result == has_forbidden_contact(ground, rules, spot)
+
   mine = ground.at(spot).terrain
   Direction.all.any(toward => not rules.may_touch(mine, ground.beside(spot, toward)))
 }

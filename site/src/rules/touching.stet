@@ -27,6 +27,11 @@ pub fn Rules.usual() -> Rules {
 }
 
 pub fn Rules.may_touch(self, a: Terrain, b: Terrain) -> Bool {
+  claim result
+    == (a == b or any pair in @pairs {
+      (pair.low, pair.high) == (a, b) or (pair.low, pair.high) == (b, a)
+    })
+
   if a == b { return true }
   @pairs.has(if a.is_below(b) { Pair { low: a, high: b } } else { Pair { low: b, high: a } })
 }
