@@ -1,6 +1,8 @@
 // Which terrains may touch, and what has to lie between those that may not.
 import ./terrain { Terrain }
 
+part touching_specs
+
 // Two different terrains.
 pub data Pair { low: Terrain, high: Terrain } where low.is_below(high)
 
@@ -45,6 +47,9 @@ pub fn Rules.set(edit self, pair: Pair, may_touch: Bool) {
 // be painted but which no strip takes. It's water and the higher terrain that water may touch, so
 // that no strip is a moat. Returns none unless the rules form a ring.
 pub fn Rules.shortcut(self) -> Pair? {
+  claim result?.high == @sea_cliff()
+  claim if result is some(pair) { pair.low == :water }
+
   is_ring = Terrain.all.all(a => Terrain.all.count(b => a != b and @may_touch(a, b)) == 2)
   if not is_ring { return none }
   Pair { low: :water, high: if @may_touch(:water, :cliff) { :cliff } else { :grass } }
@@ -93,15 +98,30 @@ pub fn Rules.between(self, from: Terrain, to: Terrain) -> List<Terrain>? {
     }
   }
 
+  // It's found whenever there is one, and is as short as it can be.
+  claim (result is not none) == @links(from, to)
+  claim (result?.size else 0) == if @may_touch(from, to) { 0 } else { @gap(from, to) }
+
+  proof touching_is_linked(self, from, to)
   if @may_touch(from, to) { return [] }
   links = @for_strips()
   firsts = Terrain.all.filter(it => links.may_touch(from, it))
   lasts = Terrain.all.filter(it => links.may_touch(it, to))
-  if firsts.first_where(it => lasts.has(it)) is some(only) { return [only] }
+  if firsts.first_where(it => lasts.has(it)) is some(only) {
+    prove @may_link(from, from) and @may_link(from, only) and @may_link(only, to)
+    prove @links(from, to) and @gap(from, to) == 1
+    return [only]
+  }
+
+  prove every a: Terrain { not (@may_link(from, a) and @may_link(a, to)) }
+  prove @gap(from, to) == if @links(from, to) { 2 } else { 0 }
 
   // With four terrains, no more than two can lie between.
   for first in firsts {
-    if lasts.first_where(it => links.may_touch(first, it)) is some(last) { return [first, last] }
+    if lasts.first_where(it => links.may_touch(first, it)) is some(last) {
+      prove @may_link(from, first) and @may_link(first, last) and @may_link(last, to)
+      return [first, last]
+    }
   }
 
   prove every a: Terrain {
@@ -118,12 +138,25 @@ pub fn Rules.between(self, from: Terrain, to: Terrain) -> List<Terrain>? {
 // one. But if the rules link all four in a chain, strips that are two deep only fit together when
 // they're all pushed the same way along it.
 pub fn Rules.gives_way(self, mine: Terrain, other: Terrain) -> Bool {
+  claim result == (@rank(other) < @rank(mine))
+
+  proof strips_are_alike(self, @for_strips())
   order = @for_strips().chain() else return other.is_below(mine)
+  prove every it: Terrain { order[@rank(it)] == it } by {
+    gaps_in_a_chain(self, it, order[@rank(it)])
+  }
+
   order.first_where(it => it == mine or it == other) != mine
 }
 
 // Returns all four terrains in order from the lower end, if each touches only the next.
 fn Rules.chain(self) -> List<Terrain>? {
+  proved require @sea_cliff() is none
+  claim (result is none) == (@chain_start() is none)
+  claim if result is some(order) {
+    order.size == 4 and every i in 0..4 { @rank(order[i]) == i }
+  }
+
   for pair in all_pairs {
     if @between(pair.low, pair.high) is some([first, last]) {
       return [pair.low, first, last, pair.high]
