@@ -133,6 +133,14 @@ pub fn Grid.neighbors(self, spot: Spot) -> [Terrain; 8] {
 
 // Returns the grid with a new terrain for each cell that isn't locked.
 pub fn Grid.with_unlocked(self, terrain_at: fn(Spot) -> Terrain) -> Grid {
+  claim result.width == @width and result.height == @height
+  claim every spot: Spot {
+    if @has(spot) {
+      result.cell(spot)
+        == if @cell(spot).is_locked { @cell(spot) } else { Cell { terrain: terrain_at(spot) } }
+    }
+  }
+
   cells = List.filled_by(@cells.size, i => {
     if @cells[i].is_locked { @cells[i] } else { Cell { terrain: terrain_at(@spot_of(i)) } }
   })

@@ -10,6 +10,8 @@ import ./grid { Direction, Grid, Spot, distance }
 import ./terrain { Terrain }
 import ./touching { Pair, Rules }
 
+part strips_specs
+
 const deepest_strip = 2
 
 // A cell that holds its ground, and how many steps away it is.
@@ -19,7 +21,20 @@ data Holder { spot: Spot, terrain: Terrain, distance: Int }
 // are near each other, so they're worked out in advance. `gap` is how many cells of strip go
 // between the two, and is 0 if nothing joins them.
 data Relation { is_joined: Bool, gap: Int, gives_way: Bool }
-type Relations { rows: List<List<Relation>>, shortcut: Pair? }
+
+type Relations { rows: List<List<Relation>>, shortcut: Pair?, rules: ProofOnly<Rules> }
+  claim every mine: Terrain {
+    every other: Terrain {
+      @rows.get(Int(mine)) is some(row)
+        and row.get(Int(other)) is some(relation)
+        and relation.follows(@rules, mine, other)
+    }
+  }
+  claim every mine: Terrain {
+    every other: Terrain {
+      (@shortcut?.partner_of(mine) == other) == @rules.is_shortcut(mine, other)
+    }
+  }
 
 type Pass = around_locks | everywhere
 
@@ -37,14 +52,21 @@ pub fn lay(painted: Grid, rules: Rules) -> Grid {
 }
 
 fn Relations.new(rules: Rules) -> Relations {
+  claim identical(result.rules, rules)
+
   links = rules.for_strips()
+  proof touching.strips_are_alike(rules, links)
   Relations {
     rows: Terrain.all.map(mine => Terrain.all.map(other => Relation(links, mine, other))),
     shortcut: rules.shortcut(),
+    rules: proof_only(rules),
   }
 }
 
 fn Relation.new(rules: Rules, mine: Terrain, other: Terrain) -> Relation {
+  proved require rules.sea_cliff() is none
+  claim result.follows(rules, mine, other)
+
   between = rules.between(mine, other)
   Relation {
     is_joined: between is not none,
@@ -53,25 +75,73 @@ fn Relation.new(rules: Rules, mine: Terrain, other: Terrain) -> Relation {
   }
 }
 
-fn Relations.get(self, mine: Terrain, other: Terrain) -> Relation { @rows[Int(mine)][Int(other)] }
+fn Relations.get(self, mine: Terrain, other: Terrain) -> Relation {
+  claim result.follows(@rules, mine, other)
+
+  @rows[Int(mine)][Int(other)]
+}
 
 fn run_pass(ground: Grid, relations: Relations, pass: Pass) -> Grid {
-  ground.with_unlocked(spot => {
-    mine = ground.at(spot).terrain
-    var holders = holders_near(ground, spot, relations, pass)
-    if relations.shortcut?.partner_of(mine) is some(partner) {
-      spare_shortcut(edit holders, ground, spot, partner)
-    }
+  claim is_pass(ground, result, relations.rules, pass)
 
-    best_fit(mine, holders, relations)
-  })
+  ground.with_unlocked(spot => terrain_for(ground, spot, relations, pass))
+}
+
+fn terrain_for(ground: Grid, spot: Spot, relations: Relations, pass: Pass) -> Terrain {
+  claim is_best_fit(ground, relations.rules, pass, spot, result)
+
+  mine = ground.at(spot).terrain
+  var holders = holders_near(ground, spot, relations, pass)
+  if relations.shortcut?.partner_of(mine) is some(partner) {
+    spare_shortcut(edit holders, ground, spot, partner)
+  }
+
+  prove every holder in holders {
+    holder.describes(ground, spot) and holds(ground, relations.rules, pass, spot, holder.spot)
+  }
+
+  prove every there: Spot {
+    if holds(ground, relations.rules, pass, spot, there) {
+      any holder in holders { holder.spot == there }
+    }
+  }
+
+  prove every it: Terrain {
+    suits_all(it, holders, relations.rules)
+      == suits_holders(ground, relations.rules, pass, spot, it)
+  }
+
+  best_fit(mine, holders, relations)
 }
 
 fn holders_near(ground: Grid, spot: Spot, relations: Relations, pass: Pass) -> List<Holder> {
+  claim every holder in result {
+    holder.describes(ground, spot) and is_firm(ground, relations.rules, pass, spot, holder.spot)
+  }
+
+  claim every there: Spot {
+    if is_firm(ground, relations.rules, pass, spot, there) {
+      any holder in result { holder.spot == there }
+    }
+  }
+
   mine = ground.at(spot).terrain
   var holders = List<Holder>()
   for y in max(spot.y - deepest_strip, 0)..min(spot.y + deepest_strip + 1, ground.height) {
+    invariant every seen: Spot {
+      if seen.y < y and is_firm(ground, relations.rules, pass, spot, seen) {
+        any holder in holders { holder.spot == seen }
+      }
+    }
+
     for x in max(spot.x - deepest_strip, 0)..min(spot.x + deepest_strip + 1, ground.width) {
+      invariant every seen: Spot {
+        if (seen.y < y or (seen.y == y and seen.x < x))
+            and is_firm(ground, relations.rules, pass, spot, seen) {
+          any holder in holders { holder.spot == seen }
+        }
+      }
+
       there = Spot { x, y }
       other = ground.at(there)
       if other.is_locked or (pass == :everywhere and relations.get(mine, other.terrain).gives_way) {
@@ -84,11 +154,26 @@ fn holders_near(ground: Grid, spot: Spot, relations: Relations, pass: Pass) -> L
 }
 
 // A diagonal counts as one step.
-fn steps(from: Spot, to: Spot) -> Int { max((to.x - from.x).abs(), (to.y - from.y).abs()) }
+fn steps(from: Spot, to: Spot) -> Int {
+  claim result == distance(from, to)
+
+  max((to.x - from.x).abs(), (to.y - from.y).abs())
+}
 
 // Drops the holders whose demands would put a strip between a cell and `partner`, which is the
 // terrain at the other end of a ring's shortcut.
 fn spare_shortcut(edit holders: List<Holder>, ground: Grid, spot: Spot, partner: Terrain) {
+  proved require every holder in holders { holder.describes(ground, spot) }
+  proved require every holder in holders {
+    holder.terrain != ground.terrain(spot) or ground.cell(holder.spot).is_locked
+  }
+
+  proved require partner != ground.terrain(spot)
+  claim every holder in holders { (old holders).has(holder) }
+  claim every holder in old holders {
+    holders.has(holder) == not is_spared(ground, spot, partner, holder.spot)
+  }
+
   mine = ground.at(spot).terrain
   if holders.all(it => it.terrain == mine) { return }  // Most cells have nothing to drop.
 
@@ -99,13 +184,31 @@ fn spare_shortcut(edit holders: List<Holder>, ground: Grid, spot: Spot, partner:
   }
 
   // From two cells away, the partner only needs room for strips if a third terrain lies between.
-  thirds = Direction.all.filter(it => ground.beside(spot, it) != mine).map(it => spot.step(it))
-  holders.retain(it => it.terrain != partner or thirds.any(third => steps(third, it.spot) == 1))
+  holders.retain(it => it.terrain != partner or is_third_between(ground, spot, it.spot))
+}
+
+fn is_third_between(ground: Grid, spot: Spot, there: Spot) -> Bool {
+  claim if ground.has(there) and distance(spot, there) > 1 {
+    result == has_third_between(ground, spot, there)
+  }
+
+  mine = ground.at(spot).terrain
+  Direction.all.any(it => steps(spot.step(it), there) == 1 and ground.beside(spot, it) != mine)
 }
 
 // Returns the terrain closest to `mine` that suits every holder. If none does, a strip wouldn't
 // help, and the cell stays as it is.
 fn best_fit(mine: Terrain, holders: [Holder], relations: Relations) -> Terrain {
+  spec rules = relations.rules
+  claim if suits_all(mine, holders, rules) { result == mine }
+  claim result == mine or (rules.links(mine, result) and suits_all(result, holders, rules))
+  claim every it: Terrain {
+    if rules.links(mine, it) and suits_all(it, holders, rules) {
+      suits_all(result, holders, rules)
+        and (result == mine or rules.gap(mine, result) <= rules.gap(mine, it))
+    }
+  }
+
   if suits(mine, holders, relations) { return mine }
   joined = Terrain.all.filter(it => relations.get(mine, it).is_joined)
   fitting = joined.filter(it => suits(it, holders, relations))
@@ -113,6 +216,8 @@ fn best_fit(mine: Terrain, holders: [Holder], relations: Relations) -> Terrain {
 }
 
 fn suits(mine: Terrain, holders: [Holder], relations: Relations) -> Bool {
+  claim result == suits_all(mine, holders, relations.rules)
+
   holders.all(holder => relations.get(mine, holder.terrain).gap < holder.distance)
 }
 
