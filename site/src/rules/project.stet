@@ -4,6 +4,7 @@ import ./missing { Want }
 import ./piece { Piece }
 import ./sheet
 import ./strips
+import ./terrain { Terrain }
 import ./tileset { Tileset }
 import ./tiling { Tile }
 import ./touching { Rules }
@@ -70,6 +71,9 @@ pub fn Project.layout(self) -> Layout {
     every i in 0..j { result.clashes[i] != result.clashes[j] }
   }
 
+  // Strips are laid wherever they're needed and there's room.
+  claim every spot: Spot { strips.is_mended(@painted, result.ground, @rules, spot) }
+
   ground = strips.lay(@painted, @rules)
   tiles = tiling.choose(ground, @tileset, @seed)
   clashes = ground.spots().filter(spot => strips.is_clashing(ground, @rules, spot))
@@ -80,6 +84,32 @@ pub fn Layout.missing_count(self) -> Int { @wants.sum(want => want.count) }
 
 pub fn Layout.spots_wanting(self, wanted: Piece) -> List<Spot> {
   @ground.spots().filter(spot => @tiles[@ground.index_of(spot)].piece() == wanted)
+}
+
+// If each terrain may touch the next one up, as it may at first, then allowing more pairs can't
+// turn a cell orange on a map that has no locks, and no water painted against cliff.
+pub proof fn plain_map_has_no_orange(project: Project) {
+  require project.rules.may_touch(:water, :sand)
+    and project.rules.may_touch(:sand, :grass)
+    and project.rules.may_touch(:grass, :cliff)
+  require every spot: Spot {
+    if project.painted.has(spot) {
+      not project.painted.cell(spot).is_locked
+        and not (project.painted.terrain(spot) == :cliff
+          and strips.touches(project.painted, spot, :water))
+    }
+  }
+
+  claim if project.layout() returns shown { shown.clashes.is_empty() }
+
+  prove every a: Terrain {
+    every b: Terrain { project.rules.links(a, b) }
+  }
+
+  prove every spot: Spot { strips.has_room(project.painted, project.rules, spot) }
+  prove if project.layout() returns shown {
+    shown.clashes.is_empty() or not shown.clashes.has(shown.clashes[0])
+  }
 }
 
 // Two strokes give the same tiles in either order, unless they disagree about a cell, in which case

@@ -10,7 +10,7 @@ import ./grid { Direction, Grid, Spot, distance }
 import ./terrain { Terrain }
 import ./touching { Pair, Rules }
 
-part strips_specs
+part strips_specs, strips_proofs
 
 const deepest_strip = 2
 
@@ -47,8 +47,65 @@ pub fn lay(painted: Grid, rules: Rules) -> Grid {
     if cell.is_locked { result.cells[i] == cell } else { not result.cells[i].is_locked }
   }
 
+  claim every spot: Spot { is_mended(painted, result, rules, spot) }
+
   relations = Relations(rules)
-  run_pass(run_pass(painted, relations, :around_locks), relations, :everywhere)
+  halfway = run_pass(painted, relations, :around_locks)
+  ground = run_pass(halfway, relations, :everywhere)
+
+  spec laying = Laying { painted, halfway, ground, rules }
+  prove every spot: Spot { is_mended(painted, ground, rules, spot) } by { mends(laying, spot) }
+  ground
+}
+
+// A cell is left touching a terrain that it may not only if nothing links the two, or if there's a
+// painted sea cliff, or two locks that leave no room, within two cells.
+pub spec fn is_mended(painted: Grid, ground: Grid, rules: Rules, spot: Spot) -> Bool {
+  opaque
+
+  if not painted.has(spot) or not has_room(painted, rules, spot) { return true }
+  every other: Spot {
+    (mine, theirs) = (ground.terrain(spot), ground.terrain(other))
+    if painted.has(other) and distance(spot, other) == 1 {
+      rules.may_touch(mine, theirs) or not rules.links(mine, theirs)
+    }
+  }
+}
+
+pub spec fn has_room(painted: Grid, rules: Rules, spot: Spot) -> Bool {
+  opaque
+
+  (every there: Spot {
+    if distance(spot, there) <= 2 { not is_sea_cliff(painted, rules, there) }
+  })
+    and every a: Spot {
+      every b: Spot {
+        if distance(spot, a) <= 2 and distance(spot, b) <= 2 {
+          not are_cramped_locks(painted, rules, a, b)
+        }
+      }
+    }
+}
+
+pub spec fn is_sea_cliff(painted: Grid, rules: Rules, spot: Spot) -> Bool {
+  opaque
+
+  painted.has(spot)
+    and rules.sea_cliff() == painted.terrain(spot)
+    and touches(painted, spot, :water)
+}
+
+// Whether two locked cells are too close for the strips that belong between them.
+pub spec fn are_cramped_locks(painted: Grid, rules: Rules, a: Spot, b: Spot) -> Bool {
+  opaque
+
+  (first, second) = (painted.cell(a), painted.cell(b))
+  painted.has(a)
+    and painted.has(b)
+    and first.is_locked
+    and second.is_locked
+    and (distance(a, b) > 1 or not rules.may_touch(first.terrain, second.terrain))
+    and distance(a, b) <= rules.gap(first.terrain, second.terrain)
 }
 
 fn Relations.new(rules: Rules) -> Relations {

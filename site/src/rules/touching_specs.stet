@@ -68,12 +68,14 @@ pub spec fn Rules.rank(self, terrain: Terrain) -> Int {
 
 // A shortcut joins the two ends of a ring's chain.
 pub proof fn shortcut_joins_ends(rules: Rules, a: Terrain, b: Terrain) {
-  claim if rules.is_shortcut(a, b) {
-    rules.chain_start() is not none and rules.gap(a, b) == 2 and rules.may_touch(a, b)
-  }
-
-  claim if rules.is_shortcut(a, b) and rules.rank(a) == 3 { rules.sea_cliff() == a and b == :water }
+  claim rules.is_shortcut(a, b) == (rules.sea_cliff() is not none and rules.gap(a, b) == 2)
   claim rules.is_shortcut(a, b) == rules.is_shortcut(b, a)
+}
+
+pub proof fn ring_starts_at_water(rules: Rules) {
+  claim if rules.sea_cliff() is some(top) {
+    rules.chain_start() == :water and rules.rank(:water) == 0 and rules.rank(top) == 3
+  }
 }
 
 pub proof fn gap_is_mutual(rules: Rules, a: Terrain, b: Terrain) {
@@ -92,6 +94,34 @@ pub proof fn gaps_in_a_chain(rules: Rules, a: Terrain, b: Terrain) {
   claim (rules.rank(a) == rules.rank(b)) == (a == b)
   claim rules.gap(a, b)
     == max(max(rules.rank(a) - rules.rank(b), rules.rank(b) - rules.rank(a)) - 1, 0)
+}
+
+pub proof fn ranks_are_filled(rules: Rules) {
+  require rules.chain_start() is not none
+  claim every place in 0..4 {
+    any it: Terrain { rules.rank(it) == place }
+  }
+
+  prove every a: Terrain {
+    every b: Terrain { a == b or rules.rank(a) != rules.rank(b) }
+  } by {
+    gaps_in_a_chain(rules, a, b)
+  }
+
+  prove every place in 0..4 {
+    rules.rank(:water) == place
+      or rules.rank(:sand) == place
+      or rules.rank(:grass) == place
+      or rules.rank(:cliff) == place
+  }
+}
+
+pub proof fn one_link_is_enough(rules: Rules, a: Terrain, b: Terrain) {
+  require rules.chain_start() is none and rules.gap(a, b) > 0
+  claim rules.gap(a, b) == 1
+  claim any link: Terrain {
+    rules.links(a, link) and rules.gap(a, link) == 0 and rules.gap(link, b) == 0
+  }
 }
 
 // Without a chain, a terrain that can lie between two others needs no gap from any.

@@ -1,0 +1,591 @@
+// Why two passes leave no forbidden contact.
+//
+// Without a chain, a strip may touch any terrain that it's linked to, so one never causes trouble.
+// In a chain, think of a cell's rank as its level. No contact is forbidden if the level changes by
+// at most 1 from cell to cell. The first pass brings each cell within reach of the locks, and the
+// second lowers each to within reach of the lower cells.
+part of strips
+
+spec data Laying { painted: Grid, halfway: Grid, ground: Grid, rules: Rules }
+
+spec fn Laying.is_valid(self) -> Bool {
+  opaque
+
+  is_pass(@painted, @halfway, @rules, :around_locks)
+    and is_pass(@halfway, @ground, @rules, :everywhere)
+}
+
+spec fn Laying.is_chain(self) -> Bool { @is_valid() and @rules.chain_start() is not none }
+
+spec fn level(ground: Grid, rules: Rules, spot: Spot) -> Int { rules.rank(ground.terrain(spot)) }
+
+spec fn are_within(reach: Int, a: Int, b: Int) -> Bool { a - b <= reach and b - a <= reach }
+
+// What the two passes do at one spot.
+proof fn passes_at(it: Laying, spot: Spot) {
+  require it.is_valid()
+  claim it.halfway.width == it.painted.width and it.halfway.height == it.painted.height
+  claim if it.painted.has(spot) {
+    it.halfway.cell(spot).is_locked == it.painted.cell(spot).is_locked
+  }
+
+  claim if it.painted.has(spot) {
+    if it.painted.cell(spot).is_locked {
+      it.halfway.terrain(spot) == it.painted.terrain(spot)
+        and it.ground.terrain(spot) == it.painted.terrain(spot)
+    } else {
+      is_best_fit(it.painted, it.rules, :around_locks, spot, it.halfway.terrain(spot))
+        and is_best_fit(it.halfway, it.rules, :everywhere, spot, it.ground.terrain(spot))
+    }
+  }
+}
+
+// In a chain, no terrain suits a cell just when it touches holders at both the bottom and the top.
+spec fn is_pinched(
+  ground: Grid,
+  rules: Rules,
+  pass: Pass,
+  spot: Spot,
+  low: Spot,
+  high: Spot,
+) -> Bool {
+  opaque
+
+  ground.has(low)
+    and distance(spot, low) == 1
+    and level(ground, rules, low) == 0
+    and ground.has(high)
+    and distance(spot, high) == 1
+    and level(ground, rules, high) == 3
+    and ground.cell(high).is_locked
+    and (ground.cell(low).is_locked or pass == :everywhere)
+}
+
+spec fn is_stuck(ground: Grid, rules: Rules, pass: Pass, spot: Spot) -> Bool {
+  opaque
+
+  any low: Spot {
+    any high: Spot { is_pinched(ground, rules, pass, spot, low, high) }
+  }
+}
+
+// Whether a cell at this level would be within reach of all its holders.
+spec fn is_in_reach(ground: Grid, rules: Rules, pass: Pass, spot: Spot, mine: Int) -> Bool {
+  opaque
+
+  every there: Spot {
+    if holds(ground, rules, pass, spot, there) {
+      are_within(distance(spot, there), mine, level(ground, rules, there))
+    }
+  }
+}
+
+proof fn holder_is_firm(ground: Grid, rules: Rules, pass: Pass, spot: Spot) {
+  require not ground.cell(spot).is_locked
+  claim every there: Spot {
+    if holds(ground, rules, pass, spot, there) {
+      ground.has(there)
+        and 1 <= distance(spot, there) <= 2
+        and (ground.cell(there).is_locked
+          or (pass == :everywhere and level(ground, rules, there) < level(ground, rules, spot)))
+    }
+  }
+}
+
+// In a chain, a cell goes to the closest level that's in reach, if there's any.
+proof fn takes_closest_level(ground: Grid, rules: Rules, pass: Pass, spot: Spot, chosen: Terrain) {
+  require rules.chain_start() is not none and not ground.cell(spot).is_locked
+  require is_best_fit(ground, rules, pass, spot, chosen)
+
+  spec from = level(ground, rules, spot)
+  spec to = rules.rank(chosen)
+  claim to == from or is_in_reach(ground, rules, pass, spot, to)
+  claim every other in 0..4 {
+    if is_in_reach(ground, rules, pass, spot, other) {
+      is_in_reach(ground, rules, pass, spot, to) and not (from <= other < to or to < other <= from)
+    }
+  }
+
+  holder_is_firm(ground, rules, pass, spot)
+  prove every it: Terrain {
+    suits_holders(ground, rules, pass, spot, it)
+      == is_in_reach(ground, rules, pass, spot, rules.rank(it))
+  } by {
+    prove every there: Spot {
+      if holds(ground, rules, pass, spot, there) {
+        (rules.gap(it, ground.terrain(there)) < distance(spot, there))
+          == are_within(distance(spot, there), rules.rank(it), level(ground, rules, there))
+      }
+    } by {
+      touching.gaps_in_a_chain(rules, it, ground.terrain(there))
+    }
+  }
+
+  touching.gaps_in_a_chain(rules, ground.terrain(spot), chosen)
+  prove every it: Terrain {
+    if is_in_reach(ground, rules, pass, spot, rules.rank(it)) {
+      is_in_reach(ground, rules, pass, spot, to)
+        and not (from <= rules.rank(it) < to or to < rules.rank(it) <= from)
+    }
+  } by {
+    touching.gaps_in_a_chain(rules, ground.terrain(spot), it)
+  }
+
+  touching.ranks_are_filled(rules)
+}
+
+// A cell moves only as far as one of its holders makes it.
+proof fn moves_for_a_holder(ground: Grid, rules: Rules, pass: Pass, spot: Spot, chosen: Terrain) {
+  require rules.chain_start() is not none and not ground.cell(spot).is_locked
+  require is_best_fit(ground, rules, pass, spot, chosen)
+
+  spec from = level(ground, rules, spot)
+  spec to = rules.rank(chosen)
+  claim if to < from {
+    any there: Spot {
+      holds(ground, rules, pass, spot, there)
+        and to == level(ground, rules, there) + distance(spot, there)
+    }
+  }
+
+  claim if to > from {
+    any there: Spot {
+      holds(ground, rules, pass, spot, there)
+        and to == level(ground, rules, there) - distance(spot, there)
+    }
+  }
+
+  claim chosen == ground.terrain(spot) or (to != from and 1 <= to <= 2)
+
+  takes_closest_level(ground, rules, pass, spot, chosen)
+  holder_is_firm(ground, rules, pass, spot)
+  touching.gaps_in_a_chain(rules, ground.terrain(spot), chosen)
+  prove if to < from { not is_in_reach(ground, rules, pass, spot, to + 1) }
+  prove if to > from { not is_in_reach(ground, rules, pass, spot, to - 1) }
+}
+
+proof fn is_in_reach_or_stuck(ground: Grid, rules: Rules, pass: Pass, spot: Spot, chosen: Terrain) {
+  require rules.chain_start() is not none and not ground.cell(spot).is_locked
+  require is_best_fit(ground, rules, pass, spot, chosen)
+  claim is_in_reach(ground, rules, pass, spot, rules.rank(chosen))
+    or (chosen == ground.terrain(spot) and is_stuck(ground, rules, pass, spot))
+
+  takes_closest_level(ground, rules, pass, spot, chosen)
+  holder_is_firm(ground, rules, pass, spot)
+  touching.gaps_in_a_chain(rules, ground.terrain(spot), chosen)
+  prove every low: Spot {
+    every high: Spot {
+      if holds(ground, rules, pass, spot, low) and holds(ground, rules, pass, spot, high) {
+        are_within(distance(spot, low), 2, level(ground, rules, low))
+          or are_within(distance(spot, high), 1, level(ground, rules, high))
+          or is_pinched(ground, rules, pass, spot, low, high)
+      }
+    }
+  }
+
+  prove is_in_reach(ground, rules, pass, spot, 1)
+    or is_in_reach(ground, rules, pass, spot, 2)
+    or is_stuck(ground, rules, pass, spot)
+}
+
+spec fn is_clear_of_sea_cliffs(ground: Grid, rules: Rules, spot: Spot) -> Bool {
+  opaque
+
+  every there: Spot {
+    if distance(spot, there) <= 1 { not is_sea_cliff(ground, rules, there) }
+  }
+}
+
+// A cell that touches both of two that are 2 apart.
+spec fn midpoint(ground: Grid, a: Spot, b: Spot) -> Spot {
+  opaque
+
+  require ground.has(a) and ground.has(b)
+  claim ground.has(result)
+  claim if distance(a, b) == 2 { distance(a, result) == 1 and distance(result, b) == 1 }
+
+  Spot { x: (a.x + b.x) / 2, y: (a.y + b.y) / 2 }
+}
+
+proof fn shortcut_is_a_sea_cliff(ground: Grid, rules: Rules, a: Spot, b: Spot) {
+  require ground.has(a) and ground.has(b)
+  claim if distance(a, b) <= 1 and rules.is_shortcut(ground.terrain(a), ground.terrain(b)) {
+    is_sea_cliff(ground, rules, a) or is_sea_cliff(ground, rules, b)
+  }
+}
+
+// Only a sea cliff lets a cell ignore one that's firm.
+proof fn firm_cell_holds(ground: Grid, rules: Rules, pass: Pass, spot: Spot, there: Spot) {
+  require ground.has(spot) and is_firm(ground, rules, pass, spot, there)
+  require is_clear_of_sea_cliffs(ground, rules, spot) and not is_sea_cliff(ground, rules, there)
+  claim holds(ground, rules, pass, spot, there)
+
+  prove every other: Spot {
+    if ground.has(other) and distance(spot, other) <= 1 {
+      not rules.is_shortcut(ground.terrain(spot), ground.terrain(other))
+    }
+  } by {
+    shortcut_is_a_sea_cliff(ground, rules, spot, other)
+  }
+
+  shortcut_is_a_sea_cliff(ground, rules, midpoint(ground, spot, there), there)
+  prove if rules.is_shortcut(ground.terrain(spot), ground.terrain(there)) {
+    has_third_between(ground, spot, there)
+  }
+}
+
+proof fn ends_are_painted(it: Laying, spot: Spot) {
+  require it.is_chain() and it.painted.has(spot)
+  claim it.halfway.terrain(spot) == it.painted.terrain(spot)
+    or 1 <= level(it.halfway, it.rules, spot) <= 2
+
+  passes_at(it, spot)
+  if not it.painted.cell(spot).is_locked {
+    moves_for_a_holder(it.painted, it.rules, :around_locks, spot, it.halfway.terrain(spot))
+  }
+}
+
+proof fn sea_cliffs_are_painted(it: Laying, spot: Spot) {
+  require it.is_chain()
+  claim if is_sea_cliff(it.halfway, it.rules, spot) {
+    is_sea_cliff(it.painted, it.rules, spot) and level(it.halfway, it.rules, spot) == 3
+  }
+
+  passes_at(it, spot)
+  if is_sea_cliff(it.halfway, it.rules, spot) {
+    touching.ring_starts_at_water(it.rules)
+    ends_are_painted(it, spot)
+    prove every sea: Spot {
+      if it.painted.has(sea) and it.halfway.terrain(sea) == :water {
+        it.painted.terrain(sea) == :water
+      }
+    } by {
+      ends_are_painted(it, sea)
+    }
+  }
+}
+
+// The lemmas from here on are about `center`, which has room, and `spot`, which is that or touches
+// it.
+spec fn Laying.is_roomy(self, center: Spot, spot: Spot) -> Bool {
+  @is_chain()
+    and has_room(@painted, @rules, center)
+    and @painted.has(center)
+    and @painted.has(spot)
+    and distance(center, spot) <= 1
+}
+
+spec fn Laying.is_lock(self, spot: Spot) -> Bool {
+  @painted.has(spot) and @painted.cell(spot).is_locked
+}
+
+proof fn locks_are_in_reach(it: Laying, center: Spot, a: Spot, b: Spot) {
+  require it.is_roomy(center, center) and it.is_lock(a) and it.is_lock(b)
+  require distance(center, a) <= 2 and distance(center, b) <= 2
+  claim are_within(distance(a, b), level(it.painted, it.rules, a), level(it.painted, it.rules, b))
+
+  prove not are_cramped_locks(it.painted, it.rules, a, b)
+  prove not is_sea_cliff(it.painted, it.rules, a) and not is_sea_cliff(it.painted, it.rules, b)
+
+  shortcut_is_a_sea_cliff(it.painted, it.rules, a, b)
+  touching.gaps_in_a_chain(it.rules, it.painted.terrain(a), it.painted.terrain(b))
+  touching.gap_means_forbidden(it.rules, it.painted.terrain(a), it.painted.terrain(b))
+}
+
+proof fn first_pass_reaches(it: Laying, spot: Spot, held: Spot) {
+  require it.is_chain() and it.painted.has(spot) and not it.is_lock(spot)
+  require it.is_lock(held) and distance(spot, held) <= 2
+  require is_clear_of_sea_cliffs(it.painted, it.rules, spot)
+    and not is_sea_cliff(it.painted, it.rules, held)
+  claim are_within(
+    distance(spot, held),
+    level(it.halfway, it.rules, spot),
+    level(it.painted, it.rules, held),
+  ) or is_stuck(it.painted, it.rules, :around_locks, spot)
+
+  passes_at(it, spot)
+  firm_cell_holds(it.painted, it.rules, :around_locks, spot, held)
+  is_in_reach_or_stuck(it.painted, it.rules, :around_locks, spot, it.halfway.terrain(spot))
+}
+
+proof fn reaches_lock(it: Laying, center: Spot, spot: Spot, held: Spot) {
+  require it.is_roomy(center, spot) and it.is_lock(held) and distance(spot, held) <= 2
+  require distance(center, held) <= 2
+    or not (it.is_lock(spot) or is_sea_cliff(it.painted, it.rules, held))
+  claim are_within(
+    distance(spot, held),
+    level(it.halfway, it.rules, spot),
+    level(it.painted, it.rules, held),
+  )
+
+  passes_at(it, spot)
+  if it.is_lock(spot) {
+    locks_are_in_reach(it, center, spot, held)
+  } else {
+    prove every low: Spot {
+      every high: Spot {
+        not is_pinched(it.painted, it.rules, :around_locks, spot, low, high)
+      }
+    } by {
+      if is_pinched(it.painted, it.rules, :around_locks, spot, low, high) {
+        locks_are_in_reach(it, center, low, high)
+      }
+    }
+
+    first_pass_reaches(it, spot, held)
+  }
+}
+
+proof fn second_pass_reaches(it: Laying, center: Spot, spot: Spot, there: Spot) {
+  require it.is_roomy(center, spot)
+    and not it.is_lock(spot)
+    and it.painted.has(there)
+    and distance(spot, there) <= 2
+  require (it.is_lock(there) and distance(center, there) <= 2)
+    or level(it.halfway, it.rules, there) < level(it.halfway, it.rules, spot)
+  claim are_within(
+    distance(spot, there),
+    level(it.ground, it.rules, spot),
+    level(it.halfway, it.rules, there),
+  )
+    or (it.ground.terrain(spot) == it.halfway.terrain(spot)
+      and is_stuck(it.halfway, it.rules, :everywhere, spot))
+
+  passes_at(it, spot)
+  passes_at(it, there)
+  prove every near: Spot {
+    if distance(center, near) <= 2 { not is_sea_cliff(it.halfway, it.rules, near) }
+  } by {
+    sea_cliffs_are_painted(it, near)
+  }
+
+  sea_cliffs_are_painted(it, there)
+  firm_cell_holds(it.halfway, it.rules, :everywhere, spot, there)
+  is_in_reach_or_stuck(it.halfway, it.rules, :everywhere, spot, it.ground.terrain(spot))
+}
+
+proof fn stays_in_reach_of_lock(it: Laying, center: Spot, spot: Spot, held: Spot) {
+  require it.is_roomy(center, spot)
+    and it.is_lock(held)
+    and distance(spot, held) <= 2
+    and distance(center, held) <= 2
+  claim are_within(
+    distance(spot, held),
+    level(it.ground, it.rules, spot),
+    level(it.painted, it.rules, held),
+  )
+
+  passes_at(it, spot)
+  passes_at(it, held)
+  reaches_lock(it, center, spot, held)
+  if not it.is_lock(spot) { second_pass_reaches(it, center, spot, held) }
+}
+
+// Trouble that's three cells from the center can still pinch a neighbor, but leaves it at level 2.
+proof fn pinched_at_level_two(it: Laying, center: Spot, spot: Spot, low: Spot, high: Spot) {
+  require it.is_roomy(center, spot) and not it.is_lock(spot)
+  require is_pinched(it.halfway, it.rules, :everywhere, spot, low, high)
+  claim level(it.halfway, it.rules, spot) == 2 and spot != center
+  claim level(it.ground, it.rules, center) >= 1
+
+  passes_at(it, low)
+  passes_at(it, high)
+  ends_are_painted(it, low)
+  ends_are_painted(it, spot)
+  reaches_lock(it, center, spot, high)
+  stays_in_reach_of_lock(it, center, center, high)
+  prove spot != center by {
+    if spot == center { reaches_lock(it, center, low, high) }
+  }
+
+  prove not it.is_lock(low) by {
+    if it.is_lock(low) { locks_are_in_reach(it, center, low, high) }
+  }
+
+  if it.rules.sea_cliff() is none {
+    first_pass_reaches(it, low, high)
+    prove is_stuck(it.painted, it.rules, :around_locks, low)
+    prove every bottom: Spot {
+      every top: Spot {
+        if is_pinched(it.painted, it.rules, :around_locks, low, bottom, top) {
+          level(it.halfway, it.rules, spot) <= 2
+        }
+      }
+    } by {
+      reaches_lock(it, center, spot, bottom)
+    }
+  } else {
+    prove not is_sea_cliff(it.painted, it.rules, spot)
+      and not is_sea_cliff(it.painted, it.rules, low)
+    shortcut_is_a_sea_cliff(it.painted, it.rules, spot, low)
+    touching.gaps_in_a_chain(it.rules, it.painted.terrain(spot), it.painted.terrain(low))
+    touching.shortcut_joins_ends(it.rules, it.painted.terrain(spot), it.painted.terrain(low))
+  }
+}
+
+proof fn rises_one_at_most(it: Laying, center: Spot, spot: Spot) {
+  require it.is_roomy(center, spot) and not it.is_lock(spot)
+  claim level(it.ground, it.rules, spot) <= level(it.halfway, it.rules, spot) + 1
+
+  passes_at(it, spot)
+  moves_for_a_holder(it.halfway, it.rules, :everywhere, spot, it.ground.terrain(spot))
+  holder_is_firm(it.halfway, it.rules, :everywhere, spot)
+  prove every there: Spot {
+    if holds(it.halfway, it.rules, :everywhere, spot, there) and distance(spot, there) == 1 {
+      level(it.halfway, it.rules, there) <= level(it.halfway, it.rules, spot) + 1
+    }
+  } by {
+    passes_at(it, there)
+    if it.is_lock(there) { reaches_lock(it, center, spot, there) }
+  }
+}
+
+// Of the center and a neighbor, neither ends more than one level above the other.
+proof fn has_no_step(it: Laying, center: Spot, upper: Spot, lower: Spot) {
+  require it.is_roomy(center, upper) and it.is_roomy(center, lower)
+  require distance(upper, lower) == 1 and (center == upper or center == lower)
+
+  spec top = level(it.ground, it.rules, upper)
+  spec bottom = level(it.ground, it.rules, lower)
+  claim top <= bottom + 1
+
+  passes_at(it, upper)
+  passes_at(it, lower)
+  if it.is_lock(upper) {
+    stays_in_reach_of_lock(it, center, lower, upper)
+  } else if it.ground.terrain(upper) == it.halfway.terrain(upper)
+      and is_stuck(it.halfway, it.rules, :everywhere, upper) {
+    prove every low: Spot {
+      every high: Spot {
+        if is_pinched(it.halfway, it.rules, :everywhere, upper, low, high) { top <= bottom + 1 }
+      }
+    } by {
+      pinched_at_level_two(it, center, upper, low, high)
+    }
+  } else {
+    rises_one_at_most(it, center, upper)
+    prove every there: Spot {
+      if it.painted.has(there) and distance(upper, there) <= 2 {
+        top <= level(it.halfway, it.rules, there) + max(distance(upper, there), 1)
+      }
+    } by {
+      if level(it.halfway, it.rules, there) < level(it.halfway, it.rules, upper) {
+        second_pass_reaches(it, center, upper, there)
+      }
+    }
+
+    // Whatever has lowered the one cell is in reach of the other too.
+    if bottom < level(it.halfway, it.rules, lower) {
+      holder_is_firm(it.halfway, it.rules, :everywhere, lower)
+      prove every there: Spot {
+        if holds(it.halfway, it.rules, :everywhere, lower, there) {
+          top <= level(it.halfway, it.rules, there) + distance(lower, there) + 1
+        }
+      }
+
+      moves_for_a_holder(it.halfway, it.rules, :everywhere, lower, it.ground.terrain(lower))
+    }
+  }
+}
+
+// Without a chain, a cell always suits its holders, and if it has changed, any other cell too.
+proof fn suits_without_a_chain(
+  ground: Grid,
+  rules: Rules,
+  pass: Pass,
+  spot: Spot,
+  chosen: Terrain,
+) {
+  require rules.chain_start() is none and not ground.cell(spot).is_locked
+  require is_best_fit(ground, rules, pass, spot, chosen)
+
+  spec mine = ground.terrain(spot)
+  spec suits_any = every other: Terrain { rules.gap(chosen, other) == 0 }
+  claim suits_any or (chosen == mine and suits_holders(ground, rules, pass, spot, mine))
+
+  holder_is_firm(ground, rules, pass, spot)
+  prove every there: Spot {
+    if holds(ground, rules, pass, spot, there)
+        and rules.gap(mine, ground.terrain(there)) >= distance(spot, there) {
+      suits_any
+    }
+  } by {
+    theirs = ground.terrain(there)
+    touching.one_link_is_enough(rules, mine, theirs)
+    prove every link: Terrain {
+      if rules.links(mine, link) and rules.gap(mine, link) == 0 and rules.gap(link, theirs) == 0 {
+        suits_holders(ground, rules, pass, spot, link)
+      }
+    } by {
+      touching.link_suits_all(rules, mine, link, theirs)
+    }
+
+    prove not suits_holders(ground, rules, pass, spot, mine)
+    prove rules.links(mine, chosen)
+      and rules.gap(mine, chosen) == 0
+      and suits_holders(ground, rules, pass, spot, chosen)
+    touching.link_suits_all(rules, mine, chosen, theirs)
+  }
+}
+
+proof fn gives_way_without_a_chain(it: Laying, spot: Spot, other: Spot) {
+  require it.is_valid()
+    and it.rules.chain_start() is none
+    and it.painted.has(spot)
+    and distance(spot, other) == 1
+
+  spec mine = it.ground.terrain(spot)
+  claim it.rules.gap(mine, it.ground.terrain(other)) == 0
+    or (mine == it.halfway.terrain(spot)
+      and if not it.is_lock(spot) and is_firm(it.halfway, it.rules, :everywhere, spot, other) {
+        it.rules.gap(mine, it.halfway.terrain(other)) == 0
+      })
+
+  passes_at(it, spot)
+  touching.ring_starts_at_water(it.rules)
+  if not it.is_lock(spot) {
+    prove holds(it.halfway, it.rules, :everywhere, spot, other)
+      == is_firm(it.halfway, it.rules, :everywhere, spot, other)
+    suits_without_a_chain(it.halfway, it.rules, :everywhere, spot, it.ground.terrain(spot))
+  }
+}
+
+proof fn leaves_no_gap(it: Laying, spot: Spot, other: Spot) {
+  require it.is_valid() and has_room(it.painted, it.rules, spot)
+  require it.painted.has(spot) and it.painted.has(other) and distance(spot, other) == 1
+
+  spec mine = it.ground.terrain(spot)
+  spec theirs = it.ground.terrain(other)
+  claim it.rules.may_touch(mine, theirs) or not it.rules.links(mine, theirs)
+
+  touching.gap_means_forbidden(it.rules, mine, theirs)
+  if it.rules.chain_start() is none {
+    passes_at(it, spot)
+    passes_at(it, other)
+    gives_way_without_a_chain(it, spot, other)
+    gives_way_without_a_chain(it, other, spot)
+    touching.gap_is_mutual(it.rules, mine, theirs)
+    prove not are_cramped_locks(it.painted, it.rules, spot, other)
+    prove it.rules.rank(mine) == Int(mine) and it.rules.rank(theirs) == Int(theirs)
+  } else {
+    has_no_step(it, spot, spot, other)
+    has_no_step(it, spot, other, spot)
+    touching.gaps_in_a_chain(it.rules, mine, theirs)
+  }
+}
+
+proof fn mends(it: Laying, spot: Spot) {
+  require it.is_valid()
+  claim is_mended(it.painted, it.ground, it.rules, spot)
+
+  if it.painted.has(spot) and has_room(it.painted, it.rules, spot) {
+    prove every other: Spot {
+      (mine, theirs) = (it.ground.terrain(spot), it.ground.terrain(other))
+      if it.painted.has(other) and distance(spot, other) == 1 {
+        it.rules.may_touch(mine, theirs) or not it.rules.links(mine, theirs)
+      }
+    } by {
+      leaves_no_gap(it, spot, other)
+    }
+  }
+}
