@@ -71,8 +71,13 @@ pub fn Project.layout(self) -> Layout {
     every i in 0..j { result.clashes[i] != result.clashes[j] }
   }
 
-  // Strips are laid wherever they're needed and there's room.
+  // Strips are laid wherever they're needed and there's room, and nowhere else.
   claim every spot: Spot { strips.is_mended(@painted, result.ground, @rules, spot) }
+  claim every spot: Spot {
+    if @painted.has(spot) and result.ground.terrain(spot) != @painted.terrain(spot) {
+      strips.may_be_covered(@painted, @rules, spot)
+    }
+  }
 
   ground = strips.lay(@painted, @rules)
   tiles = tiling.choose(ground, @tileset, @seed)

@@ -10,7 +10,7 @@ import ./grid { Direction, Grid, Spot, distance }
 import ./terrain { Terrain }
 import ./touching { Pair, Rules }
 
-part strips_specs, strips_proofs
+part strips_specs, strips_proofs, strips_needed
 
 const deepest_strip = 2
 
@@ -47,7 +47,13 @@ pub fn lay(painted: Grid, rules: Rules) -> Grid {
     if cell.is_locked { result.cells[i] == cell } else { not result.cells[i].is_locked }
   }
 
+  // Strips are laid wherever they're needed and there's room, and nowhere else.
   claim every spot: Spot { is_mended(painted, result, rules, spot) }
+  claim every spot: Spot {
+    if painted.has(spot) and result.terrain(spot) != painted.terrain(spot) {
+      may_be_covered(painted, rules, spot)
+    }
+  }
 
   relations = Relations(rules)
   halfway = run_pass(painted, relations, :around_locks)
@@ -55,6 +61,14 @@ pub fn lay(painted: Grid, rules: Rules) -> Grid {
 
   spec laying = Laying { painted, halfway, ground, rules }
   prove every spot: Spot { is_mended(painted, ground, rules, spot) } by { mends(laying, spot) }
+  prove every spot: Spot {
+    if painted.has(spot) and ground.terrain(spot) != painted.terrain(spot) {
+      may_be_covered(painted, rules, spot)
+    }
+  } by {
+    covers_for_a_reason(laying, spot)
+  }
+
   ground
 }
 
@@ -106,6 +120,53 @@ pub spec fn are_cramped_locks(painted: Grid, rules: Rules, a: Spot, b: Spot) -> 
     and second.is_locked
     and (distance(a, b) > 1 or not rules.may_touch(first.terrain, second.terrain))
     and distance(a, b) <= rules.gap(first.terrain, second.terrain)
+}
+
+// A strip may cover a cell only if all of these are true of the painting.
+pub spec fn may_be_covered(painted: Grid, rules: Rules, spot: Spot) -> Bool {
+  opaque
+
+  (any there: Spot { is_crowded_by(painted, rules, spot, there) })
+    and (any there: Spot {
+      distance(spot, there) <= 1 and has_forbidden_contact(painted, rules, there)
+    })
+    and if is_on_shortcut(painted, rules, spot) {
+      any there: Spot {
+        distance(spot, there) <= 2 and is_locked_beach(painted, rules, there)
+      }
+    }
+}
+
+// Whether `there` is too close for the strips that belong between the two, and won't give way.
+pub spec fn is_crowded_by(painted: Grid, rules: Rules, spot: Spot, there: Spot) -> Bool {
+  opaque
+
+  (mine, theirs) = (painted.terrain(spot), painted.terrain(there))
+  painted.has(there)
+    and 1 <= distance(spot, there) <= rules.gap(mine, theirs)
+    and (painted.cell(there).is_locked or rules.rank(theirs) < rules.rank(mine))
+}
+
+// Whether a cell is a sea cliff, or water that touches one.
+pub spec fn is_on_shortcut(painted: Grid, rules: Rules, spot: Spot) -> Bool {
+  opaque
+
+  any other: Spot {
+    painted.has(other)
+      and distance(spot, other) == 1
+      and rules.is_shortcut(painted.terrain(spot), painted.terrain(other))
+  }
+}
+
+// Whether a cell is locked, and is neither water nor the terrain that plays the sea cliff.
+pub spec fn is_locked_beach(painted: Grid, rules: Rules, spot: Spot) -> Bool {
+  opaque
+
+  cell = painted.cell(spot)
+  painted.has(spot)
+    and cell.is_locked
+    and cell.terrain != :water
+    and rules.sea_cliff() != cell.terrain
 }
 
 fn Relations.new(rules: Rules) -> Relations {
