@@ -172,30 +172,82 @@ pub fn Grid.marked(self, spots: [Spot], mark: Mark) -> Grid {
   Grid { ..self, cells }
 }
 
+// Whether the rows have each cell's letter in its place, and nothing else.
+pub spec fn Grid.is_written_as(self, rows: [Text]) -> Bool {
+  rows.size == @height and every y in 0..@height {
+    rows[y].size == @width and every x in 0..@width { rows[y][x] == @cell(Spot { x, y }).code() }
+  }
+}
+
+pub spec fn Cell.code(self) -> u8 {
+  match @terrain {
+    :water => if @is_locked { 'W' } else { 'w' }
+    :sand => if @is_locked { 'S' } else { 's' }
+    :grass => if @is_locked { 'G' } else { 'g' }
+    :cliff => if @is_locked { 'C' } else { 'c' }
+  }
+}
+
 // Writes a letter for each cell, which is a capital if the cell is locked.
 pub fn Grid.rows(self) -> List<Text> {
-  @cells.chunks(@width).map(row => row.map(cell => cell.letter()).join(""))
+  claim @is_written_as(result)
+
+  List.filled_by(@height, y => @row(y))
+}
+
+fn Grid.row(self, y: Int) -> Text {
+  claim result.size == @width and every x in 0..@width { result[x] == @cell(Spot { x, y }).code() }
+
+  var letters = ""
+  for x in 0..@width { letters.add(@at(Spot { x, y }).letter()) }
+  letters
 }
 
 // Reads what `rows` wrote. Returns none unless it's a rectangle of known letters, within the limit.
 pub fn Grid.from_rows(rows: [Text]) -> Grid? {
+  claim every written: Grid {
+    if written.is_written_as(rows) { result == written }
+  }
+
   height = try Side.of(rows.size)
   width = try Side.of(rows[0].size)
   var cells = List<Cell>()
-  for row in rows {
+  for y, row in rows {
+    invariant cells.size == y * width
+    invariant every written: Grid {
+      if written.is_written_as(rows) { cells.is_prefix_of(written.cells) }
+    }
+
     if row.size != width { return none }
-    for letter in row.chars { cells.push(try Cell.from_letter("{letter}")) }
+    for x, letter in row.bytes {
+      invariant cells.size == y * width + x
+      invariant every written: Grid {
+        if written.is_written_as(rows) { cells.is_prefix_of(written.cells) }
+      }
+
+      prove every written: Grid {
+        if written.is_written_as(rows) {
+          letter == written.cell(Spot { x, y }).code()
+            and written.cells.get(cells.size) == written.cell(Spot { x, y })
+        }
+      }
+
+      cells.push(try Cell.from_letter(letter))
+    }
   }
 
-  if cells.size != width * height { return none }
   Grid { width, height, cells }
 }
 
 fn Cell.letter(self) -> Text {
+  claim result.size == 1 and result[0] == @code()
+
   if @is_locked { @terrain.letter.upper_ascii() } else { @terrain.letter }
 }
 
-fn Cell.from_letter(letter: Str) -> Cell? {
-  terrain = try Terrain.all.first_where(it => it.letter == letter.lower_ascii())
-  Cell { terrain, is_locked: letter != terrain.letter }
+fn Cell.from_letter(letter: u8) -> Cell? {
+  claim every cell: Cell { (result == cell) == (letter == cell.code()) }
+
+  terrain = try Terrain.all.first_where(it => it.letter[0] == letter.lower_ascii())
+  Cell { terrain, is_locked: letter != terrain.letter[0] }
 }

@@ -1,4 +1,6 @@
-import ./helpers { numbered_rules, random_grid }
+import ./grid { Cell }
+import ./terrain { Terrain }
+import ./helpers { numbered_rules, piece_of, random_grid, rules_of }
 
 test "a project reads back as it was" (seed: u32, drawn: List<u16>) {
   var original = Project {
@@ -19,4 +21,18 @@ test "a project with one bad part is refused" {
   expect Saved.read(good.replace("17", "63")) is none
   expect Saved.read(good.replace("3", "-3")) is none
   expect Saved.read(good[..30]) is none
+}
+
+// A round trip would still work if the writer and the reader changed together.
+test "a file that was saved by an earlier version means what it did" {
+  text = `{"rows":["wsgc","WSGC"],"touching":["water-sand","sand-cliff"],"pieces":[17,257],"seed":4294967295}`
+  expected = Project {
+    painted: Grid(4, 2, spot => Cell { terrain: Terrain.all[spot.x], is_locked: spot.y == 1 }),
+    rules: rules_of("ws sc"),
+    tileset: Tileset { transitions: Set.of([piece_of("ggg ccc ccc"), piece_of("www sss sss")]) },
+    seed: 4_294_967_295,
+  }
+
+  expect Saved.read(text)?.project() == expected
+  expect json.encode(Saved.of(expected)) == text
 }

@@ -11,6 +11,9 @@ pub const tile_size = 16
 
 // `slots` goes row by row. Each family begins a row, which leaves some slots empty.
 type Sheet { slots: List<Piece?> = [], numbers: Map<Piece, Int> = Map() }
+  claim every shape, number in @numbers {
+    1 <= number <= @slots.size and @slots[number - 1] == shape
+  }
 
 const whole = Sheet.laid_out()
 
@@ -18,6 +21,9 @@ pub fn slot_count() -> Int { whole.slots.size }
 
 // Tiles are numbered from 1, as they are in Tiled, which leaves 0 for a cell that has none.
 pub fn number_of(wanted: Piece) -> Int {
+  // A number leads back to its piece, so no two pieces share one.
+  claim piece_at(result) == wanted
+
   whole.numbers.get(wanted) else panic("every piece that fits a cell is on the sheet")
 }
 

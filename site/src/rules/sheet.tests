@@ -23,3 +23,19 @@ test "the numbers stay as they are" {
   expect number_of(piece_of("ggg ccc ccc")) == 257
   expect piece_at(0) is none and piece_at(63) is none and piece_at(slot_count() + 1) is none
 }
+
+// If one number moved, an old file would open with the wrong pieces drawn.
+test "no number on the whole sheet has moved" {
+  var fingerprint = 0
+  for number in 1..=slot_count() {
+    parts: List<Int> = if piece_at(number) is some(it) {
+      [Int(it.terrain), it.look] + it.around.map(side => Int(side))
+    } else {
+      [4]
+    }
+
+    for part in parts { fingerprint = (fingerprint * 31 + part) % 1_000_000_007 }
+  }
+
+  expect (slot_count(), fingerprint) == (1184, 810012627)
+}

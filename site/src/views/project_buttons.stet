@@ -1,7 +1,6 @@
 // Starting a map, and keeping a project in a file.
 import browser
 import icons { Icon }
-import json
 import uploads
 import widgets/toasts
 import ../rules/saved { Saved }
@@ -33,8 +32,7 @@ pub view ProjectButtons() {
 }
 
 fn save_file() {
-  text = json.pretty(json.encode(Saved.of(editor.current)))
-  Files.download(File([text], "tile-map.json"))
+  Files.download(File([Saved.of(editor.current).file_text()], "tile-map.json"))
 }
 
 action open_file(file: File) {
