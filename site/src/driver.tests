@@ -9,10 +9,12 @@ import ./rules/saved { Saved }
 import ./rules/terrain { Terrain }
 
 // Opens the page on a map whose rows have spaces between them, with a brush of one cell.
-pub fn open_map(rows: Str) -> BrowserTab {
+pub fn open_map(rows: Str) -> BrowserTab { open_project(Project(grid_of(rows))) }
+
+pub fn open_project(source: Project) -> BrowserTab {
   tab = open_blank_tab()
   tab.resize(1400, 900)
-  tab.store(:local, "project", json.encode(Saved.of(Project(grid_of(rows)))))
+  tab.store(:local, "project", json.encode(Saved.of(source)))
   tab.visit("/")
   tab.type("Brush size", "1")
   tab

@@ -1,6 +1,10 @@
 import json
 import test_tabs { BrowserTab, TestFile, becomes_true, css }
-import ../driver { open_map }
+import ../art/pictures
+import ../driver { open_map, open_project }
+import ../png { Picture }
+import ../rules/helpers { grid_of, piece_of }
+import ../rules/project { Project }
 
 with test_tabs
 
@@ -42,7 +46,62 @@ test "the Tiled map describes the sheet that's exported with it" {
   described = map.at("tilesets").item(0)
   expect (map.at("width").int(), map.at("height").int()) == (2, 1)
   expect map.at("layers").item(0).at("data").item(1).int() == 116
+  fields = ["firstgid", "columns", "tilecount", "tilewidth", "tileheight", "margin", "spacing"]
+  expect fields.map(it => described.at(it).int()) == [1, 16, 1184, 16, 16, 0, 0]
   expect size_of(exported(tab, described.at("image").text()))
     == (described.at("imagewidth").int(), described.at("imageheight").int())
   expect size_of(exported(tab, "map.png")) == (32, 16)
+}
+
+// Cuts a picture into tiles of 16 by 16 pixels, row by row, as a game's engine would.
+fn tiles_in(picture: Picture) -> List<List<Int>> {
+  columns = picture.width / 16
+  List.filled_by(columns * picture.height / 16, slot => {
+    (left, top) = (slot % columns * 16, slot / columns * 16)
+    List.filled_by(256, i => picture.pixels[(top + i / 16) * picture.width + left + i % 16])
+  })
+}
+
+fn pixels_of(tile: Tile) -> List<Int> { pictures.of_tile(tile).map(color => color * 256 + 0xff) }
+
+test "each drawn piece is at its own number on the sheet, and every other slot is clear" {
+  set_time_limit(120s)
+  var project = Project(grid_of("w"))
+  project.tileset.set(sheet.pieces(), true)
+  undrawn = [piece_of("www sss sss"), piece_of("ggg ccc ccc")]
+  project.tileset.set(undrawn, false)
+
+  picture = png.decode(exported(open_project(project), "tiles.png").body)
+  expect (picture.width, picture.height) == (256, 74 * 16)
+  for slot, pixels in tiles_in(picture) {
+    if sheet.piece_at(slot + 1) is some(shape) and not undrawn.has(shape) {
+      expect pixels == pixels_of(:drawn(shape))
+    } else {
+      expect pixels.all(it => it % 256 == 0)
+    }
+  }
+}
+
+test "the exported numbers and sheet rebuild the picture of the map, apart from its pink cells" {
+  set_time_limit(120s)
+  project = Project(grid_of("wwwwwwwsw wggggggsw wggccccgw wggccccgg wggccCcgg wwggggggg"))
+  tab = open_project(project)
+  slots = tiles_in(png.decode(exported(tab, "tiles.png").body))
+  picture = png.decode(exported(tab, "map.png").body)
+  rows = exported(tab, "map.csv")
+    .text()
+    .lines()
+    .map(line => line.split(',').filter_map(it => it.to_int()))
+  for_tiled = json.parse(exported(tab, "map.tmj").text())
+
+  tiles = project.layout().tiles
+  expect (picture.width, picture.height) == (9 * 16, 6 * 16)
+  for i, pixels in tiles_in(picture) {
+    number = rows[i / 9][i % 9]
+    expect for_tiled.at("layers").item(0).at("data").item(i).int() == number
+    expect pixels == pixels_of(tiles[i])
+    if number == 0 { expect pixels[0] == 0xff2d95ff } else { expect pixels == slots[number - 1] }
+  }
+
+  expect rows.any(row => row.has(0)) and Set.of(rows.flat_map(row => row)).size > 12
 }
