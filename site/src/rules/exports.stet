@@ -1,7 +1,7 @@
 // The files that a game and an artist get.
 import csv
 import ./names
-import ./project { Layout }
+import ./project { Layout, Project }
 import ./sheet
 import ./tiled
 import ./tileset { Tileset }
@@ -9,6 +9,11 @@ import ./tiling { Tile }
 
 // A missing cell is 0, which engines read as "no tile", and not the number of an empty slot.
 fn tile_numbers(layout: Layout) -> List<Int> {
+  claim result.size == layout.tiles.size
+  claim every i, tile in layout.tiles {
+    if tile is :drawn(shape) { sheet.piece_at(result[i]) == shape } else { result[i] == 0 }
+  }
+
   layout.tiles.map(tile => if tile is :drawn(shape) { sheet.number_of(shape) } else { 0 })
 }
 
@@ -53,4 +58,21 @@ pub fn sheet_tiles(available: Tileset) -> List<Tile?> {
       none
     }
   })
+}
+
+// A cell is exported as 0 just when its piece is missing. Any other number finds that cell's own
+// tile among the slots of the sheet.
+pub proof fn numbers_find_their_tiles(source: Project) {
+  claim if source.layout() returns layout {
+    if tile_numbers(layout) returns numbers {
+      slots = sheet_tiles(source.tileset)
+      every i, tile in layout.tiles {
+        if tile is :missing(_) {
+          numbers[i] == 0
+        } else {
+          1 <= numbers[i] <= slots.size and slots[numbers[i] - 1] == tile
+        }
+      }
+    }
+  }
 }

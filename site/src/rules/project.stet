@@ -88,6 +88,11 @@ pub fn Project.layout(self) -> Layout {
 pub fn Layout.missing_count(self) -> Int { @wants.sum(want => want.count) }
 
 pub fn Layout.spots_wanting(self, wanted: Piece) -> List<Spot> {
+  claim every spot: Spot {
+    result.has(spot)
+      == (@ground.has(spot) and @tiles.get(spot.y * @ground.width + spot.x)?.piece() == wanted)
+  }
+
   @ground.spots().filter(spot => @tiles[@ground.index_of(spot)].piece() == wanted)
 }
 

@@ -10,7 +10,11 @@ pub fn Tileset.starter() -> Tileset {
   Tileset { transitions: Set.of(sheet.pieces().filter(it => is_one_step(it) and not is_thin(it))) }
 }
 
-pub fn Tileset.has(self, wanted: Piece) -> Bool { wanted.is_center() or @transitions.has(wanted) }
+pub fn Tileset.has(self, wanted: Piece) -> Bool {
+  claim result == (wanted.around == [wanted.terrain; 8] or @transitions.has(wanted))
+
+  wanted.is_center() or @transitions.has(wanted)
+}
 
 pub fn Tileset.set(edit self, pieces: [Piece], is_drawn: Bool) {
   for changed in pieces {
