@@ -100,3 +100,17 @@ test "a beach and a sea cliff are each whole, and only clash where they meet" {
   expect rows[6] == "wwwcgc"
   expect layout.clashes.map(it => (it.x, it.y)) == [(3, 5), (3, 6)]
 }
+
+// The claims say nothing of a call that panics.
+test "the largest map is laid out, however crowded it is" {
+  set_time_limit(120s)
+  var rng = random.new(1)
+  cells = List.filled_by(64 * 64, _ => Cell {
+    terrain: Terrain.all[rng.below(4)],
+    is_locked: rng.below(8) == 0,
+  })
+
+  painted = grid.Grid(64, 64, spot => cells[spot.y * 64 + spot.x])
+  expect numbers_of(Project { ..Project(painted), rules: numbered_rules(each(0..64)) }).size
+    == 64 * 64
+}

@@ -1,3 +1,4 @@
+import ./grid { Cell }
 import ./helpers { grid_of, numbered_rules, random_grid, rules_of }
 import ./touching { Pair, all_pairs }
 
@@ -187,5 +188,44 @@ test "locking one side of a straight border pushes the named strips to the other
       == ["{locked_low}{strip}{high[strip.size..]}"]
     expect lay(grid_of("{low}{locked_high}"), rules).rows()
       == ["{low[strip.size..]}{strip}{locked_high}"]
+  }
+}
+
+// The claims only say that a strip answers something in the painting.
+test "in a chain with no locks, taking any one strip away leaves a forbidden contact" (seed: u64) {
+  painted = random_grid(seed)
+  for number in 0..64 {
+    rules = numbered_rules(number)
+    if not all_pairs.any(pair => rules.between(pair.low, pair.high)?.size == 2) { continue }
+    ground = lay(painted, rules)
+    for spot in painted.spots().filter(it => ground.at(it) != painted.at(it)) {
+      expect is_clashing(ground.marked([spot], :paint(painted.at(spot).terrain)), rules, spot)
+    }
+  }
+}
+
+// README.md has this as an open question, since "wsc" would keep the rules too.
+test "without a chain, a strip can answer paint that another strip has covered" {
+  expect laid("wgc", pairs: "ws sg sc") == "wss"
+}
+
+test "a forbidden contact can lie two cells from cramped locks, and strips go on beyond that" {
+  expect laid("GcCgggww SgWgggww") == "GcCggsww SgWggsww"
+  expect is_clashing(grid_of("GcC SgW"), Rules.usual(), Spot { x: 0, y: 1 })
+}
+
+// Random maps have few locks, and are never one cell wide.
+test "every small map with no sea cliff has the same ground in a ring as in its chain" {
+  set_time_limit(120s)
+  ring = each(rings())
+  (width, height) = each((1, 1), (4, 1), (1, 3), (2, 2))
+  for number in 0..1 << (3 * width * height) {
+    painted = Grid(width, height, spot => {
+      digit = (number >> (3 * (spot.y * width + spot.x))) % 8
+      Cell { terrain: Terrain.all[digit % 4], is_locked: digit >= 4 }
+    })
+
+    ground = lay(painted, ring.rules)
+    if ring.sea_cliffs(painted).is_empty() { expect ground == lay(painted, ring.chain) }
   }
 }
