@@ -71,7 +71,7 @@ pub fn Project.layout(self) -> Layout {
     every i in 0..j { result.clashes[i] != result.clashes[j] }
   }
 
-  // Strips are laid wherever they're needed and there's room, and nowhere else.
+  // Needed strips are laid if there's room, and no strip is laid without a reason in the paint.
   claim every spot: Spot { strips.is_mended(@painted, result.ground, @rules, spot) }
   claim every spot: Spot {
     if @painted.has(spot) and result.ground.terrain(spot) != @painted.terrain(spot) {

@@ -234,6 +234,7 @@ proof fn firm_cell_holds(ground: Grid, rules: Rules, pass: Pass, spot: Spot, the
   }
 }
 
+// A strip is never at either end of a chain, so the first pass makes no sea cliff.
 proof fn ends_are_painted(it: Laying, spot: Spot) {
   require it.is_chain() and it.painted.has(spot)
   claim it.halfway.terrain(spot) == it.painted.terrain(spot)
@@ -308,6 +309,7 @@ proof fn first_pass_reaches(it: Laying, spot: Spot, held: Spot) {
   is_in_reach_or_stuck(it.painted, it.rules, :around_locks, spot, it.halfway.terrain(spot))
 }
 
+// Near the center, the first pass is never stuck, since that takes cramped locks.
 proof fn reaches_lock(it: Laying, center: Spot, spot: Spot, held: Spot) {
   require it.is_roomy(center, spot) and it.is_lock(held) and distance(spot, held) <= 2
   require distance(center, held) <= 2
@@ -423,6 +425,7 @@ proof fn pinched_at_level_two(it: Laying, center: Spot, spot: Spot, low: Spot, h
   }
 }
 
+// Only a lock raises a cell, and the first pass has already answered those that touch it.
 proof fn rises_one_at_most(it: Laying, center: Spot, spot: Spot) {
   require it.is_roomy(center, spot) and not it.is_lock(spot)
   claim level(it.ground, it.rules, spot) <= level(it.halfway, it.rules, spot) + 1

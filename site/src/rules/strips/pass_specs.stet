@@ -27,14 +27,6 @@ spec fn is_firm(ground: Grid, rules: Rules, pass: Pass, spot: Spot, there: Spot)
     and (ground.cell(there).is_locked or (pass == :everywhere and is_lower))
 }
 
-pub spec fn touches(ground: Grid, spot: Spot, terrain: Terrain) -> Bool {
-  opaque
-
-  any other: Spot {
-    ground.has(other) and distance(spot, other) == 1 and ground.terrain(other) == terrain
-  }
-}
-
 // Whether a cell that touches both has a terrain other than `spot`'s.
 spec fn has_third_between(ground: Grid, spot: Spot, there: Spot) -> Bool {
   opaque
