@@ -219,21 +219,7 @@ pub fn Grid.from_rows(rows: [Text]) -> Grid? {
     }
 
     if row.size != width { return none }
-    for x, letter in row.bytes {
-      invariant cells.size == y * width + x
-      invariant every written: Grid {
-        if written.is_written_as(rows) { cells.is_prefix_of(written.cells) }
-      }
-
-      prove every written: Grid {
-        if written.is_written_as(rows) {
-          letter == written.cell(Spot { x, y }).code()
-            and written.cells.get(cells.size) == written.cell(Spot { x, y })
-        }
-      }
-
-      cells.push(try Cell.from_letter(letter))
-    }
+    for letter in row.bytes { cells.push(try Cell.from_letter(letter)) }
   }
 
   Grid { width, height, cells }

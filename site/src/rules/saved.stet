@@ -81,13 +81,7 @@ fn Saved.tileset(self) -> Tileset? {
   }
 
   var transitions = Set<Piece>()
-  for i, number in @pieces {
-    invariant every shape: Piece {
-      transitions.has(shape) == any seen in @pieces[..i] { sheet.piece_at(seen) == shape }
-    }
-
-    transitions.add(try sheet.piece_at(number))
-  }
+  for number in @pieces { transitions.add(try sheet.piece_at(number)) }
 
   Tileset { transitions }
 }

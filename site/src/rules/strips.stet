@@ -153,12 +153,6 @@ fn holders_near(ground: Grid, spot: Spot, relations: Relations, pass: Pass) -> L
   mine = ground.at(spot).terrain
   var holders = List<Holder>()
   for y in max(spot.y - deepest_strip, 0)..min(spot.y + deepest_strip + 1, ground.height) {
-    invariant every seen: Spot {
-      if seen.y < y and is_firm(ground, relations.rules, pass, spot, seen) {
-        any holder in holders { holder.spot == seen }
-      }
-    }
-
     for x in max(spot.x - deepest_strip, 0)..min(spot.x + deepest_strip + 1, ground.width) {
       invariant every seen: Spot {
         if (seen.y < y or (seen.y == y and seen.x < x))

@@ -107,13 +107,6 @@ pub proof fn ranks_are_filled(rules: Rules) {
   } by {
     gaps_in_a_chain(rules, a, b)
   }
-
-  prove every place in 0..4 {
-    rules.rank(:water) == place
-      or rules.rank(:sand) == place
-      or rules.rank(:grass) == place
-      or rules.rank(:cliff) == place
-  }
 }
 
 pub proof fn one_link_is_enough(rules: Rules, a: Terrain, b: Terrain) {

@@ -106,7 +106,6 @@ proof fn takes_closest_level(ground: Grid, rules: Rules, pass: Pass, spot: Spot,
     }
   }
 
-  holder_is_firm(ground, rules, pass, spot)
   prove every it: Terrain {
     suits_holders(ground, rules, pass, spot, it)
       == is_in_reach(ground, rules, pass, spot, rules.rank(it))
@@ -158,7 +157,6 @@ proof fn moves_for_a_holder(ground: Grid, rules: Rules, pass: Pass, spot: Spot, 
   claim chosen == ground.terrain(spot) or (to != from and 1 <= to <= 2)
 
   takes_closest_level(ground, rules, pass, spot, chosen)
-  holder_is_firm(ground, rules, pass, spot)
   touching.gaps_in_a_chain(rules, ground.terrain(spot), chosen)
   prove if to < from { not is_in_reach(ground, rules, pass, spot, to + 1) }
   prove if to > from { not is_in_reach(ground, rules, pass, spot, to - 1) }
@@ -173,16 +171,8 @@ proof fn is_in_reach_or_stuck(ground: Grid, rules: Rules, pass: Pass, spot: Spot
   takes_closest_level(ground, rules, pass, spot, chosen)
   holder_is_firm(ground, rules, pass, spot)
   touching.gaps_in_a_chain(rules, ground.terrain(spot), chosen)
-  prove every low: Spot {
-    every high: Spot {
-      if holds(ground, rules, pass, spot, low) and holds(ground, rules, pass, spot, high) {
-        are_within(distance(spot, low), 2, level(ground, rules, low))
-          or are_within(distance(spot, high), 1, level(ground, rules, high))
-          or is_pinched(ground, rules, pass, spot, low, high)
-      }
-    }
-  }
 
+  // Only a neighbor at the top rules out level 1, and only one at the bottom rules out level 2.
   prove is_in_reach(ground, rules, pass, spot, 1)
     or is_in_reach(ground, rules, pass, spot, 2)
     or is_stuck(ground, rules, pass, spot)
@@ -240,7 +230,6 @@ proof fn ends_are_painted(it: Laying, spot: Spot) {
   claim it.halfway.terrain(spot) == it.painted.terrain(spot)
     or 1 <= level(it.halfway, it.rules, spot) <= 2
 
-  passes_at(it, spot)
   if not it.painted.cell(spot).is_locked {
     moves_for_a_holder(it.painted, it.rules, :around_locks, spot, it.halfway.terrain(spot))
   }
@@ -256,13 +245,6 @@ proof fn sea_cliffs_are_painted(it: Laying, spot: Spot) {
   if is_sea_cliff(it.halfway, it.rules, spot) {
     touching.ring_starts_at_water(it.rules)
     ends_are_painted(it, spot)
-    prove every sea: Spot {
-      if it.painted.has(sea) and it.halfway.terrain(sea) == :water {
-        it.painted.terrain(sea) == :water
-      }
-    } by {
-      ends_are_painted(it, sea)
-    }
   }
 }
 
@@ -286,11 +268,9 @@ proof fn locks_are_in_reach(it: Laying, center: Spot, a: Spot, b: Spot) {
   claim are_within(distance(a, b), level(it.painted, it.rules, a), level(it.painted, it.rules, b))
 
   prove not are_cramped_locks(it.painted, it.rules, a, b)
-  prove not is_sea_cliff(it.painted, it.rules, a) and not is_sea_cliff(it.painted, it.rules, b)
 
   shortcut_is_a_sea_cliff(it.painted, it.rules, a, b)
   touching.gaps_in_a_chain(it.rules, it.painted.terrain(a), it.painted.terrain(b))
-  touching.gap_means_forbidden(it.rules, it.painted.terrain(a), it.painted.terrain(b))
 }
 
 proof fn first_pass_reaches(it: Laying, spot: Spot, held: Spot) {
@@ -304,7 +284,6 @@ proof fn first_pass_reaches(it: Laying, spot: Spot, held: Spot) {
     level(it.painted, it.rules, held),
   ) or is_stuck(it.painted, it.rules, :around_locks, spot)
 
-  passes_at(it, spot)
   firm_cell_holds(it.painted, it.rules, :around_locks, spot, held)
   is_in_reach_or_stuck(it.painted, it.rules, :around_locks, spot, it.halfway.terrain(spot))
 }
@@ -320,7 +299,6 @@ proof fn reaches_lock(it: Laying, center: Spot, spot: Spot, held: Spot) {
     level(it.painted, it.rules, held),
   )
 
-  passes_at(it, spot)
   if it.is_lock(spot) {
     locks_are_in_reach(it, center, spot, held)
   } else {
@@ -353,15 +331,12 @@ proof fn second_pass_reaches(it: Laying, center: Spot, spot: Spot, there: Spot) 
     or (it.ground.terrain(spot) == it.halfway.terrain(spot)
       and is_stuck(it.halfway, it.rules, :everywhere, spot))
 
-  passes_at(it, spot)
-  passes_at(it, there)
   prove every near: Spot {
     if distance(center, near) <= 2 { not is_sea_cliff(it.halfway, it.rules, near) }
   } by {
     sea_cliffs_are_painted(it, near)
   }
 
-  sea_cliffs_are_painted(it, there)
   firm_cell_holds(it.halfway, it.rules, :everywhere, spot, there)
   is_in_reach_or_stuck(it.halfway, it.rules, :everywhere, spot, it.ground.terrain(spot))
 }
@@ -378,7 +353,6 @@ proof fn stays_in_reach_of_lock(it: Laying, center: Spot, spot: Spot, held: Spot
   )
 
   passes_at(it, spot)
-  passes_at(it, held)
   reaches_lock(it, center, spot, held)
   if not it.is_lock(spot) { second_pass_reaches(it, center, spot, held) }
 }
@@ -390,10 +364,8 @@ proof fn pinched_at_level_two(it: Laying, center: Spot, spot: Spot, low: Spot, h
   claim level(it.halfway, it.rules, spot) == 2 and spot != center
   claim level(it.ground, it.rules, center) >= 1
 
-  passes_at(it, low)
   passes_at(it, high)
   ends_are_painted(it, low)
-  ends_are_painted(it, spot)
   reaches_lock(it, center, spot, high)
   stays_in_reach_of_lock(it, center, center, high)
   prove spot != center by {
@@ -417,11 +389,10 @@ proof fn pinched_at_level_two(it: Laying, center: Spot, spot: Spot, low: Spot, h
       reaches_lock(it, center, spot, bottom)
     }
   } else {
+    // At level 3, it would be a sea cliff.
     prove not is_sea_cliff(it.painted, it.rules, spot)
-      and not is_sea_cliff(it.painted, it.rules, low)
     shortcut_is_a_sea_cliff(it.painted, it.rules, spot, low)
     touching.gaps_in_a_chain(it.rules, it.painted.terrain(spot), it.painted.terrain(low))
-    touching.shortcut_joins_ends(it.rules, it.painted.terrain(spot), it.painted.terrain(low))
   }
 }
 
@@ -430,15 +401,12 @@ proof fn rises_one_at_most(it: Laying, center: Spot, spot: Spot) {
   require it.is_roomy(center, spot) and not it.is_lock(spot)
   claim level(it.ground, it.rules, spot) <= level(it.halfway, it.rules, spot) + 1
 
-  passes_at(it, spot)
   moves_for_a_holder(it.halfway, it.rules, :everywhere, spot, it.ground.terrain(spot))
-  holder_is_firm(it.halfway, it.rules, :everywhere, spot)
   prove every there: Spot {
     if holds(it.halfway, it.rules, :everywhere, spot, there) and distance(spot, there) == 1 {
       level(it.halfway, it.rules, there) <= level(it.halfway, it.rules, spot) + 1
     }
   } by {
-    passes_at(it, there)
     if it.is_lock(there) { reaches_lock(it, center, spot, there) }
   }
 }
@@ -452,8 +420,6 @@ proof fn has_no_step(it: Laying, center: Spot, upper: Spot, lower: Spot) {
   spec bottom = level(it.ground, it.rules, lower)
   claim top <= bottom + 1
 
-  passes_at(it, upper)
-  passes_at(it, lower)
   if it.is_lock(upper) {
     stays_in_reach_of_lock(it, center, lower, upper)
   } else if it.ground.terrain(upper) == it.halfway.terrain(upper)
@@ -506,7 +472,6 @@ proof fn suits_without_a_chain(
   spec suits_any = every other: Terrain { rules.gap(chosen, other) == 0 }
   claim suits_any or (chosen == mine and suits_holders(ground, rules, pass, spot, mine))
 
-  holder_is_firm(ground, rules, pass, spot)
   prove every there: Spot {
     if holds(ground, rules, pass, spot, there)
         and rules.gap(mine, ground.terrain(there)) >= distance(spot, there) {
@@ -523,10 +488,6 @@ proof fn suits_without_a_chain(
       touching.link_suits_all(rules, mine, link, theirs)
     }
 
-    prove not suits_holders(ground, rules, pass, spot, mine)
-    prove rules.links(mine, chosen)
-      and rules.gap(mine, chosen) == 0
-      and suits_holders(ground, rules, pass, spot, chosen)
     touching.link_suits_all(rules, mine, chosen, theirs)
   }
 }
@@ -544,8 +505,6 @@ proof fn gives_way_without_a_chain(it: Laying, spot: Spot, other: Spot) {
         it.rules.gap(mine, it.halfway.terrain(other)) == 0
       })
 
-  passes_at(it, spot)
-  touching.ring_starts_at_water(it.rules)
   if not it.is_lock(spot) {
     prove holds(it.halfway, it.rules, :everywhere, spot, other)
       == is_firm(it.halfway, it.rules, :everywhere, spot, other)
@@ -561,15 +520,11 @@ proof fn leaves_no_gap(it: Laying, spot: Spot, other: Spot) {
   spec theirs = it.ground.terrain(other)
   claim it.rules.may_touch(mine, theirs) or not it.rules.links(mine, theirs)
 
-  touching.gap_means_forbidden(it.rules, mine, theirs)
   if it.rules.chain_start() is none {
-    passes_at(it, spot)
-    passes_at(it, other)
     gives_way_without_a_chain(it, spot, other)
     gives_way_without_a_chain(it, other, spot)
     touching.gap_is_mutual(it.rules, mine, theirs)
     prove not are_cramped_locks(it.painted, it.rules, spot, other)
-    prove it.rules.rank(mine) == Int(mine) and it.rules.rank(theirs) == Int(theirs)
   } else {
     has_no_step(it, spot, spot, other)
     has_no_step(it, spot, other, spot)

@@ -31,10 +31,6 @@ proof fn changes_when_pushed(it: Laying, spot: Spot) {
   }
 
   passes_at(it, spot)
-  if not it.is_lock(spot) {
-    holder_is_firm(it.painted, it.rules, :around_locks, spot)
-    holder_is_firm(it.halfway, it.rules, :everywhere, spot)
-  }
 }
 
 proof fn only_a_beach_pushes_a_shortcut(
@@ -50,12 +46,6 @@ proof fn only_a_beach_pushes_a_shortcut(
   }
 
   touching.shortcut_joins_ends(rules, ground.terrain(spot), ground.terrain(there))
-  touching.gap_is_mutual(rules, ground.terrain(spot), ground.terrain(there))
-  prove every other: Spot {
-    if ground.has(other) and distance(spot, other) == 1 {
-      touches(ground, spot, ground.terrain(other))
-    }
-  }
 }
 
 proof fn pushing_neighbor_is_forbidden(
@@ -69,9 +59,6 @@ proof fn pushing_neighbor_is_forbidden(
   claim if distance(spot, there) == 1 {
     not rules.may_touch(ground.terrain(spot), ground.terrain(there))
   }
-
-  only_a_beach_pushes_a_shortcut(ground, rules, pass, spot, there)
-  touching.gap_means_forbidden(rules, ground.terrain(spot), ground.terrain(there))
 }
 
 // A cell between the two ends of a chain can't suit both, unless it's one end of a shortcut.
@@ -90,9 +77,6 @@ proof fn middle_is_forbidden(ground: Grid, rules: Rules, a: Spot, middle: Spot, 
 
   prove not (rules.may_link(first, between) and rules.may_link(between, last))
   touching.shortcut_joins_ends(rules, first, last)
-  prove if rules.may_touch(between, first) and rules.may_touch(between, last) {
-    rules.is_shortcut(first, last) and (between == first or between == last)
-  }
 }
 
 proof fn first_pass_covers_for_a_reason(it: Laying, spot: Spot) {
@@ -116,11 +100,7 @@ proof fn first_pass_covers_for_a_reason(it: Laying, spot: Spot) {
     }
   } by {
     only_a_beach_pushes_a_shortcut(it.painted, it.rules, :around_locks, spot, there)
-    pushing_neighbor_is_forbidden(it.painted, it.rules, :around_locks, spot, there)
-    prove is_crowded_by(it.painted, it.rules, spot, there)
-    if distance(spot, there) == 1 {
-      prove has_forbidden_contact(it.painted, it.rules, spot)
-    } else {
+    if distance(spot, there) == 2 {
       pushes_past_a_third(it.painted, it.rules, :around_locks, spot, there)
       prove every middle: Spot {
         if is_third(it.painted, it.rules, spot, middle, there) {
@@ -148,10 +128,7 @@ proof fn pushes_past_a_third(ground: Grid, rules: Rules, pass: Pass, spot: Spot,
     and distance(spot, there) == 2
   claim any middle: Spot { is_third(ground, rules, spot, middle, there) }
 
-  if rules.is_shortcut(ground.terrain(spot), ground.terrain(there)) {
-    prove not touches(ground, spot, ground.terrain(there))
-      and has_third_between(ground, spot, there)
-  } else {
+  if not rules.is_shortcut(ground.terrain(spot), ground.terrain(there)) {
     prove is_third(ground, rules, spot, midpoint(ground, spot, there), there)
   }
 }
@@ -165,11 +142,8 @@ proof fn pushed_by_paint(it: Laying, spot: Spot, there: Spot) {
   claim it.has_reason(spot)
 
   passes_at(it, there)
-  pushing_neighbor_is_forbidden(it.halfway, it.rules, :everywhere, spot, there)
   prove is_crowded_by(it.painted, it.rules, spot, there)
-  if distance(spot, there) == 1 {
-    prove has_forbidden_contact(it.painted, it.rules, spot)
-  } else {
+  if distance(spot, there) == 2 {
     pushes_past_a_third(it.halfway, it.rules, :everywhere, spot, there)
     prove every middle: Spot {
       if is_third(it.halfway, it.rules, spot, middle, there) {
@@ -215,12 +189,9 @@ proof fn pushed_by_a_strip(it: Laying, spot: Spot, there: Spot) {
   } by {
     touching.gaps_in_a_chain(it.rules, under, it.painted.terrain(held))
     touching.gaps_in_a_chain(it.rules, mine, it.painted.terrain(held))
-    touching.gaps_in_a_chain(it.rules, mine, under)
     prove is_crowded_by(it.painted, it.rules, spot, there)
       or is_crowded_by(it.painted, it.rules, spot, held)
-    touching.gap_is_mutual(it.rules, mine, under)
     touching.gap_means_forbidden(it.rules, under, mine)
-    only_a_beach_pushes_a_shortcut(it.painted, it.rules, :around_locks, there, held)
     pushing_neighbor_is_forbidden(it.painted, it.rules, :around_locks, there, held)
     prove has_forbidden_contact(it.painted, it.rules, there)
   }
@@ -241,16 +212,13 @@ proof fn shortcut_stays(it: Laying, spot: Spot, other: Spot) {
   } else if it.moves_first(other) {
     first_pass_covers_for_a_reason(it, other)
   } else {
-    passes_at(it, spot)
-    changes_when_pushed(it, spot)
+    // Both ends have come through the first pass, so the second spares them too.
     prove is_on_shortcut(it.halfway, it.rules, spot)
+    changes_when_pushed(it, spot)
     prove every there: Spot {
       if pushes(it.halfway, it.rules, :everywhere, spot, there) {
         is_locked_beach(it.painted, it.rules, there)
       }
-    } by {
-      passes_at(it, there)
-      only_a_beach_pushes_a_shortcut(it.halfway, it.rules, :everywhere, spot, there)
     }
   }
 }
