@@ -6,6 +6,10 @@ A game map editor in which painted terrain picks its own edge and corner tiles, 
     stet test           # runs the tests, for which the page needs Chromium
     stet release        # proves the claims, and writes the site to site/dist
 
+## An open question
+
+**Should a strip be laid against paint that another strip has covered?** Today it can be, under rules that don't form a chain. If water, grass and cliff may each touch only sand, a row painted water, grass, cliff shows water, sand, sand, though water, sand, cliff would keep the rules too. Mending that would change the tiles of saved maps, so it's left as it is.
+
 ## Using it
 
 - **Paint** water, sand, grass and cliff with a brush, a box or a fill. Point at a cell to see how its eight neighbors chose its tile. Press `?` for the keys.
@@ -17,7 +21,7 @@ The project is kept in the browser as you work. **Save** and **Open** keep it in
 
 ## The rules that it keeps
 
-The claims are in site/src/rules, and hold for calls that return. Nothing about the drawing, the exports, saving or the controls is proved. Those are tested, partly by reading the canvas back.
+The claims are in site/src/rules. Most are made of `Project.layout`, the function whose answer the page shows, and cover every map and all 64 sets of rules. They hold for calls that return. That laying out a map never panics is only tested, from the smallest maps to the largest. Nothing about the drawing or the controls is proved. Those are tested, partly by reading the canvas back.
 
 **The same terrain and seed always give the same tiles,** given the same locks, rules and tileset. Strips and tiles are worked out afresh from those, by a function that's given no history.
 - Proved: two strokes give the same tiles in either order, if they cover different cells, or do the same thing, or one paints and the other locks or unlocks.
@@ -27,24 +31,40 @@ The claims are in site/src/rules, and hold for calls that return. Nothing about 
 - Proved: under any rules, a locked cell keeps its terrain, and its piece is of that terrain.
 
 **A cell with no fitting tile is marked and counted.**
-- Proved: a cell counts as missing exactly when the tileset lacks its piece. Each such piece has one row in the list, with the number of cells that want it. There are no other rows, and the most wanted comes first.
+- Proved: a cell counts as missing exactly when the tileset lacks its piece. Each such piece has one row in the list, with the number of cells that want it. There are no other rows. The most wanted comes first, and a tie goes to the lower tile number.
 - Only tested: that the cell is drawn with a pink question mark, and that the page and the exported file show that list.
 
 **A piece fits its neighbors.**
-- Proved: given eight neighbors, the chosen piece has an edge or an inner corner just where one of them is lower.
-- Only tested: finding those neighbors, and each piece's number, name and picture.
+- Proved: each cell's piece is of the terrain that's shown there, strips included. It has an edge just where the neighbor on that side is lower, and an inner corner just where a corner's neighbor is lower and neither side's is. The lower terrain is what shows there.
+- Only tested: each piece's name and picture, and that the seed picks a center's look.
 
 **Strips are laid where they're needed.**
-- Proved: in the strip that's named for a pair, each terrain may touch the next, and one is found whenever one or two terrains can link the pair.
-- Only tested, on random maps under all 64 sets of rules: a strip lies only beside a forbidden contact, and none of those is left, apart from three cases. Those are locks that leave no room for the strips, terrains that nothing links, and the cells within two of a sea cliff in a ring of rules (see below). The cells that are left are outlined in orange and counted under Rules.
+- Proved: no cell is left touching a terrain that it may not, apart from three cases. Nothing links the two terrains. Or two locks, both within two cells of it, are too close for the strips that belong between them. Or there's a sea cliff within two cells (see below).
+- Proved: a strip covers only a cell that's at or beside a forbidden contact in the paint. That cell is also painted too close to another for the strips that belong between them, and the other is locked, or is the terrain that the strip isn't cut from.
+- Proved: in the strip that's named for a pair, each terrain may touch the next. It's as short as it can be, and one is found whenever one or two terrains can link the pair.
 - Only tested: without locks, each strip is one that Rules names, and locking one side of a straight border pushes that strip to the other.
+- Only tested: without locks, and with rules that form a chain of all four terrains as the usual ones do, taking away any one cell of strip leaves a forbidden contact. That isn't so under all rules (see the open question).
 
-**Allowing sea cliffs leaves the other strips alone.** The usual rules plus "Water and cliff" form a ring, in which each terrain may touch just two others. A *sea cliff* is a cliff cell that's painted touching water. These are only tested, on random maps:
-- With no sea cliff, the ground is exactly what the usual rules give, with or without locks.
-- A sea cliff and the water that it touches stay as painted, unless locked sand or grass pushes a strip onto either.
-- Where a beach runs into a sea cliff, a forbidden contact may remain, but only within two cells of a sea cliff.
+**The orange cells are those that still break a rule.**
+- Proved: a cell is listed as orange exactly when, on the ground that's shown, it touches a terrain that it may not. None is counted twice.
+- Only tested: that those cells are outlined, and that Rules shows their number.
 
-The other two rings work alike. In each, one pair plays the part of water and cliff, and the strips follow the chain that's left without it. That pair always has water in it, so that no strip is a moat.
+**An exported number finds its tile.**
+- Proved: a cell's number is 0 exactly when its piece is missing. Any other is the place of that cell's own tile in the list from which the sheet is drawn.
+- Only tested: writing the files. The tests decode both pictures, find each drawn piece's pixels at its number, and rebuild the map from the sheet and the numbers. Another test notices if a piece's number changes.
+- Checked at run time, and tested for every terrain with every eight neighbors: that a piece has a number.
+
+**A saved project reads back the same.**
+- Proved: the text that Save writes is never refused as malformed, and reads back with the same paint, locks, rules, drawn pieces and seed. So does the one-line JSON that's kept in the browser. That takes the browser's JSON parser on trust.
+- Only tested: that the page stores, downloads and opens that text, that an earlier version's file still means the same, and that a damaged one is refused.
+
+**Allowing sea cliffs leaves the other strips alone.** The usual rules plus "Water and cliff" form a ring, in which each terrain may touch just two others. A *sea cliff* is a cliff cell that's painted touching water.
+- Proved: where a beach runs into a sea cliff, a forbidden contact may remain, but only within two cells of a sea cliff, or of locks that leave no room. So a map with no locks and no sea cliff has no orange cell.
+- Proved: a sea cliff stays as painted unless there's locked sand or grass within two cells of it, and so does water that touches one.
+- Only tested: such a lock covers them only if it pushes a strip onto either.
+- Only tested: with no sea cliff, the ground is exactly what the usual rules give, with or without locks.
+
+The other two rings work alike, and the proofs and tests cover them too. In each, one pair plays the part of water and cliff, and the strips follow the chain that's left without it. That pair always has water in it, so that no strip is a moat.
 
 | The pairs that may not touch | The pair that plays water and cliff | The chain that plays the usual rules |
 |-|-|-|
@@ -65,6 +85,6 @@ The other two rings work alike. In each, one pair plays the part of water and cl
 
 ## The code
 
-site/src has four folders. rules/ has plain functions and their claims, and project.stet is the place to start. art/ draws the tiles, state/ has the vars, and views/ has the markup.
+site/src has four folders. rules/ has plain functions and their claims, and project.stet is the place to start. The terms that the claims about strips use are defined in strips/promises.stet and touching_specs.stet, and the rest of strips/ is their proof. art/ draws the tiles, state/ has the vars, and views/ has the markup.
 
 The page uses Stet's look, data_table, zoomable, undo, uploads, icons, dialog, toasts, tabs, menus, tooltips and shortcuts. It leaves out extra/panes, since the side columns gain nothing from resizing and have to stack on a phone, and extra/code_view, since the exports are files for other programs to read.
