@@ -21,7 +21,7 @@ The project is kept in the browser as you work. **Save** and **Open** keep it in
 
 ## The rules that it keeps
 
-The claims are in site/src/rules. Most are made of `Project.layout`, the function whose answer the page shows, and cover every map and all 64 sets of rules. They hold for calls that return. That laying out a map never panics is only tested, from the smallest maps to the largest. Nothing about the drawing or the controls is proved. Those are tested, partly by reading the canvas back.
+The claims are in site/src/rules. The main ones are on `Project.layout`, the function whose answer the page shows, and cover every map and all 64 sets of rules. They hold for calls that return. That laying out a map never panics is only tested, from the smallest maps to the largest. Nothing about the drawing or the controls is proved. Those are tested, partly by reading the canvas back.
 
 **The same terrain and seed always give the same tiles,** given the same locks, rules and tileset. Strips and tiles are worked out afresh from those, by a function that's given no history.
 - Proved: two strokes give the same tiles in either order, if they cover different cells, or do the same thing, or one paints and the other locks or unlocks.
