@@ -204,9 +204,13 @@ test "in a chain with no locks, taking any one strip away leaves a forbidden con
   }
 }
 
-// README.md has this as an open question, since "wsc" would keep the rules too.
-test "without a chain, a strip can answer paint that another strip has covered" {
-  expect laid("wgc", pairs: "ws sg sc") == "wss"
+test "no strip answers paint that another strip has covered" {
+  expect laid("wgc", pairs: "ws sg sc") == "wsc"
+}
+
+test "no strip is laid behind a border that's locked on both sides" {
+  painted = each("wwwWCccc", "wwwSCccc", "cccGWwww")
+  expect laid(painted) == painted
 }
 
 test "a forbidden contact can lie two cells from cramped locks, and strips go on beyond that" {
