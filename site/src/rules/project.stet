@@ -79,6 +79,13 @@ pub fn Project.layout(self) -> Layout {
     }
   }
 
+  // No strip covers paint that could show without breaking a rule.
+  claim every spot: Spot {
+    if @painted.has(spot) and result.ground.terrain(spot) != @painted.terrain(spot) {
+      strips.would_break_rule(result.ground, @rules, spot, @painted.terrain(spot))
+    }
+  }
+
   ground = strips.lay(@painted, @rules)
   tiles = tiling.choose(ground, @tileset, @seed)
   clashes = ground.spots().filter(spot => strips.is_clashing(ground, @rules, spot))

@@ -55,6 +55,13 @@ pub fn lay(painted: Grid, rules: Rules) -> Grid {
     }
   }
 
+  // No strip covers paint that could show without breaking a rule.
+  claim every spot: Spot {
+    if painted.has(spot) and result.terrain(spot) != painted.terrain(spot) {
+      would_break_rule(result, rules, spot, painted.terrain(spot))
+    }
+  }
+
   relations = Relations(rules)
   halfway = run_pass(painted, relations, :around_locks)
   ground = run_pass(halfway, relations, :everywhere)

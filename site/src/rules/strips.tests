@@ -191,12 +191,10 @@ test "locking one side of a straight border pushes the named strips to the other
   }
 }
 
-// The claims only say that a strip answers something in the painting.
-test "in a chain with no locks, taking any one strip away leaves a forbidden contact" (seed: u64) {
-  painted = random_grid(seed)
+test "taking any one cell of strip away leaves a forbidden contact" (seed: u64) {
+  painted = random_grid(seed, locks: Int(seed % 20))
   for number in 0..64 {
     rules = numbered_rules(number)
-    if not all_pairs.any(pair => rules.between(pair.low, pair.high)?.size == 2) { continue }
     ground = lay(painted, rules)
     for spot in painted.spots().filter(it => ground.at(it) != painted.at(it)) {
       expect is_clashing(ground.marked([spot], :paint(painted.at(spot).terrain)), rules, spot)

@@ -68,6 +68,15 @@ pub spec fn are_cramped_locks(painted: Grid, rules: Rules, a: Spot, b: Spot) -> 
     and distance(a, b) <= rules.gap(first.terrain, second.terrain)
 }
 
+// Whether a cell would touch a terrain that it may not, if it showed `terrain`.
+pub spec fn would_break_rule(ground: Grid, rules: Rules, spot: Spot, terrain: Terrain) -> Bool {
+  any other: Spot {
+    ground.has(other)
+      and distance(spot, other) == 1
+      and not rules.may_touch(terrain, ground.terrain(other))
+  }
+}
+
 // A strip may cover a cell only if all of these are true of the painting.
 pub spec fn may_be_covered(painted: Grid, rules: Rules, spot: Spot) -> Bool {
   opaque
