@@ -6,10 +6,6 @@ A game map editor in which painted terrain picks its own edge and corner tiles, 
     stet test           # runs the tests, for which the page needs Chromium
     stet release        # proves the claims, and writes the site to site/dist
 
-## An open question
-
-**Should a strip be laid against paint that another strip has covered?** Today it can be, under rules that don't form a chain. If water, grass and cliff may each touch only sand, a row painted water, grass, cliff shows water, sand, sand, though water, sand, cliff would keep the rules too. Mending that would change the tiles of saved maps, so it's left as it is.
-
 ## Using it
 
 - **Paint** water, sand, grass and cliff with a brush, a box or a fill. Point at a cell to see how its eight neighbors chose its tile. Press `?` for the keys.
@@ -40,10 +36,10 @@ The claims are in site/src/rules. The main ones are on `Project.layout`, the fun
 
 **Strips are laid where they're needed.**
 - Proved: no cell is left touching a terrain that it may not, apart from three cases. Nothing links the two terrains. Or two locks, both within two cells of it, are too close for the strips that belong between them. Or there's a sea cliff within two cells (see below).
+- Proved: no cell of strip is needless. If any one were taken away, the paint under it would touch a terrain that it may not.
 - Proved: a strip covers only a cell that's at or beside a forbidden contact in the paint. That cell is also painted too close to another for the strips that belong between them, and the other is locked, or is the terrain that the strip isn't cut from.
 - Proved: in the strip that's named for a pair, each terrain may touch the next. It's as short as it can be, and one is found whenever one or two terrains can link the pair.
 - Only tested: without locks, each strip is one that Rules names, and locking one side of a straight border pushes that strip to the other.
-- Only tested: without locks, and with rules that form a chain of all four terrains as the usual ones do, taking away any one cell of strip leaves a forbidden contact. That isn't so under all rules (see the open question).
 
 **The orange cells are those that still break a rule.**
 - Proved: a cell is listed as orange exactly when, on the ground that's shown, it touches a terrain that it may not. None is counted twice.

@@ -79,6 +79,16 @@ pub fn Grid.at(self, spot: Spot) -> Cell {
   @cells[@index_of(spot)]
 }
 
+pub fn Grid.put(edit self, spot: Spot, cell: Cell) {
+  require @has(spot)
+  claim @width == old @width and @height == old @height
+  claim every it: Spot {
+    @cell(it) == if it == spot { cell } else { (old self).cell(it) }
+  }
+
+  @cells[@index_of(spot)] = cell
+}
+
 // Returns the spot on the map that's closest to this one.
 pub fn Grid.nearest(self, spot: Spot) -> Spot {
   claim @has(result)

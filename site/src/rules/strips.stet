@@ -3,7 +3,8 @@
 // A cell that holds its ground makes a demand of those within two cells of it: each has to be a
 // terrain that leaves room for the strips in between. Locked cells hold their ground first, and
 // then the terrain that doesn't give way. A pass reads one grid and writes another, so the order in
-// which it visits the cells makes no difference.
+// which it visits the cells makes no difference. Last, any strip that turns out not to be needed is
+// taken away again.
 //
 // A ring of rules gets the strips of its chain, apart from where its shortcut is painted.
 import ./grid { Direction, Grid, Spot, distance }
@@ -64,7 +65,7 @@ pub fn lay(painted: Grid, rules: Rules) -> Grid {
 
   relations = Relations(rules)
   halfway = run_pass(painted, relations, :around_locks)
-  ground = run_pass(halfway, relations, :everywhere)
+  var ground = run_pass(halfway, relations, :everywhere)
 
   spec laying = Laying { painted, halfway, ground, rules }
   prove every spot: Spot { is_mended(painted, ground, rules, spot) } by { mends(laying, spot) }
@@ -76,6 +77,7 @@ pub fn lay(painted: Grid, rules: Rules) -> Grid {
     covers_for_a_reason(laying, spot)
   }
 
+  remove_needless(edit ground, painted, rules)
   ground
 }
 
@@ -246,6 +248,71 @@ fn suits(mine: Terrain, holders: [Holder], relations: Relations) -> Bool {
   claim result == suits_all(mine, holders, relations.rules)
 
   holders.all(holder => relations.get(mine, holder.terrain).gap < holder.distance)
+}
+
+// A pass makes room for a whole strip, even if a lock is in its way or another strip covers what it
+// was for. Where two cells could each show their paint but not both, the first one does.
+fn remove_needless(edit ground: Grid, painted: Grid, rules: Rules) {
+  proved require ground.width == painted.width and ground.height == painted.height
+  claim terminates
+  claim only_uncovers(old ground, ground, painted, rules)
+  claim every spot: Spot {
+    if painted.has(spot) and ground.terrain(spot) != painted.terrain(spot) {
+      would_break_rule(ground, rules, spot, painted.terrain(spot))
+    }
+  }
+
+  var covered = painted.spots().filter(it => ground.at(it).terrain != painted.at(it).terrain)
+  loop {
+    invariant only_uncovers(old ground, ground, painted, rules)
+    invariant every it in covered { painted.has(it) }
+    invariant every it: Spot {
+      if painted.has(it) and ground.terrain(it) != painted.terrain(it) { covered.has(it) }
+    }
+
+    decreases covered.size
+
+    var needed = List<Spot>()
+    for i, spot in covered {
+      invariant only_uncovers(old ground, ground, painted, rules)
+      invariant needed.size <= i
+      invariant every it in needed { painted.has(it) }
+      invariant every it: Spot {
+        if painted.has(it) and ground.terrain(it) != painted.terrain(it) {
+          needed.has(it) or covered[i..].has(it)
+        }
+      }
+
+      invariant if needed.size == i {
+        every it in needed { would_break_rule(ground, rules, it, painted.terrain(it)) }
+      }
+
+      paint = painted.at(spot)
+      if could_show(ground, rules, spot, paint.terrain) {
+        ground.put(spot, paint)
+      } else {
+        needed.push(spot)
+      }
+    }
+
+    prove if needed.size == covered.size {
+      every it: Spot {
+        if needed.has(it) { would_break_rule(ground, rules, it, painted.terrain(it)) }
+      }
+    }
+
+    if needed.size == covered.size { return }
+    covered = needed
+  }
+}
+
+fn could_show(ground: Grid, rules: Rules, spot: Spot, mine: Terrain) -> Bool {
+  claim result == not would_break_rule(ground, rules, spot, mine)
+
+  Direction.all.all(toward => {
+    there = spot.step(toward)
+    not ground.has(there) or rules.may_touch(mine, ground.at(there).terrain)
+  })
 }
 
 // Whether a cell touches a terrain that it may not, as it can where locks leave no room for a

@@ -109,3 +109,12 @@ spec fn is_pass(before: Grid, after: Grid, rules: Rules, pass: Pass) -> Bool {
     }
   }
 }
+
+// Whether each cell that changed went back to its paint, and may touch all of its neighbors.
+spec fn only_uncovers(before: Grid, after: Grid, painted: Grid, rules: Rules) -> Bool {
+  after.width == before.width and after.height == before.height and every spot: Spot {
+    if before.has(spot) and after.cell(spot) != before.cell(spot) {
+      after.cell(spot) == painted.cell(spot) and not has_forbidden_contact(after, rules, spot)
+    }
+  }
+}

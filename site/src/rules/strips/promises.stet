@@ -70,6 +70,8 @@ pub spec fn are_cramped_locks(painted: Grid, rules: Rules, a: Spot, b: Spot) -> 
 
 // Whether a cell would touch a terrain that it may not, if it showed `terrain`.
 pub spec fn would_break_rule(ground: Grid, rules: Rules, spot: Spot, terrain: Terrain) -> Bool {
+  opaque
+
   any other: Spot {
     ground.has(other)
       and distance(spot, other) == 1
