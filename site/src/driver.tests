@@ -26,6 +26,12 @@ pub fn stored(tab: BrowserTab) -> Saved {
 
 pub fn stored_rows(tab: BrowserTab) -> Text { stored(tab).rows.join(" ") }
 
+// A tab doesn't hear of a save while it's frozen, or in the browser's back and forward cache.
+pub fn save_in_another_tab(tab: BrowserTab, rows: Str, is_heard: Bool = true) {
+  written = Saved { ..stored(tab), rows: grid_of(rows).rows() }
+  tab.store(:local, "project", json.encode(written), is_heard: is_heard)
+}
+
 // Returns where a cell's middle is, in pixels from the map's corner.
 pub fn middle_of(tab: BrowserTab, x: Int, y: Int) -> (F64, F64) {
   cell = tab.bounding_box(css(".board")).width / F64(stored(tab).rows[0].size)
