@@ -1,5 +1,5 @@
-import test_tabs
-import ../driver { click_at, open_map, save_in_another_tab, stored_rows }
+import test_tabs { BrowserTab, becomes_true, css }
+import ../driver { click_at, drawn_rows, open_map, save_in_another_tab, stored, stored_rows }
 
 with test_tabs
 
@@ -8,4 +8,57 @@ test "a tab that slept through another tab's stroke doesn't erase it" {
   save_in_another_tab(tab, "sssg", is_heard: false)
   click_at(tab, 0, 0)
   expect stored_rows(tab) == "gssg"
+}
+
+// Every way to change a project, apart from Undo and Redo.
+type Edit = stroke | draw | rule | tileset | seed | new_map | open_file
+
+fn make(tab: BrowserTab, change: Edit) {
+  match change {
+    :stroke => click_at(tab, 0, 0)
+    :draw => tab.click("Draw all")
+    :rule => for label in ["Rules", "Water and cliff"] { tab.click(label) }
+    :tileset => for label in ["Tileset", "Tile 17: North edge"] { tab.click(label) }
+    :seed => tab.click("Pick another seed")
+    :new_map => for label in ["New", "Create"] { tab.click(label) }
+    :open_file => {
+      tab.add_file("mine.json", "application/json", Saved.of(sample.island()).file_text().bytes)
+      tab.type(css("input[type=file]"), "mine.json")
+      expect becomes_true(5s, () => tab.is_visible("Opened mine.json."))
+    }
+  }
+}
+
+test "every edit is one step on from the newest saved project, whether or not the tab heard of it" {
+  set_time_limit(120s)
+  tab = open_map("sssgs")
+  click_at(tab, 1, 0)
+  save_in_another_tab(tab, "sgsgg", is_heard: each(true, false))
+  theirs = stored(tab)
+  make(tab, each(Edit.all))
+  expect stored(tab) != theirs
+  tab.click("Undo")
+  expect stored(tab) == theirs and tab.is_disabled("Undo")
+}
+
+test "Undo and Redo give way to a save that the tab slept through" {
+  tab = open_map("ssss")
+  for x in 0..2 { click_at(tab, x, 0) }
+  tab.click("Undo")
+  save_in_another_tab(tab, "gssg", is_heard: false)
+  tab.click(each("Undo", "Redo"))
+  expect stored_rows(tab) == "gssg" and drawn_rows(tab) == "gssg"
+  expect tab.is_disabled("Undo") and tab.is_disabled("Redo")
+}
+
+test "a tab whose save failed doesn't erase what another has saved since" {
+  tab = open_map("ssss")
+  tab.set_storage_full(true)
+  click_at(tab, 0, 0)
+  tab.set_storage_full(false)
+  save_in_another_tab(tab, "sssg")
+  click_at(tab, 1, 0)
+  expect stored_rows(tab) == "sssg" and drawn_rows(tab) == "ggss"
+  tab.click("Undo")
+  expect stored_rows(tab) == "sssg" and drawn_rows(tab) == "gsss"
 }
