@@ -17,7 +17,7 @@ live stored = storage.slot(
   on.outside_change: @history.clear(),
 )
 
-pub live current = @stored.value.project() else panic("only a whole project is read or stored")
+pub live current = project_in(@stored.value)
 pub live can_undo = @history.can_undo()
 pub live can_redo = @history.can_redo()
 
@@ -31,25 +31,33 @@ task warn_if_unreadable {
   )
 }
 
-pub fn replace(changed: Project) {
-  written = Saved.of(changed)
-  if written == @stored.value { return }
-  @history.record(@stored.value)
-  @stored.set(written)
-}
+// The change is made to the newest saved project, which this tab may not have heard of yet.
+pub fn change(make_change: pure fn(edit Project)) {
+  before = @stored.change(written => {
+    var changed = project_in(written)
+    make_change(edit changed)
+    replace(edit written, Saved.of(changed))
+  })
 
-pub fn change(make_change: fn(edit Project)) {
-  var changed = copy @current
-  make_change(edit changed)
-  replace(changed)
+  if before != @stored.value { @history.record(before) }
 }
 
 pub fn step_back() {
   var written = copy @stored.value
-  if @history.undo(edit written) { @stored.set(written) }
+  if @history.undo(edit written) { go_to(written) }
 }
 
 pub fn step_forward() {
   var written = copy @stored.value
-  if @history.redo(edit written) { @stored.set(written) }
+  if @history.redo(edit written) { go_to(written) }
+}
+
+// The history only leads on from the project that's shown, so a newer one is left as it is.
+fn go_to(step: Saved) {
+  shown = @stored.value
+  @stored.change(newest => if newest == shown { newest = step })
+}
+
+fn project_in(written: Saved) -> Project {
+  written.project() else panic("only a whole project is read or stored")
 }

@@ -40,7 +40,7 @@ action open_file(file: File) {
 
   text = if Files.size(file) <= max_file_bytes { await Files.read_text(file) } else { none }
   if text is some(written) and Saved.read(written)?.project() is some(opened) {
-    editor.replace(opened)
+    editor.change(it => it = opened)
     toasts.show("Opened {Files.name(file)}.", kind: :success)
   } else {
     toasts.show(
