@@ -62,3 +62,19 @@ test "a tab whose save failed doesn't erase what another has saved since" {
   tab.click("Undo")
   expect stored_rows(tab) == "sssg" and drawn_rows(tab) == "gsss"
 }
+
+test "the browser asks before leaving just while the map couldn't be kept" {
+  tab = open_map("ssss")
+  tab.set_storage_full(true)
+  click_at(tab, 0, 0)
+  tab.set_storage_full(false)
+  click_at(tab, 1, 0)
+  tab.reload()
+  expect drawn_rows(tab) == "ggss" and tab.browser_messages() == []
+
+  tab.set_storage_full(true)
+  click_at(tab, 3, 0)
+  tab.click("Dismiss")
+  tab.reload()
+  expect tab.browser_messages() == ["Leave site?"]
+}
