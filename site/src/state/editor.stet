@@ -1,4 +1,5 @@
 // The project that's open. Each change is saved in the browser, and is one step for Undo.
+import router
 import storage
 import extra/undo
 import widgets/toasts
@@ -29,6 +30,12 @@ task warn_if_unreadable {
     kind: :warning,
     duration: 0s,
   )
+}
+
+task ask_if_unsaved {
+  run while @stored.has_failed
+
+  await router.ask_before_leaving("Your map couldn't be kept in this browser. Leave anyway?")
 }
 
 // The change is made to the newest saved project, which this tab may not have heard of yet.
