@@ -78,3 +78,10 @@ test "the browser asks before leaving just while the map couldn't be kept" {
   tab.reload()
   expect tab.browser_messages() == ["Leave site?"]
 }
+
+// A test can't kill the browser.
+test "a stroke is kept in the one area of storage that outlasts a crash" {
+  tab = open_map("ssss")
+  click_at(tab, 0, 0)
+  expect Saved.read(tab.stored(:unsent, "project") else "")?.rows == some(["gsss"])
+}
