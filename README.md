@@ -13,7 +13,7 @@ A game map editor in which painted terrain picks its own edge and corner tiles, 
 - **Missing** lists the pieces that the pink cells want, most wanted first. **Draw** has the page make a stand-in, and **Tileset** adds or takes out any piece.
 - **Export** gives the tile numbers as CSV or as a map for Tiled, the tile sheet, the artist's list, and a picture of the map.
 
-The project is kept in the browser as you work. **Save** and **Open** keep it in a file.
+The project is kept in the browser as you work, and is the same in every tab. If it can't be kept, the page says so, and the browser asks before you leave. **Save** and **Open** keep it in a file.
 
 ## The rules that it keeps
 
@@ -53,6 +53,7 @@ The claims are in site/src/rules. The main ones are on `Project.layout`, the fun
 **A saved project reads back the same.**
 - Proved: the text that Save writes is never refused as malformed, and reads back with the same paint, locks, rules, drawn pieces and seed. So does the one-line JSON that's kept in the browser. That takes the browser's JSON parser on trust.
 - Only tested: that the page stores, downloads and opens that text, that an earlier version's file still means the same, and that a damaged one is refused.
+- Only tested: that one tab doesn't erase another's work, even if it slept through it. That the latest strokes outlast a crash of the browser was tried by hand.
 
 **Allowing sea cliffs leaves the other strips alone.** The usual rules plus "Water and cliff" form a ring, in which each terrain may touch just two others. A *sea cliff* is a cliff cell that's painted touching water.
 - Proved: where a beach runs into a sea cliff, a forbidden contact may remain, but only within two cells of a sea cliff, or of locks that leave no room. So a map with no locks and no sea cliff has no orange cell.

@@ -1,4 +1,4 @@
-import test_tabs { css, open_blank_tab, open_tab, role }
+import test_tabs { css, open_tab, role }
 
 with test_tabs
 
@@ -22,9 +22,13 @@ test "the page fits a phone and a tablet" {
 }
 
 test "a stored map that can't be read is replaced by the sample, with a warning" {
-  tab = open_blank_tab()
-  tab.store(:local, "project", `{"rows":["ww","w"],"touching":[],"pieces":[],"seed":1}`)
-  tab.visit("/")
+  tab = open_tab("/")
+  tab.store(
+    each(:unsent, :local),
+    "project",
+    `{"rows":["ww","w"],"touching":[],"pieces":[],"seed":1}`,
+  )
+  tab.reload()
   expect tab.is_visible("5 pieces for 9 cells") and tab.has_text(css(".toast"), "couldn't be read")
 }
 

@@ -20,8 +20,11 @@ pub fn open_project(source: Project) -> BrowserTab {
   tab
 }
 
+// A test can only fill :local before the page opens, and the project stays there until it's
+// changed.
 pub fn stored(tab: BrowserTab) -> Saved {
-  Saved.read(tab.stored(:local, "project") else "") else panic("no project is stored")
+  text = tab.stored(:unsent, "project") else tab.stored(:local, "project") else ""
+  Saved.read(text) else panic("no project is stored")
 }
 
 pub fn stored_rows(tab: BrowserTab) -> Text { stored(tab).rows.join(" ") }
@@ -29,7 +32,7 @@ pub fn stored_rows(tab: BrowserTab) -> Text { stored(tab).rows.join(" ") }
 // A tab doesn't hear of a save while it's frozen, or in the browser's back and forward cache.
 pub fn save_in_another_tab(tab: BrowserTab, rows: Str, is_heard: Bool = true) {
   written = Saved { ..stored(tab), rows: grid_of(rows).rows() }
-  tab.store(:local, "project", json.encode(written), is_heard: is_heard)
+  tab.store(:unsent, "project", json.encode(written), is_heard: is_heard)
 }
 
 // Returns where a cell's middle is, in pixels from the map's corner.

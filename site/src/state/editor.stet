@@ -10,11 +10,16 @@ import ../rules/saved { Saved }
 // The steps are kept in their written form, which is far smaller than a Project.
 var history = undo.History<Saved>.new()
 
-// When another tab changes the project, an Undo here would erase its work.
+// Earlier versions kept the project here. It's never written, and stands in until the first change.
+live earlier = storage.slot("project", Saved.of(sample.island()), from_text: Saved.read)
+
+// Only :unsent outlasts a crash of the browser. When another tab changes the project, an Undo here
+// would erase its work.
 live stored = storage.slot(
   "project",
-  Saved.of(sample.island()),
+  @earlier.value,
   from_text: Saved.read,
+  area: :unsent,
   on.outside_change: @history.clear(),
 )
 
@@ -23,10 +28,10 @@ pub live can_undo = @history.can_undo()
 pub live can_redo = @history.can_redo()
 
 task warn_if_unreadable {
-  run while @stored.is_unreadable
+  run while @stored.is_unreadable or (@stored.found is none and @earlier.is_unreadable)
 
   toasts.show(
-    "The map that was kept in this browser couldn't be read, so this is the sample.",
+    "The map that was kept in this browser couldn't be read, so this is the sample or an older map.",
     kind: :warning,
     duration: 0s,
   )

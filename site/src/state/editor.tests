@@ -1,4 +1,4 @@
-import test_tabs { BrowserTab, becomes_true, css }
+import test_tabs { BrowserTab, becomes_true, css, open_blank_tab }
 import ../driver { click_at, drawn_rows, open_map, save_in_another_tab, stored, stored_rows }
 
 with test_tabs
@@ -84,4 +84,16 @@ test "a stroke is kept in the one area of storage that outlasts a crash" {
   tab = open_map("ssss")
   click_at(tab, 0, 0)
   expect Saved.read(tab.stored(:unsent, "project") else "")?.rows == some(["gsss"])
+}
+
+test "a map that an earlier version kept is opened, and gives way to the changes made since" {
+  tab = open_blank_tab()
+  text = `{"rows":["ssgg"],"touching":["sand-grass"],"pieces":[116],"seed":7}`
+  tab.store(:local, "project", text)
+  tab.visit("/")
+  expect drawn_rows(tab) == "ssgg" and tab.value("Seed") == "7"
+  click_at(tab, 0, 0)
+  tab.reload()
+  expect drawn_rows(tab) == "gggg" and tab.value("Seed") == "7"
+  expect tab.stored(:local, "project") == text
 }
