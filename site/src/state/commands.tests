@@ -54,3 +54,14 @@ test "the brush's size stops at its limits" {
   for _ in 0..8 { tab.press("]") }
   expect tab.is_visible("Size 7")
 }
+
+test "a stroke that's made with the keys goes on from its cell when the pointer leaves the map" {
+  tab = open_map("sssssssss")
+  point_at(tab, 0, 0)
+  tab.focus(css(".board"))
+  tab.key_down("space")
+  tab.hover("Grass")
+  tab.press("right")
+  tab.key_up("space")
+  expect stored_rows(tab) == "ggsssssss"
+}
