@@ -65,3 +65,35 @@ test "a stroke that's made with the keys goes on from its cell when the pointer 
   tab.key_up("space")
   expect stored_rows(tab) == "ggsssssss"
 }
+
+type Step = left | right | point(u8) | point_away
+
+test "a stroke that's made with the keys covers just their path, wherever the pointer goes" (
+  steps: [Step; 8],
+) {
+  set_time_limit(120s)
+  tab = open_map("s".repeat(12))
+  point_at(tab, 1, 0)
+  tab.focus(css(".board"))
+  tab.key_down("space")
+  var x = 1, path = Set.of([x])
+  for step in steps {
+    match step {
+      :left => {
+        tab.press("left")
+        x = max(x - 1, 0)
+      }
+      :right => {
+        tab.press("right")
+        x += 1
+      }
+      :point(cell) => point_at(tab, cell % 12, 0)
+      :point_away => tab.hover("Grass")
+    }
+
+    path.add(x)
+  }
+
+  tab.key_up("space")
+  expect stored_rows(tab) == List.filled_by(12, it => if path.has(it) { "g" } else { "s" }).join("")
+}
