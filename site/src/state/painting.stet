@@ -42,7 +42,10 @@ pub fn point_at(spot: Spot) {
   if edit @unfinished is some(drag) { drag.move_to(spot, editor.current.painted) }
 }
 
-pub fn point_away() { @cursor = none }
+// A stroke that's under way keeps the cursor, since it goes on from there.
+pub fn point_away() {
+  if not @is_painting { @cursor = none }
+}
 
 pub fn begin_stroke() {
   start = @cursor else return
