@@ -1,3 +1,4 @@
+import random
 import test_tabs { css }
 import ../driver { click_at, drawn_rows, open_map, point_at, press_at, stored_rows }
 
@@ -66,34 +67,30 @@ test "a stroke that's made with the keys goes on from its cell when the pointer 
   expect stored_rows(tab) == "ggsssssss"
 }
 
-type Step = left | right | point(u8) | point_away
-
-test "a stroke that's made with the keys covers just their path, wherever the pointer goes" (
-  steps: [Step; 8],
-) {
+test "a stroke that's made with the keys covers just their path, wherever the pointer goes" {
   set_time_limit(120s)
-  tab = open_map("s".repeat(12))
+  tab = open_map("s".repeat(16))
   point_at(tab, 1, 0)
   tab.focus(css(".board"))
   tab.key_down("space")
-  var x = 1, path = Set.of([x])
-  for step in steps {
-    match step {
-      :left => {
+  var rng = random.new(each(1, 2, 3, 4)), x = 1, path = Set.of([x])
+  for _ in 0..14 {
+    match rng.below(4) {
+      0 => {
         tab.press("left")
         x = max(x - 1, 0)
       }
-      :right => {
+      1 => {
         tab.press("right")
         x += 1
       }
-      :point(cell) => point_at(tab, cell % 12, 0)
-      :point_away => tab.hover("Grass")
+      2 => point_at(tab, rng.below(16), 0)
+      else => tab.hover("Grass")
     }
 
     path.add(x)
   }
 
   tab.key_up("space")
-  expect stored_rows(tab) == List.filled_by(12, it => if path.has(it) { "g" } else { "s" }).join("")
+  expect stored_rows(tab) == List.filled_by(16, it => if path.has(it) { "g" } else { "s" }).join("")
 }
