@@ -109,3 +109,13 @@ test "painting goes on when the browser's storage is full" {
   click_at(tab, 1, 0)
   expect drawn_rows(tab) == "ggss" and stored_rows(tab) == "ssss"
 }
+
+test "a pinch that begins beside the map paints nothing" {
+  tab = open_map("ssss")
+  tab.finger_down("Map viewer", 300.0, 30.0)
+  tab.finger_down(css(".board"), 300.0, 100.0, finger: 2)
+  tab.finger_move(css(".board"), 500.0, 100.0, finger: 2)
+  tab.finger_up()
+  tab.finger_up(finger: 2)
+  expect stored_rows(tab) == "ssss"
+}
