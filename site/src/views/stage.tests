@@ -119,3 +119,22 @@ test "a pinch that begins beside the map paints nothing" {
   tab.finger_up(finger: 2)
   expect stored_rows(tab) == "ssss"
 }
+
+test "several fingers paint nothing, wherever they land, and then one alone paints again" {
+  set_time_limit(120s)
+  tab = open_map("ssss")
+  count = each(2, 3)
+  for places in 0..1 << count {
+    for i in 0..count {
+      place = if (places >> i) % 2 == 1 { css(".board") } else { "Map viewer" }
+      tab.finger_down(place, 100.0 + 200.0 * F64(i), 30.0, finger: i + 1)
+    }
+
+    for finger in 1..=count { tab.finger_up(finger: finger) }
+    expect (places, stored_rows(tab)) == (places, "ssss")
+  }
+
+  tab.finger_down(css(".board"), 100.0, 30.0)
+  tab.finger_up()
+  expect stored_rows(tab) == "gsss"
+}
