@@ -1,4 +1,5 @@
 // The map, in a frame that zooms and pans.
+import browser
 import extra/zoomable { Zoomable }
 import ../rules/grid { Direction, Spot, max_side }
 import ../state/painting
@@ -9,7 +10,8 @@ import ./tiles { Tiles }
 type Painter = pointer(id: Int) | keyboard
 
 pub view Stage() {
-  <section class="stage">
+  // A second finger means that the first wasn't meant to paint.
+  <section class="stage" on.pointerdown={painting.cancel_stroke()}>
     <Zoomable label="Map viewer" fills={true} wheel_zooms={true}><Board/></Zoomable>
   </section>
 }
@@ -20,8 +22,7 @@ view Board() {
 
   // A press that doesn't paint goes on to the frame, which pans with it.
   fn press(event: PointerEvent) {
-    // A second finger means that the first wasn't meant to paint.
-    if painting.is_painting { return painting.cancel_stroke() }
+    if painting.is_painting or is_extra_finger(event) { return }
     painting.point_at(spot_under(event))
     if event.button != 0 or painting.tool == :move { return }
     event.stop_propagation()
@@ -74,6 +75,11 @@ view Board() {
     />
     <Overlay/>
   </div>
+}
+
+// Whether another finger is on the screen already, even if it isn't on the map.
+fn is_extra_finger(event: PointerEvent) -> Bool {
+  event.touch and browser.event_of(event.handle)?.as<browser.PointerEvent>()?.is_primary == false
 }
 
 table arrow(key: Str) -> Direction? {
