@@ -1,4 +1,4 @@
-import test_tabs { css, open_tab, wait }
+import test_tabs { BrowserTab, css, open_tab, wait }
 import ../driver { click_at, drawn_rows, middle_of, open_map, point_at, press_at, stored_rows }
 
 with test_tabs
@@ -137,4 +137,21 @@ test "several fingers paint nothing, wherever they land, and then one alone pain
   tab.finger_down(css(".board"), 100.0, 30.0)
   tab.finger_up()
   expect stored_rows(tab) == "gsss"
+}
+
+fn is_cursor_in_sight(tab: BrowserTab) -> Bool {
+  wait(500ms)
+  (cell, frame) = (tab.bounding_box(css(".cursor")), tab.bounding_box("Map viewer"))
+  frame.x < cell.x + cell.width / 2.0 < frame.x + frame.width
+    and frame.y < cell.y + cell.height / 2.0 < frame.y + frame.height
+}
+
+test "on a zoomed map, Space paints a cell that's in sight" {
+  tab = open_map("ssssssssssss")
+  tab.focus("Map viewer")
+  for _ in 0..4 { tab.press("+") }
+  for _ in 0..20 { tab.press("left") }
+  tab.press("tab")
+  tab.press("space")
+  expect stored_rows(tab) == "sssgssssssss" and is_cursor_in_sight(tab)
 }
