@@ -155,3 +155,20 @@ test "on a zoomed map, Space paints a cell that's in sight" {
   tab.press("space")
   expect stored_rows(tab) == "sssgssssssss" and is_cursor_in_sight(tab)
 }
+
+test "the keys keep their cell in sight all the way round a zoomed map" {
+  set_time_limit(120s)
+  tab = open_map("ssssssss ".repeat(6).trim())
+  for _ in 0..each(1, 3) { tab.click("Zoom in") }
+  tab.hover("Map viewer")  // The map slides under a resting pointer, which mustn't take the cursor.
+  tab.focus(css(".board"))
+  for (key, times) in [("left", 4), ("up", 3), ("right", 7), ("down", 5)] {
+    for _ in 0..times {
+      tab.press(key)
+      expect is_cursor_in_sight(tab)
+    }
+  }
+
+  tab.press("space")
+  expect stored_rows(tab) == "ssssssss ".repeat(5) + "sssssssg"
+}
