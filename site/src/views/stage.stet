@@ -1,7 +1,7 @@
 // The map, in a frame that zooms and pans.
 import browser
-import extra/zoomable { Zoomable }
-import ../rules/grid { Direction, Spot, max_side }
+import extra/zoomable { Zoom, Zoomable }
+import ../rules/grid { Direction, Side, Spot, max_side }
 import ../state/painting
 import ../state/spotlight
 import ./overlay { Overlay }
@@ -10,13 +10,17 @@ import ./tiles { Tiles }
 type Painter = pointer(id: Int) | keyboard
 
 pub view Stage() {
+  var zoom = Zoom()
+
   // A second finger means that the first wasn't meant to paint.
   <section class="stage" on.pointerdown={painting.cancel_stroke()}>
-    <Zoomable label="Map viewer" fills={true} wheel_zooms={true}><Board/></Zoomable>
+    <Zoomable label="Map viewer" fills={true} wheel_zooms={true} zoom={edit @zoom}>
+      <Board zoom={edit @zoom}/>
+    </Zoomable>
   </section>
 }
 
-view Board() {
+view Board(edit zoom: Zoom) {
   // Only what began a stroke can move it or finish it.
   var painter = Painter.keyboard
 
@@ -40,14 +44,23 @@ view Board() {
     if painting.is_painting and @painter != :keyboard { return }
     if arrow(event.key) is some(toward) {
       event.prevent_default()
-      painting.point_at(painting.painted.nearest(key_cursor().step(toward)))
+      point_by_key(painting.painted.nearest(key_cursor(@zoom).step(toward)))
     } else if event.key == " " {
       event.prevent_default()
       if event.repeat { return }
       @painter = :keyboard
-      painting.point_at(key_cursor())
+      point_by_key(key_cursor(@zoom))
       painting.begin_stroke()
     }
+  }
+
+  fn point_by_key(spot: Spot) {
+    painting.point_at(spot)
+    @zoom = Zoom(
+      @zoom.scale,
+      x: middle_that_shows(spot.x, painting.painted.width, @zoom.x, @zoom.scale),
+      y: middle_that_shows(spot.y, painting.painted.height, @zoom.y, @zoom.scale),
+    )
   }
 
   <div
@@ -90,16 +103,27 @@ table arrow(key: Str) -> Direction? {
   else         => none
 }
 
-// The keys go on from where the pointer is, or else start in the middle.
-fn key_cursor() -> Spot {
-  painted = painting.painted
-  painted.nearest(painting.cursor else Spot { x: painted.width / 2, y: painted.height / 2 })
+// The keys go on from where the pointer is, or else start in the middle of the frame.
+fn key_cursor(zoom: Zoom) -> Spot {
+  painting.painted.nearest(painting.cursor else spot_at(zoom.x, zoom.y))
 }
 
-// A drag may go on past the map's edges, and is followed for a good way beyond them.
+// Moves the frame's middle along one side of the map, which runs from 0 to 1, until a cell shows.
+fn middle_that_shows(cell: Int, side: Side, middle: F64, scale: F64) -> F64 {
+  wanted = (F64(cell) + 0.5) / F64(side)
+  slack = max(0.5 / scale - 0.5 / F64(side), 0.0)
+  middle.clamp(wanted - slack, wanted + slack)
+}
+
 fn spot_under(event: PointerEvent) -> Spot {
-  x = (event.x / event.width * F64(painting.painted.width)).floor()
-  y = (event.y / event.height * F64(painting.painted.height)).floor()
+  spot_at(event.x / event.width, event.y / event.height)
+}
+
+// The map runs from 0 to 1 each way. A drag may go on past its edges, and is followed for a good
+// way beyond them.
+fn spot_at(across: F64, down: F64) -> Spot {
+  x = (across * F64(painting.painted.width)).floor()
+  y = (down * F64(painting.painted.height)).floor()
   Spot {
     x: x.to_int_clamped(-max_side, 2 * max_side),
     y: y.to_int_clamped(-max_side, 2 * max_side),

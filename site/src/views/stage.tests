@@ -150,7 +150,7 @@ test "on a zoomed map, Space paints a cell that's in sight" {
   tab = open_map("ssssssssssss")
   tab.focus("Map viewer")
   for _ in 0..4 { tab.press("+") }
-  for _ in 0..20 { tab.press("left") }
+  for _ in 0..17 { tab.press("left") }
   tab.press("tab")
   tab.press("space")
   expect stored_rows(tab) == "sssgssssssss" and is_cursor_in_sight(tab)
