@@ -56,3 +56,11 @@ test "the map isn't left dim by a row that went while the pointer was on it" {
   tab.hover(css(".board"))
   expect tab.is_visible("Every cell has a tile") and tab.count(css(".spotlight")) == 0
 }
+
+test "the map isn't left dim by a row that went while it had the focus" {
+  tab = open_map("wsw")
+  tab.click("Draw all")
+  tab.click("Undo")
+  tab.press_in("Draw tile 25", "ctrl+shift+z")
+  expect tab.is_visible("Every cell has a tile") and tab.count(css(".spotlight")) == 0
+}

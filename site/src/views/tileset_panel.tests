@@ -22,3 +22,10 @@ test "a whole family is added or taken out, and the others are left alone" {
   expect tab.texts(css("summary small"))[..6]
     == ["46 of 46", "0 of 46", "0 of 46", "0 of 46", "0 of 46", "39 of 46"]
 }
+
+test "a piece picks out its cells while it has the focus" {
+  tab = open_map("w s s")
+  tab.click("Tileset")
+  tab.focus("Tile 17: North edge")
+  expect tab.count(css(".spotlight")) == 1
+}
