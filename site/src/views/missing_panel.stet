@@ -60,6 +60,7 @@ view WantTable(wants: List<Want>) {
         on.pointerleave={spotlight.turn_off()}
         on.focusin={spotlight.shine_on(row.record.piece())}
         on.focusout={spotlight.turn_off()}
+        on.mount={await spotlight.turn_off_when_gone(row.record.piece())}
       />
     }
   </data_table.Table>
@@ -87,8 +88,4 @@ fn Line.piece(self) -> Piece {
   sheet.piece_at(@number) else panic("a line is made from a piece")
 }
 
-fn draw(pieces: [Piece]) {
-  // The row is about to go, and won't hear the pointer leave.
-  spotlight.turn_off()
-  editor.change(it => it.tileset.set(pieces, true))
-}
+fn draw(pieces: [Piece]) { editor.change(it => it.tileset.set(pieces, true)) }

@@ -1,6 +1,5 @@
 import widgets/tabs
 import ../state/painting
-import ../state/spotlight
 import ./missing_panel { MissingPanel }
 import ./rules_panel { RulesPanel }
 import ./tileset_panel { TilesetPanel }
@@ -14,18 +13,13 @@ table Section | label: Str {
 pub view SidePanel() {
   var selected = Section.missing
 
-  fn select(section: Section) {
-    @selected = section
-    spotlight.turn_off()
-  }
-
   <aside class="side-panel" aria-label="Pieces and rules">
     <tabs.Tabs
       id="side"
       aria-label="Panels"
       items={Section.all}
       selected={@selected}
-      on.select={select(value)}
+      on.select={@selected = value}
     >
       view label(section) { {section.label} <Count section={section}/> }
     </tabs.Tabs>

@@ -57,6 +57,9 @@ view PieceToggle(shape: Piece) {
     on.click={set([shape], not @is_drawn)}
     on.pointerenter={spotlight.shine_on(shape)}
     on.pointerleave={spotlight.turn_off()}
+    on.focus={spotlight.shine_on(shape)}
+    on.blur={spotlight.turn_off()}
+    on.mount={await spotlight.turn_off_when_gone(shape)}
   >
     <Thumbnail shape={shape}/>
   </button>
