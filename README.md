@@ -6,6 +6,12 @@ A game map editor in which painted terrain picks its own edge and corner tiles, 
     stet test           # runs the tests, for which the page needs Chromium
     stet release        # proves the claims, and writes the site to site/dist
 
+## Open questions
+
+**Should a strip be a moat when land would do?** If sand and cliff are the only pair that may not touch, a desert painted sand and cliff gets a strip of water, though grass would keep the rules too. The same goes if that pair is sand and grass, or grass and cliff. The page takes the lowest terrain that links the two, and Rules names it. Taking land first would change the tiles of maps that have those three sets of rules.
+
+**Should the browser keep more than one map?** New and Open replace the one that's kept. Undo brings it back only until the page is closed or reloaded, or another tab makes a change. New says to save first, and Open doesn't ask.
+
 ## Using it
 
 - **Paint** water, sand, grass and cliff with a brush, a box or a fill. Point at a cell to see how its eight neighbors chose its tile. Press `?` for the keys.
@@ -78,6 +84,7 @@ The other two rings work alike, and the proofs and tests cover them too. In each
 - The seed picks among four looks of each center piece, and changes nothing else.
 - Every piece has a fixed number, counted from 1 along a sheet of 16 columns of 16-pixel tiles. A missing cell is exported as 0. Positions count from 0 at the top left.
 - The starter tileset lacks thin shapes and unusual pairs on purpose. The page doesn't load an artist's own pictures.
+- One finger paints, and several paint nothing. A pinch on the map zooms only with Move.
 - A map is at most 64 cells each way. The Tiled file follows that editor's format, but hasn't been opened in it.
 
 ## The code

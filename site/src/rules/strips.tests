@@ -211,6 +211,11 @@ test "no strip is laid behind a border that's locked on both sides" {
   expect laid(painted) == painted
 }
 
+// README.md has this as an open question, since "sssgcc" would keep the rules too.
+test "where either of two terrains could link a pair, and the rules aren't a ring, the lower does" {
+  expect laid("sssccc", pairs: "ws sg gc wg wc") == "ssswcc"
+}
+
 test "a forbidden contact can lie two cells from cramped locks, and strips go on beyond that" {
   expect laid("GcCgggww SgWgggww") == "GcCggsww SgWggsww"
   expect is_clashing(grid_of("GcC SgW"), Rules.usual(), Spot { x: 0, y: 1 })
