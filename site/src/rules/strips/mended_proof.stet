@@ -524,7 +524,6 @@ proof fn leaves_no_gap(it: Laying, spot: Spot, other: Spot) {
     gives_way_without_a_chain(it, spot, other)
     gives_way_without_a_chain(it, other, spot)
     touching.gap_is_mutual(it.rules, mine, theirs)
-    prove not are_cramped_locks(it.painted, it.rules, spot, other)
   } else {
     has_no_step(it, spot, spot, other)
     has_no_step(it, spot, other, spot)

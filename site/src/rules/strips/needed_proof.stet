@@ -191,7 +191,6 @@ proof fn pushed_by_a_strip(it: Laying, spot: Spot, there: Spot) {
     touching.gaps_in_a_chain(it.rules, mine, it.painted.terrain(held))
     prove is_crowded_by(it.painted, it.rules, spot, there)
       or is_crowded_by(it.painted, it.rules, spot, held)
-    touching.gap_means_forbidden(it.rules, under, mine)
     pushing_neighbor_is_forbidden(it.painted, it.rules, :around_locks, there, held)
     prove has_forbidden_contact(it.painted, it.rules, there)
   }
@@ -215,11 +214,6 @@ proof fn shortcut_stays(it: Laying, spot: Spot, other: Spot) {
     // Both ends have come through the first pass, so the second spares them too.
     prove is_on_shortcut(it.halfway, it.rules, spot)
     changes_when_pushed(it, spot)
-    prove every there: Spot {
-      if pushes(it.halfway, it.rules, :everywhere, spot, there) {
-        is_locked_beach(it.painted, it.rules, there)
-      }
-    }
   }
 }
 
