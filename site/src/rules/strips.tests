@@ -211,9 +211,18 @@ test "no strip is laid behind a border that's locked on both sides" {
   expect laid(painted) == painted
 }
 
-// README.md has this as an open question, since "sssgcc" would keep the rules too.
-test "where either of two terrains could link a pair, and the rules aren't a ring, the lower does" {
-  expect laid("sssccc", pairs: "ws sg gc wg wc") == "ssswcc"
+test "a desert gets no moat, unless only water may touch it" {
+  (pairs, painted, shown) = each(
+    ("ws sg gc wg wc", "sssccc", "sssgcc"),
+    ("ws sg gc wg wc", "sssCcc", "ssgCcc"),
+    ("ws sg gc wg wc", "wwsscc", "wwssgc"),
+    ("ws gc wg sc wc", "sssggg", "ssscgg"),
+    ("ws sg wg sc wc", "gggccc", "gggscc"),
+    ("ws wg wc", "sssccc", "ssswcc"),
+  )
+  ground = lay(grid_of("{painted} {painted} {painted}"), rules_of(pairs))
+  expect ground.rows() == [shown, shown, shown]
+  expect count_clashing(ground, rules_of(pairs)) == 0
 }
 
 test "a forbidden contact can lie two cells from cramped locks, and strips go on beyond that" {

@@ -1,5 +1,7 @@
 import test_tabs { css }
-import ../driver { drawn_rows, open_map }
+import ../driver { drawn_rows, open_map, open_project, read_canvas }
+import ../rules/helpers { grid_of, rules_of }
+import ../rules/project { Project }
 
 with test_tabs
 
@@ -49,4 +51,19 @@ test "where a beach runs into a sea cliff, the two cells are outlined and counte
   tab.click("Water and cliff")
   expect tab.texts(css(".alert"))[0].starts_with("2 cells, outlined in orange")
   expect tab.attribute(css(".clashes"), "d") == "M3 5h1M3 5v1M4 5v1M3 7h1M3 6v1M4 6v1"
+}
+
+test "where water or land could link a pair, the land is named, pictured and laid" {
+  (pairs, painted, shown, words) = each(
+    ("ws sg gc wg wc", "sssccc", "sssgcc", "A strip of grass is cut from the cliff."),
+    ("ws gc wg sc wc", "sssggg", "ssscgg", "A strip of cliff is cut from the grass."),
+    ("ws sg wg sc wc", "gggccc", "gggscc", "A strip of sand is cut from the cliff."),
+  )
+  start = Project(grid_of("{painted} {painted} {painted}"))
+  tab = open_project(Project { ..start, rules: rules_of(pairs) })
+  if tab.count(css("button", text: "Draw all")) > 0 { tab.click("Draw all") }
+  tab.click("Rules")
+  expect tab.texts(css(".panel li small")).filter(it => it != "They may touch.") == [words]
+  expect read_canvas(tab, css(".strip canvas"), 1, 1) == shown[3..4]
+  expect drawn_rows(tab) == "{shown} {shown} {shown}" and tab.count(css(".alert")) == 0
 }
