@@ -86,6 +86,13 @@ pub fn Project.layout(self) -> Layout {
     }
   }
 
+  // A strip is water only where no land can link the pair.
+  claim every spot: Spot {
+    if @painted.has(spot) and result.ground.terrain(spot) == :water {
+      @painted.terrain(spot) == :water or strips.needs_water(@painted, @rules, spot)
+    }
+  }
+
   ground = strips.lay(@painted, @rules)
   tiles = tiling.choose(ground, @tileset, @seed)
   clashes = ground.spots().filter(spot => strips.is_clashing(ground, @rules, spot))

@@ -63,6 +63,13 @@ pub fn lay(painted: Grid, rules: Rules) -> Grid {
     }
   }
 
+  // A strip is water only where no land can link the pair.
+  claim every spot: Spot {
+    if painted.has(spot) and result.terrain(spot) == :water {
+      painted.terrain(spot) == :water or needs_water(painted, rules, spot)
+    }
+  }
+
   relations = Relations(rules)
   halfway = run_pass(painted, relations, :around_locks)
   var ground = run_pass(halfway, relations, :everywhere)

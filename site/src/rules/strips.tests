@@ -225,6 +225,25 @@ test "a desert gets no moat, unless only water may touch it" {
   expect count_clashing(ground, rules_of(pairs)) == 0
 }
 
+// Whether a player could get from one terrain to the other without crossing water.
+fn can_walk(rules: Rules, from: Terrain, to: Terrain) -> Bool {
+  land = Terrain.all.filter(it => it != :water)
+  land.any(it => rules.may_touch(from, it) and rules.may_touch(it, to))
+}
+
+test "land is flooded only near other land that there's no dry way to" (seed: u64) {
+  painted = random_grid(seed, locks: Int(seed % 20))
+  land = painted.spots().filter(it => painted.at(it).terrain != :water)
+  for number in 0..64 {
+    rules = numbered_rules(number)
+    ground = lay(painted, rules)
+    for spot in land.filter(it => ground.at(it).terrain == :water) {
+      near = land.filter(it => are_within(2, it, spot)).map(it => painted.at(it).terrain)
+      expect near.any(it => not can_walk(rules, painted.at(spot).terrain, it))
+    }
+  }
+}
+
 test "a forbidden contact can lie two cells from cramped locks, and strips go on beyond that" {
   expect laid("GcCgggww SgWgggww") == "GcCggsww SgWggsww"
   expect is_clashing(grid_of("GcC SgW"), Rules.usual(), Spot { x: 0, y: 1 })

@@ -102,6 +102,9 @@ pub fn Rules.between(self, from: Terrain, to: Terrain) -> List<Terrain>? {
   claim (result is not none) == @links(from, to)
   claim (result?.size else 0) == if @may_touch(from, to) { 0 } else { @gap(from, to) }
 
+  // It has water in it only if no land can link the two.
+  claim if result is some(strips) and strips.has(:water) { not @links_by_land(from, to) }
+
   proof touching_is_linked(self, from, to)
   if @may_touch(from, to) { return [] }
   links = @for_strips()

@@ -46,6 +46,17 @@ pub spec fn Rules.links(self, from: Terrain, to: Terrain) -> Bool {
   }
 }
 
+// Whether a strip with no water in it could lead from one terrain to the other.
+pub spec fn Rules.links_by_land(self, from: Terrain, to: Terrain) -> Bool {
+  opaque
+
+  any a: Terrain {
+    any b: Terrain {
+      a != :water and b != :water and @may_touch(from, a) and @may_touch(a, b) and @may_touch(b, to)
+    }
+  }
+}
+
 // If strips follow a chain of all four terrains, the lower of its two ends.
 pub spec fn Rules.chain_start(self) -> Terrain? {
   opaque

@@ -104,6 +104,16 @@ pub spec fn is_crowded_by(painted: Grid, rules: Rules, spot: Spot, there: Spot) 
     and (painted.cell(there).is_locked or rules.rank(theirs) < rules.rank(mine))
 }
 
+// Whether a cell is crowded by one that no land can link it to.
+pub spec fn needs_water(painted: Grid, rules: Rules, spot: Spot) -> Bool {
+  opaque
+
+  any there: Spot {
+    is_crowded_by(painted, rules, spot, there)
+      and not rules.links_by_land(painted.terrain(spot), painted.terrain(there))
+  }
+}
+
 // Whether a cell is a sea cliff, or water that touches one.
 pub spec fn is_on_shortcut(painted: Grid, rules: Rules, spot: Spot) -> Bool {
   opaque
