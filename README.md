@@ -8,8 +8,6 @@ A game map editor in which painted terrain picks its own edge and corner tiles, 
 
 ## Open questions
 
-**Should a strip be a moat when land would do?** If sand and cliff are the only pair that may not touch, a desert painted sand and cliff gets a strip of water, though grass would keep the rules too. The same goes if that pair is sand and grass, or grass and cliff. The page takes the lowest terrain that links the two, and Rules names it. Taking land first would change the tiles of maps that have those three sets of rules.
-
 **Should the browser keep more than one map?** New and Open replace the one that's kept. Undo brings it back only until the page is closed or reloaded, or another tab makes a change. New says to save first, and Open doesn't ask.
 
 ## Using it
@@ -47,6 +45,11 @@ The claims are in site/src/rules. The main ones are on `Project.layout`, the fun
 - Proved: in the strip that's named for a pair, each terrain may touch the next. It's as short as it can be, and one is found whenever one or two terrains can link the pair.
 - Only tested: without locks, each strip is one that Rules names, and locking one side of a straight border pushes that strip to the other.
 
+**A strip is water only where no land can link the pair,** since a moat changes where a player can walk. If only sand and cliff may not touch, the strip is grass. If only sand and grass, it's cliff, and if only grass and cliff, it's sand.
+- Proved: under any rules and with any locks, land is covered with water only if it's painted too close to a terrain that no land can link it to.
+- Proved: the strip that's named for a pair has water in it only if no land can link the two.
+- Only tested: that Rules shows that strip's name and picture.
+
 **The orange cells are those that still break a rule.**
 - Proved: a cell is listed as orange exactly when, on the ground that's shown, it touches a terrain that it may not. None is counted twice.
 - Only tested: that those cells are outlined, and that Rules shows their number.
@@ -80,6 +83,7 @@ The other two rings work alike, and the proofs and tests cover them too. In each
 - Cells that meet at a corner count as touching. The ground is taken to go on past the map's border.
 - The terrains rise from water through sand and grass to cliff, and the higher of two draws the border between them. A cell that borders several lower terrains wants a junction piece of its own.
 - A strip is usually cut from the higher terrain, and Rules says which for each pair. A lock pushes it to the other side.
+- Where either of two kinds of land could be the strip, and the rules aren't a ring, the lower one is.
 - A strip covers your paint and doesn't replace it. A lock and a fill go by the paint, so locking a cell under a strip brings back what you painted there. Painting by hand does change a locked cell.
 - The seed picks among four looks of each center piece, and changes nothing else.
 - Every piece has a fixed number, counted from 1 along a sheet of 16 columns of 16-pixel tiles. A missing cell is exported as 0. Positions count from 0 at the top left.

@@ -9,9 +9,13 @@
 // A ring of rules gets the strips of its chain, apart from where its shortcut is painted.
 import ./grid { Direction, Grid, Spot, distance }
 import ./terrain { Terrain }
-import ./touching { Pair, Rules }
+import ./touching { Pair, Rules, land_first }
 
-part strips/promises, strips/pass_specs, strips/mended_proof, strips/needed_proof
+part strips/promises
+part strips/pass_specs
+part strips/mended_proof
+part strips/needed_proof
+part strips/water_proof
 
 const deepest_strip = 2
 
@@ -82,6 +86,14 @@ pub fn lay(painted: Grid, rules: Rules) -> Grid {
     }
   } by {
     covers_for_a_reason(laying, spot)
+  }
+
+  prove every spot: Spot {
+    if painted.has(spot) and ground.terrain(spot) == :water {
+      painted.terrain(spot) == :water or needs_water(painted, rules, spot)
+    }
+  } by {
+    floods_for_a_reason(laying, spot)
   }
 
   remove_needless(edit ground, painted, rules)
@@ -232,21 +244,20 @@ fn is_third_between(ground: Grid, spot: Spot, there: Spot) -> Bool {
   Direction.all.any(it => steps(spot.step(it), there) == 1 and ground.beside(spot, it) != mine)
 }
 
-// Returns the terrain closest to `mine` that suits every holder. If none does, a strip wouldn't
-// help, and the cell stays as it is.
+// Returns the terrain closest to `mine` that suits every holder, and land if that's as close as
+// water. If none does, a strip wouldn't help, and the cell stays as it is.
 fn best_fit(mine: Terrain, holders: [Holder], relations: Relations) -> Terrain {
   spec rules = relations.rules
   claim if suits_all(mine, holders, rules) { result == mine }
   claim result == mine or (rules.links(mine, result) and suits_all(result, holders, rules))
   claim every it: Terrain {
     if rules.links(mine, it) and suits_all(it, holders, rules) {
-      suits_all(result, holders, rules)
-        and (result == mine or rules.gap(mine, result) <= rules.gap(mine, it))
+      suits_all(result, holders, rules) and (result == mine or is_as_good(rules, mine, result, it))
     }
   }
 
   if suits(mine, holders, relations) { return mine }
-  joined = Terrain.all.filter(it => relations.get(mine, it).is_joined)
+  joined = land_first.filter(it => relations.get(mine, it).is_joined)
   fitting = joined.filter(it => suits(it, holders, relations))
   fitting.min_by(it => relations.get(mine, it).gap) else mine
 }

@@ -20,6 +20,10 @@ pub const all_pairs: List<Pair> = [
   Pair { low: :water, high: :cliff },
 ]
 
+// Where several terrains would do for a strip, it takes the first of these. Water is last, since a
+// moat changes where a player can walk.
+pub const land_first: List<Terrain> = [:sand, :grass, :cliff, :water]
+
 // The pairs that may touch, at a side or a corner. A terrain may always touch itself.
 pub data Rules { pairs: Set<Pair> }
 
@@ -108,9 +112,16 @@ pub fn Rules.between(self, from: Terrain, to: Terrain) -> List<Terrain>? {
   proof touching_is_linked(self, from, to)
   if @may_touch(from, to) { return [] }
   links = @for_strips()
-  firsts = Terrain.all.filter(it => links.may_touch(from, it))
+  firsts = land_first.filter(it => links.may_touch(from, it))
   lasts = Terrain.all.filter(it => links.may_touch(it, to))
+  prove every it: Terrain { firsts.has(it) == @may_link(from, it) }
+  prove every it: Terrain { lasts.has(it) == @may_link(it, to) }
+  proof land_needs_one_link(self, from, to)
   if firsts.first_where(it => lasts.has(it)) is some(only) {
+    prove every it: Terrain {
+      only != :water or it == :water or not (firsts.has(it) and lasts.has(it))
+    }
+
     prove @may_link(from, from) and @may_link(from, only) and @may_link(only, to)
     prove @links(from, to) and @gap(from, to) == 1
     return [only]

@@ -135,6 +135,30 @@ pub proof fn link_suits_all(rules: Rules, a: Terrain, link: Terrain, b: Terrain)
   claim every other: Terrain { rules.gap(link, other) == 0 }
 }
 
+pub proof fn one_land_link_is_enough(rules: Rules, a: Terrain, b: Terrain) {
+  require rules.chain_start() is none and rules.gap(a, b) > 0 and rules.links_by_land(a, b)
+  claim any link: Terrain {
+    link != :water and rules.links(a, link) and rules.gap(a, link) == 0 and rules.gap(link, b) == 0
+  }
+}
+
+// With three kinds of land, no more than one can lie between the other two.
+proof fn land_needs_one_link(rules: Rules, a: Terrain, b: Terrain) {
+  claim if a != :water and b != :water and rules.links_by_land(a, b) {
+    any link: Terrain {
+      link != :water and rules.may_link(a, link) and rules.may_link(link, b)
+    }
+  }
+}
+
+// In a chain, there's no way around water.
+pub proof fn water_parts_a_chain(rules: Rules, a: Terrain, b: Terrain) {
+  require rules.chain_start() is not none
+  claim if rules.rank(a) < rules.rank(:water) < rules.rank(b) {
+    not rules.links_by_land(a, b) and not rules.links_by_land(b, a)
+  }
+}
+
 proof fn touching_is_linked(rules: Rules, a: Terrain, b: Terrain) {
   claim if rules.may_touch(a, b) { rules.links(a, b) }
 }

@@ -75,8 +75,17 @@ spec fn suits_holders(
   }
 }
 
+// Of two strips that could cover `mine`, the closer is better, and then one that isn't water.
+spec fn is_as_good(rules: Rules, mine: Terrain, chosen: Terrain, other: Terrain) -> Bool {
+  if chosen == :water and other != :water {
+    rules.gap(mine, chosen) < rules.gap(mine, other)
+  } else {
+    rules.gap(mine, chosen) <= rules.gap(mine, other)
+  }
+}
+
 // A cell changes only if it doesn't suit its holders and a linked terrain would, and then to the
-// closest.
+// best.
 spec fn is_best_fit(ground: Grid, rules: Rules, pass: Pass, spot: Spot, chosen: Terrain) -> Bool {
   opaque
 
@@ -92,7 +101,7 @@ spec fn is_best_fit(ground: Grid, rules: Rules, pass: Pass, spot: Spot, chosen: 
     and suits_holders(ground, rules, pass, spot, chosen)
     and every it: Terrain {
       if rules.links(mine, it) and suits_holders(ground, rules, pass, spot, it) {
-        rules.gap(mine, chosen) <= rules.gap(mine, it)
+        is_as_good(rules, mine, chosen, it)
       }
     }
 }
