@@ -1,4 +1,6 @@
-import test_tabs { BrowserTab, becomes_true, css, open_tab, wait }
+import json
+import random
+import test_tabs { BrowserTab, becomes_true, css, open_tab }
 import ../driver {
   click_at, drawn_rows, open_map, open_project, save_in_another_tab, stored, stored_rows,
 }
@@ -62,11 +64,17 @@ const file_b = Saved.of(Project(grid_of("ssgg")))
 
 fn is_asking(tab: BrowserTab) -> Bool { tab.count(css("dialog[open]")) == 1 }
 
+// An earlier toast is dismissed first, so that it isn't taken for the answer.
+fn choose_file(tab: BrowserTab, name: Str, text: Str) {
+  if tab.count(css(".toast")) > 0 { tab.click(css(".toast button")) }
+  expect becomes_true(5s, () => tab.count(css(".toast")) == 0)
+  tab.add_file(name, "application/json", text.bytes)
+  tab.type(css("input[type=file]"), name)
+}
+
 // Chooses a good file, and returns whether the page asks about it. If not, it has to be opened.
 fn asks_to_open(tab: BrowserTab, name: Str, contents: Saved) -> Bool {
-  while tab.count(css(".toast")) > 0 { wait(1s) }
-  tab.add_file(name, "application/json", contents.file_text().bytes)
-  tab.type(css("input[type=file]"), name)
+  choose_file(tab, name, contents.file_text())
   expect becomes_true(5s, () => is_asking(tab) or tab.is_visible("Opened {name}."))
   is_asking(tab)
 }
@@ -133,4 +141,118 @@ test "Open asks about another tab's stroke that this one slept through, and save
   tab.click("Save and open")
   expect downloaded(tab) == [some(Saved { ..file_a, rows: ["wsss"] })]
   expect drawn_rows(tab) == "ssgg"
+}
+
+// Each of these differs from `start` in just one of the things that a project has.
+fn near_misses(start: Saved) -> List<Saved> {
+  rest = start.rows[0][1..]
+  [
+    Saved { ..start, rows: ["g{rest}"] + start.rows[1..] },
+    Saved { ..start, rows: ["W{rest}"] + start.rows[1..] },
+    Saved { ..start, touching: start.touching[1..] },
+    Saved { ..start, pieces: start.pieces[1..] },
+    Saved { ..start, seed: start.seed + 1 },
+  ]
+}
+
+fn store_unheard(tab: BrowserTab, written: Saved) {
+  tab.store(:unsent, "project", json.encode(written), is_heard: false)
+}
+
+type Backup = the_sample | being_opened | last_saved | last_opened
+
+test "any one difference from what's in a file counts as work, but the order of its lists doesn't" {
+  set_time_limit(120s)
+  backup = each(Backup.all)
+  safe = if backup == :the_sample { Saved.of(sample.island()) } else { file_a }
+  chosen = if backup == :being_opened { file_a } else { file_b }
+  shuffled = Saved { ..safe, touching: safe.touching.reversed(), pieces: safe.pieces.reversed() }
+  tab = open_map("wwss")
+  if backup == :last_saved { tab.click("Save") }
+  if backup == :last_opened { expect not asks_to_open(tab, "first.json", shuffled) }
+  for work in near_misses(safe) {
+    store_unheard(tab, work)
+    expect asks_to_open(tab, "next.json", chosen)
+    tab.click("Cancel")
+    expect stored(tab) == work
+  }
+
+  store_unheard(tab, shuffled)
+  expect not asks_to_open(tab, "next.json", chosen) and stored(tab) == chosen
+}
+
+// What may happen between one Open and the next.
+type Event = change | undo | redo | save | export | reload | bad_file | heard_tab | unheard_tab
+
+// The model is just `last_filed`. Beside it, `on_disk` is for the harm, which is losing a project
+// that no file has.
+test "whatever came before, Open asks just when it should, and loses nothing unasked" {
+  set_time_limit(120s)
+  (untouched, tab) = (Saved.of(sample.island()), open_map("wwss"))
+  projects = [untouched, file_a, file_b, Saved { ..file_a, seed: 2 }]
+  var rng = random.new(each(1, 2, 3)), last_filed: Saved? = none
+  var on_disk: List<Saved?> = [untouched]
+  for _ in 0..20 {
+    for _ in 0..rng.below(4) {
+      match Event.all[rng.below(Event.all.size)] {
+        :change => tab.click("Pick another seed")
+        :undo => if tab.is_enabled("Undo") { tab.click("Undo") }
+        :redo => if tab.is_enabled("Redo") { tab.click("Redo") }
+        :save => {
+          tab.click("Save")
+          last_filed = downloaded(tab).last() else panic("Save downloads a file")
+        }
+        :export => {
+          tab.click("Export")
+          tab.click(css("[role=menuitem] small", text: "map.tmj"))
+        }
+        :reload => {
+          tab.reload()
+          last_filed = none
+        }
+        :bad_file => {
+          choose_file(tab, "bad.json", "[]")
+          expect becomes_true(5s, () => tab.count(css(".toast[data-kind=error]")) == 1)
+          expect not is_asking(tab)
+        }
+        :heard_tab => tab.store(:unsent, "project", json.encode(projects[rng.below(4)]))
+        :unheard_tab => store_unheard(tab, projects[rng.below(4)])
+      }
+    }
+
+    (chosen, earlier) = (projects[rng.below(4)], downloaded(tab))
+    var present = stored(tab)
+    on_disk.push(chosen)
+    is_asked = asks_to_open(tab, "next.json", chosen)
+    expect is_asked or (on_disk + earlier).has(present)
+    expect is_asked == (present != untouched and present != chosen and present != last_filed)
+    var answer = ""
+    if is_asked {
+      expect stored(tab) == present
+      if rng.below(3) == 0 {
+        present = Saved { ..present, seed: present.seed + 10 }
+        store_unheard(tab, present)
+      }
+
+      answer = ["Save and open", "Open without saving", "Cancel"][rng.below(3)]
+      tab.click(answer)
+    }
+
+    expect downloaded(tab)
+      == if answer == "Save and open" { earlier + [some(present)] } else { earlier }
+    expect stored(tab) == if answer == "Cancel" { present } else { chosen }
+    expect not is_asking(tab)
+    if answer != "Cancel" { last_filed = chosen }
+  }
+}
+
+test "a map that couldn't be kept in the browser is asked about, and can be saved" {
+  tab = open_tab("/")
+  expect not asks_to_open(tab, "a.json", file_a)
+  tab.set_storage_full(true)
+  tab.click("Pick another seed")
+  seed = tab.value("Seed")
+  expect seed != "1" and asks_to_open(tab, "b.json", file_b)
+  tab.click("Save and open")
+  expect downloaded(tab).map(it => "{it?.seed else 1}") == [seed] and drawn_rows(tab) == "ssgg"
 }
