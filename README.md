@@ -6,10 +6,6 @@ A game map editor in which painted terrain picks its own edge and corner tiles, 
     stet test           # runs the tests, for which the page needs Chromium
     stet release        # proves the claims, and writes the site to site/dist
 
-## Open questions
-
-**Should the browser keep more than one map?** New and Open replace the one that's kept. Undo brings it back only until the page is closed or reloaded, or another tab makes a change. New says to save first, and Open doesn't ask.
-
 ## Using it
 
 - **Paint** water, sand, grass and cliff with a brush, a box or a fill. Point at a cell to see how its eight neighbors chose its tile. Press `?` for the keys.
@@ -63,6 +59,11 @@ The claims are in site/src/rules. The main ones are on `Project.layout`, the fun
 - Proved: the text that Save writes is never refused as malformed, and reads back with the same paint, locks, rules, drawn pieces and seed. So does the one-line JSON that's kept in the browser. That takes the browser's JSON parser on trust.
 - Only tested: that the page stores, downloads and opens that text, that an earlier version's file still means the same, and that a damaged one is refused.
 - Only tested: that one tab doesn't erase another's work, even if it slept through it. That the latest strokes outlast a crash of the browser was tried by hand.
+
+**Open never replaces work that isn't in a file without asking first.** The browser keeps just one project, and Undo brings back a replaced one only until the page is closed or reloaded, or another tab makes a change. So Open offers "Save and open", "Open without saving" and "Cancel". New only says to save first.
+- Open doesn't ask if the project equals the untouched sample, the file that's being opened, or what this tab last saved or opened, whichever was later, since the page was loaded. Paint, locks, rules, drawn pieces and seed all count, and so does work in another tab. An export isn't a save.
+- The answer covers the project as it is when the button is pressed, even if another tab has changed it since the question.
+- Only tested: all of this, partly by random runs of edits, saves, reloads and other tabs' changes. The page can't tell whether the browser kept a download, so it counts as saved once it's offered.
 
 **Allowing sea cliffs leaves the other strips alone.** The usual rules plus "Water and cliff" form a ring, in which each terrain may touch just two others. A *sea cliff* is a cliff cell that's painted touching water.
 - Proved: where a beach runs into a sea cliff, a forbidden contact may remain, but only within two cells of a sea cliff, or of locks that leave no room. So a map with no locks and no sea cliff has no orange cell.

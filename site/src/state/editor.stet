@@ -54,6 +54,12 @@ pub fn change(make_change: pure fn(edit Project)) {
   if before != @stored.value { @history.record(before) }
 }
 
+// Takes in any change that another tab made while this one slept.
+pub fn catch_up() {
+  @earlier.read_again()
+  @stored.read_again()
+}
+
 pub fn step_back() {
   var written = copy @stored.value
   if @history.undo(edit written) { go_to(written) }

@@ -24,7 +24,9 @@ fn make(tab: BrowserTab, change: Edit) {
     :open_file => {
       tab.add_file("mine.json", "application/json", Saved.of(sample.island()).file_text().bytes)
       tab.type(css("input[type=file]"), "mine.json")
-      expect becomes_true(5s, () => tab.is_visible("Opened mine.json."))
+      expect becomes_true(5s, () => tab.is_visible("Open mine.json?"))
+      tab.click("Open without saving")
+      expect tab.is_visible("Opened mine.json.")
     }
   }
 }

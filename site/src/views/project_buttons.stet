@@ -1,14 +1,9 @@
 // Starting a map, and keeping a project in a file.
-import browser
 import icons { Icon }
 import uploads
-import widgets/toasts
-import ../rules/saved { Saved }
-import ../state/editor
+import widgets/dialog
+import ../state/files
 import ./new_map { NewMapDialog }
-
-// The largest project is about 20 KB, so a file that's far larger isn't worth reading.
-const max_file_bytes = 1_000_000
 
 pub view ProjectButtons() {
   var is_starting = false
@@ -21,31 +16,29 @@ pub view ProjectButtons() {
     aria-label="Open"
     accept=".json"
     multiple={false}
-    on.files={for file in value { open_file(file) }}
+    on.files={for file in value { files.open(file) }}
   >
     <Icon name={icons.folder_open}/><span class="wide-only">"Open"</span>
   </uploads.FileButton>
-  <button class="ghost" aria-label="Save" on.click={save_file()}>
+  <button class="ghost" aria-label="Save" on.click={files.save()}>
     <Icon name={icons.save}/><span class="wide-only">"Save"</span>
   </button>
   if @is_starting { <NewMapDialog on.close={@is_starting = false}/> }
+  if files.waiting is some(chosen) { <OpenDialog name={chosen.name}/> }
 }
 
-fn save_file() {
-  Files.download(File([Saved.of(editor.current).file_text()], "tile-map.json"))
-}
-
-action open_file(file: File) {
-  restart if running
-
-  text = if Files.size(file) <= max_file_bytes { await Files.read_text(file) } else { none }
-  if text is some(written) and Saved.read(written)?.project() is some(opened) {
-    editor.change(it => it = opened)
-    toasts.show("Opened {Files.name(file)}.", kind: :success)
-  } else {
-    toasts.show(
-      "{Files.name(file)} isn't a project that this page saved. Your map is unchanged.",
-      kind: :error,
-    )
-  }
+view OpenDialog(name: Str) {
+  <dialog.AlertDialog aria-label="Open {name}?" on.close={files.cancel_open()}>
+    <form on.submit={files.save_and_open()}>
+      <h2>"Open {name}?"</h2>
+      <p class="muted">
+        "The present project will be replaced. Undo brings it back only until you close or reload this page."
+      </p>
+      <footer>
+        <button type="button" on.click={files.cancel_open()}>"Cancel"</button>
+        <button type="button" on.click={files.open_waiting()}>"Open without saving"</button>
+        <button class="primary">"Save and open"</button>
+      </footer>
+    </form>
+  </dialog.AlertDialog>
 }

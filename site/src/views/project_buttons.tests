@@ -5,6 +5,7 @@ import ../driver {
   click_at, drawn_rows, open_map, open_project, save_in_another_tab, stored, stored_rows,
 }
 import ../rules/helpers { grid_of }
+import ../rules/islands
 import ../rules/project { Project }
 import ../rules/sample
 import ../rules/saved { Saved }
@@ -54,7 +55,10 @@ test "a saved project opens as it was, and any other file is refused" {
   tab.type(css("input[type=file]"), "other.json")
   expect becomes_true(5s, () => tab.count(css(".toast[data-kind=error]")) == 1)
   expect stored(tab) == changed and changed != before
+  expect not is_asking(tab)
   tab.type(css("input[type=file]"), "mine.json")
+  expect becomes_true(5s, () => is_asking(tab))
+  tab.click("Open without saving")
   expect becomes_true(5s, () => tab.is_visible("Opened mine.json."))
   expect stored(tab) == before
 }
@@ -64,10 +68,13 @@ const file_b = Saved.of(Project(grid_of("ssgg")))
 
 fn is_asking(tab: BrowserTab) -> Bool { tab.count(css("dialog[open]")) == 1 }
 
-// An earlier toast is dismissed first, so that it isn't taken for the answer.
+// Earlier toasts are dismissed first, so that none is taken for the answer.
 fn choose_file(tab: BrowserTab, name: Str, text: Str) {
-  if tab.count(css(".toast")) > 0 { tab.click(css(".toast button")) }
-  expect becomes_true(5s, () => tab.count(css(".toast")) == 0)
+  for left in reverse 0..tab.count(css(".toast")) {
+    tab.click(css(".toast:last-child button"))
+    expect becomes_true(5s, () => tab.count(css(".toast")) <= left)
+  }
+
   tab.add_file(name, "application/json", text.bytes)
   tab.type(css("input[type=file]"), name)
 }
@@ -121,6 +128,7 @@ test "Save and open downloads the map that's replaced, and is one step for Undo"
 }
 
 test "a map that's back as it was saved is replaced with no question, until the page is reloaded" {
+  set_time_limit(120s)
   is_reloaded = each(false, true)
   tab = open_project(sample.island())
   click_at(tab, 1, 1)
@@ -255,4 +263,32 @@ test "a map that couldn't be kept in the browser is asked about, and can be save
   expect seed != "1" and asks_to_open(tab, "b.json", file_b)
   tab.click("Save and open")
   expect downloaded(tab).map(it => "{it?.seed else 1}") == [seed] and drawn_rows(tab) == "ssgg"
+}
+
+test "Save and open has what another tab did while the question was up" {
+  tab = open_map("ssss")
+  expect asks_to_open(tab, "a.json", file_a)
+  save_in_another_tab(tab, "sssg", is_heard: each(true, false))
+  theirs = stored(tab)
+  tab.click("Save and open")
+  expect downloaded(tab) == [some(theirs)] and stored(tab) == file_a
+}
+
+test "Open asks about work in a tab that still has an earlier version of the page" {
+  tab = open_tab("/")
+  tab.store(:local, "project", json.encode(file_b), is_heard: false)
+  expect asks_to_open(tab, "a.json", file_a)
+  tab.click("Save and open")
+  expect downloaded(tab) == [some(file_b)] and stored(tab) == file_a
+}
+
+test "the question about a long name fits a phone, and the largest maps are saved and opened" {
+  set_time_limit(120s)
+  (mine, theirs) = (Project(islands.paint(64, 64, 1)), Project(islands.paint(64, 64, 2)))
+  tab = open_project(mine)
+  tab.resize(360, 740)
+  expect asks_to_open(tab, "{"long_name_".repeat(12)}.json", Saved.of(theirs))
+  expect not tab.overflows_horizontally(css("dialog"))
+  tab.click("Save and open")
+  expect downloaded(tab) == [some(Saved.of(mine))] and stored(tab) == Saved.of(theirs)
 }
