@@ -173,6 +173,8 @@ fn Rules.chain(self) -> List<Terrain>? {
 
   for pair in all_pairs {
     if @between(pair.low, pair.high) is some([first, last]) {
+      // The two that need the deepest strip are the chain's ends.
+      prove @gap(pair.low, pair.high) == 2 and @chain_start() == pair.low
       return [pair.low, first, last, pair.high]
     }
   }

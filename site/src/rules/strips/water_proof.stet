@@ -36,12 +36,10 @@ proof fn floods_without_a_chain(it: Laying, spot: Spot, there: Spot) {
   require is_crowded_by(it.painted, it.rules, spot, there)
   claim not it.rules.links_by_land(it.painted.terrain(spot), it.painted.terrain(there))
 
-  passes_at(it, spot)
   if it.moves_first(spot) {
     // A strip suits any cell, so the second pass leaves it alone.
     suits_without_a_chain(it.painted, it.rules, :around_locks, spot, it.halfway.terrain(spot))
     changes_when_pushed(it, spot)
-    prove it.halfway.terrain(spot) == :water
     land_is_chosen_first(it.painted, it.rules, :around_locks, spot, it.painted.terrain(there))
   } else {
     land_is_chosen_first(it.halfway, it.rules, :everywhere, spot, it.painted.terrain(there))
@@ -62,11 +60,9 @@ proof fn far_end_is_painted(it: Laying, spot: Spot) {
   claim any there: Spot { it.is_across_water(spot, there) }
 
   spec far_end = 3 - level(it.painted, it.rules, spot)
-  passes_at(it, spot)
   ends_are_painted(it, spot)
   if it.halfway.terrain(spot) == :water {
     moves_for_a_holder(it.painted, it.rules, :around_locks, spot, :water)
-    holder_is_firm(it.painted, it.rules, :around_locks, spot)
     prove every there: Spot {
       if holds(it.painted, it.rules, :around_locks, spot, there)
           and level(it.painted, it.rules, there) == far_end {
@@ -77,18 +73,12 @@ proof fn far_end_is_painted(it: Laying, spot: Spot) {
     }
   } else {
     moves_for_a_holder(it.halfway, it.rules, :everywhere, spot, :water)
-    holder_is_firm(it.halfway, it.rules, :everywhere, spot)
     prove every there: Spot {
       if holds(it.halfway, it.rules, :everywhere, spot, there)
           and level(it.halfway, it.rules, there) == far_end {
         it.is_across_water(spot, there)
       }
     } by {
-      if it.painted.has(there) {
-        passes_at(it, there)
-        ends_are_painted(it, there)
-      }
-
       touching.gaps_in_a_chain(it.rules, it.painted.terrain(spot), it.painted.terrain(there))
     }
   }
@@ -99,9 +89,10 @@ proof fn floods_in_a_chain(it: Laying, spot: Spot) {
   claim any there: Spot { it.is_across_water(spot, there) }
 
   if are_within(1, level(it.painted, it.rules, spot), it.rules.rank(:water)) {
-    passes_at(it, spot)
     ends_are_painted(it, spot)
     moves_for_a_holder(it.halfway, it.rules, :everywhere, spot, :water)
+
+    // Water isn't at an end, so a cell that's next to it can only be crowded from the far side.
     prove 1 <= it.rules.rank(:water) <= 2
     covers_for_a_reason(it, spot)
     touching.gaps_in_a_chain(it.rules, it.painted.terrain(spot), :water)
