@@ -225,6 +225,12 @@ test "a desert gets no moat, unless only water may touch it" {
   expect count_clashing(ground, rules_of(pairs)) == 0
 }
 
+test "where either of two lands could link a pair, and the rules aren't a ring, the lower does" {
+  expect laid("wwwsss", pairs: "sg gc wg sc wc") == "wwwgss"
+  expect laid("wwwggg", pairs: "ws sg gc sc wc") == "wwwsgg"
+  expect laid("wwwccc", pairs: "ws sg gc wg sc") == "wwwscc"
+}
+
 // Whether a player could get from one terrain to the other without crossing water.
 fn can_walk(rules: Rules, from: Terrain, to: Terrain) -> Bool {
   land = Terrain.all.filter(it => it != :water)
