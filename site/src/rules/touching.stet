@@ -179,5 +179,11 @@ fn Rules.chain(self) -> List<Terrain>? {
     }
   }
 
+  prove every a: Terrain {
+    every b: Terrain { @gap(a, b) < 2 }
+  } by {
+    gap_is_mutual(self, a, b)
+  }
+
   none
 }
