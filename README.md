@@ -15,6 +15,26 @@ A game map editor in which painted terrain picks its own edge and corner tiles, 
 
 The project is kept in the browser as you work, and is the same in every tab. If it can't be kept, the page says so, and the browser asks before you leave. **Save** and **Open** keep it in a file.
 
+## From the list to the artist, and back
+
+A piece has *art* (the artist's picture), has a *stand-in* (the page's picture), or is missing.
+
+1. Paint your map. **Missing** lists the missing pieces, and below them the stand-ins that the map uses.
+2. From **Export**, send the artist the **List for the artist** (missing.csv) and the **Sheet to paint over** (to-draw.png). The sheet has the page's picture of each piece in those lists, in the slot that has its number. Slots are 16 by 16 pixels, 16 to a row, and count from 1.
+3. The artist paints over any of the slots, with opaque pixels, and saves the sheet as a PNG. It has to stay 256 pixels wide, but may be cut off below any whole row.
+4. In **Tileset**, press **Load art** and choose that file. The page says how many pieces got their first art, how many got different art, and which slots it skipped and why.
+5. The art now shows on the map, in the panels, and in tiles.png and map.png, and its pieces leave the lists. Go round again for the next batch.
+
+Any file but a PNG of 256 pixels by 1 to 74 whole rows is refused with the reason, and changes nothing. Colors are taken as written, whatever the color profile. Each slot takes the first rule that fits:
+
+| The slot | Its piece |
+|-|-|
+| is wholly transparent, or is the page's own picture of that piece | stays as it is |
+| has a pixel that isn't opaque, or has no piece | is skipped |
+| is anything else | gets that art, in place of any older art, and is drawn if it was missing |
+
+Tileset marks the pieces that have art. Click one to turn it back into a stand-in, or press **Remove all art**. Each is one step for Undo, and so is a load that changes anything. **Take all out** leaves pieces with art alone, and a center can't be taken out. Art is part of the project, so it's kept in the browser and in Save's file, counts for Open's question, and stays through New. An older project opens with no art, and a file with damaged art is refused.
+
 ## The rules that it keeps
 
 The claims are in site/src/rules. The main ones are on `Project.layout`, the function whose answer the page shows, and cover every map and all 64 sets of rules. They hold for calls that return. That laying out a map never panics is only tested, from the smallest maps to the largest. Nothing about the drawing or the controls is proved. Those are tested, partly by reading the canvas back.
@@ -29,6 +49,12 @@ The claims are in site/src/rules. The main ones are on `Project.layout`, the fun
 **A cell with no fitting tile is marked and counted.**
 - Proved: a cell counts as missing exactly when the tileset lacks its piece. Each such piece has one row in the list, with the number of cells that want it. There are no other rows. The most wanted comes first, and a tie goes to the lower tile number.
 - Only tested: that the cell is drawn with a pink question mark, and that the page and the exported file show that list.
+
+**Every cell that doesn't show art is counted in exactly one row of the two lists.**
+
+**Loading a sheet changes only the pieces that it brings art for.**
+
+**Art comes out exactly as it went in,** pixel for pixel and at its own number, through Undo, a reload, Save and Open.
 
 **A piece fits its neighbors.**
 - Proved: each cell's piece is of the terrain that's shown there, strips included. It has an edge just where the neighbor on that side is lower, and an inner corner just where a corner's neighbor is lower and neither side's is. The lower terrain is what shows there.
@@ -88,7 +114,7 @@ The other two rings work alike, and the proofs and tests cover them too. In each
 - A strip covers your paint and doesn't replace it. A lock and a fill go by the paint, so locking a cell under a strip brings back what you painted there. Painting by hand does change a locked cell.
 - The seed picks among four looks of each center piece, and changes nothing else.
 - Every piece has a fixed number, counted from 1 along a sheet of 16 columns of 16-pixel tiles. A missing cell is exported as 0. Positions count from 0 at the top left.
-- The starter tileset lacks thin shapes and unusual pairs on purpose. The page doesn't load an artist's own pictures.
+- The starter tileset lacks thin shapes and unusual pairs on purpose.
 - One finger paints, and several paint nothing. A pinch on the map zooms only with Move.
 - A map is at most 64 cells each way. The Tiled file follows that editor's format, but hasn't been opened in it.
 
