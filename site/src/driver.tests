@@ -1,6 +1,6 @@
 // What the page tests share: opening a small map, painting on it and reading it back.
 import json
-import test_tabs { BrowserTab, TestColor, css, open_blank_tab }
+import test_tabs { BrowserTab, TestColor, TestFile, becomes_true, css, open_blank_tab }
 import ./art/pictures
 import ./art/textures
 import ./rules/helpers { grid_of }
@@ -54,6 +54,19 @@ pub fn press_at(tab: BrowserTab, x: Int, y: Int) {
 pub fn click_at(tab: BrowserTab, x: Int, y: Int) {
   press_at(tab, x, y)
   tab.pointer_up()
+}
+
+pub fn exported(tab: BrowserTab, name: Str) -> TestFile {
+  earlier = tab.downloads().size
+  tab.click("Export")
+  tab.click(css("[role=menuitem] small", text: name))
+  expect becomes_true(10s, () => tab.downloads().size > earlier)
+  tab.downloads()[earlier..].first_where(file => file.name == name) else panic("it has another name")
+}
+
+// Returns the numbers of the tiles in one of Missing's two lists.
+pub fn listed(tab: BrowserTab, list: Str) -> List<Int> {
+  tab.texts(css("{list} .piece small")).filter_map(it => it.cut_last(' ').1?.to_int())
 }
 
 pub fn drawn_rows(tab: BrowserTab) -> Text {

@@ -1,5 +1,6 @@
 // The files that a game and an artist get.
 import csv
+import ./missing { Want }
 import ./names
 import ./project { Layout, Project }
 import ./sheet
@@ -23,20 +24,23 @@ pub fn numbers_csv(layout: Layout) -> Text {
 }
 
 pub fn missing_csv(layout: Layout) -> Text {
-  var rows: List<List<Text>> = [["cells", "tile", "family", "shape", "example x", "example y"]]
-  for want in layout.wants {
-    example = layout.spots_wanting(want.piece)[0]
-    rows.push([
-      "{want.count}",
-      "{sheet.number_of(want.piece)}",
-      names.of_family(want.piece.family()),
-      names.of_shape(want.piece),
-      "{example.x}",
-      "{example.y}",
-    ])
-  }
-
+  var rows: List<List<Text>> = [["cells", "tile", "family", "shape", "example x", "example y", "status"]]
+  for want in layout.wants { rows.push(row_for(want, layout, "missing")) }
+  for want in layout.stand_ins { rows.push(row_for(want, layout, "stand-in")) }
   to_csv(rows)
+}
+
+fn row_for(want: Want, layout: Layout, status: Str) -> List<Text> {
+  example = layout.spots_wanting(want.piece)[0]
+  [
+    "{want.count}",
+    "{sheet.number_of(want.piece)}",
+    names.of_family(want.piece.family()),
+    names.of_picture(want.piece),
+    "{example.x}",
+    "{example.y}",
+    status,
+  ]
 }
 
 fn to_csv(rows: [List<Text>]) -> Text {

@@ -26,6 +26,11 @@ pub fn of_shape(wanted: Piece) -> Text {
   if wanted.family().under.size > 1 { "{shape} ({whereabouts(wanted)})" } else { shape }
 }
 
+// The artist draws each look of a center separately, so it has a name such as "Center 2".
+pub fn of_picture(wanted: Piece) -> Text {
+  if wanted.is_center() { "{of_shape(wanted)} {wanted.look + 1}" } else { of_shape(wanted) }
+}
+
 fn outline(wanted: Piece) -> Str {
   edges = wanted.edges()
   outline_with(edges.has(:north), edges.has(:east), edges.has(:south), edges.has(:west))

@@ -1,19 +1,12 @@
 import json
-import test_tabs { BrowserTab, TestFile, becomes_true, css }
+import test_tabs { TestFile }
 import ../art/pictures
-import ../driver { open_map, open_project }
+import ../driver { exported, listed, open_map, open_project }
 import ../png { Picture }
 import ../rules/helpers { grid_of, piece_of }
 import ../rules/project { Project }
 
 with test_tabs
-
-fn exported(tab: BrowserTab, name: Str) -> TestFile {
-  tab.click("Export")
-  tab.click(css("[role=menuitem] small", text: name))
-  expect becomes_true(10s, () => tab.downloads().any(file => file.name == name))
-  tab.downloads().last_where(file => file.name == name) else panic("it was just downloaded")
-}
 
 test "the tile numbers go row by row, with 0 and a warning for a missing cell" {
   tab = open_map("wsgsw wsgsw")
@@ -28,10 +21,35 @@ test "the tile numbers go row by row, with 0 and a warning for a missing cell" {
 
 test "the artist's file has the list that the page shows" {
   tab = open_map("wwww sssw wwww")
+  lines = exported(tab, "missing.csv").text().lines().map(line => "{line}")
+  expect lines[..3] == [
+    "cells,tile,family,shape,example x,example y,status",
+    "2,22,Sand on water,East-west neck,0,1,missing",
+    "1,27,Sand on water,East tip,2,1,missing",
+  ]
+
+  expect lines[3..].map(line => line.split(',').list()[1].to_int() else 0)
+    == listed(tab, ".stand-ins")
+}
+
+test "the artist's file has the missing pieces and then the stand-ins, which Draw adds to" {
+  tab = open_map("wswss wswss")
+  expect exported(tab, "map.csv").text().lines() == ["1,0,1,20,5", "3,0,1,20,7"]
   expect exported(tab, "missing.csv").text().lines() == [
-    "cells,tile,family,shape,example x,example y",
-    "2,22,Sand on water,East-west neck,0,1",
-    "1,27,Sand on water,East tip,2,1",
+    "cells,tile,family,shape,example x,example y,status",
+    "2,25,Sand on water,North-south neck,1,0,missing",
+    "3,1,Water,Center 1,0,0,stand-in",
+    "2,20,Sand on water,West edge,3,0,stand-in",
+    "1,3,Water,Center 3,0,1,stand-in",
+    "1,5,Sand,Center 1,4,0,stand-in",
+    "1,7,Sand,Center 3,4,1,stand-in",
+  ]
+
+  tab.click("Draw tile 25")
+  expect exported(tab, "missing.csv").text().lines()[1..4] == [
+    "3,1,Water,Center 1,0,0,stand-in",
+    "2,20,Sand on water,West edge,3,0,stand-in",
+    "2,25,Sand on water,North-south neck,1,0,stand-in",
   ]
 }
 

@@ -1,6 +1,21 @@
+.to-draw {
+  display: grid;
+  grid-template-columns: minmax(0, 1fr);
+  gap: 0.75rem;
+}
+
+.stand-ins {
+  padding-top: 0.75rem;
+  border-top: 1px solid var(--border);
+}
+
+/* The stand-ins are listed below, so this leaves them room. */
+.missing-pieces .empty {
+  padding-block: 1rem;
+}
+
 .wants {
-  min-height: 0;
-  max-height: 100dvh;
+  max-height: 70dvh;
 }
 
 .piece {

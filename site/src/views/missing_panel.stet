@@ -1,4 +1,4 @@
-// The list for the artist.
+// The lists for the artist.
 import fields
 import icons { Icon }
 import extra/data_table
@@ -15,13 +15,21 @@ pub data Line { number: Int, count: Int }
 pub Line is fields.Fields
 
 // The order is the point of this list, so the columns don't sort it.
-const columns = [
+const stand_in_columns: List<data_table.Column> = [
   data_table.column("piece", "Piece", width: 200, cell_class: "wrap", has_data: false),
   data_table.column("count", "Cells", sortable: false, width: 56),
-  data_table.actions_column("Draw", width: 68),
 ]
 
+const missing_columns = stand_in_columns + [data_table.actions_column("Draw", width: 68)]
+
 pub view MissingPanel() {
+  <section class="to-draw missing-pieces"><MissingPieces/></section>
+  if not painting.layout.stand_ins.is_empty() {
+    <section class="to-draw stand-ins"><StandIns/></section>
+  }
+}
+
+view MissingPieces() {
   live wants = painting.layout.wants
   live cells = painting.layout.missing_count()
 
@@ -41,15 +49,28 @@ pub view MissingPanel() {
     <p class="muted">
       "The pink cells want these, most wanted first. Export the list for your artist, or have the page draw a stand-in."
     </p>
-    <WantTable wants={@wants}/>
+    <WantTable wants={@wants} label="Missing pieces" columns={missing_columns}/>
   }
 }
 
-view WantTable(wants: List<Want>) {
+view StandIns() {
+  live wants = painting.layout.stand_ins
+  live cells = @wants.sum(want => want.count)
+
+  <h2>
+    "{@wants.size.with_noun("stand-in", "stand-ins")} for {@cells.with_noun("cell", "cells")}"
+  </h2>
+  <p class="muted">
+    "The map shows the page's own pictures of these, until your artist draws them."
+  </p>
+  <WantTable wants={@wants} label="Stand-ins" columns={stand_in_columns}/>
+}
+
+view WantTable(wants: List<Want>, label: Str, columns: List<data_table.Column>) {
   live lines = wants.map(want => Line { number: sheet.number_of(want.piece), count: want.count })
   live table = data_table.table(@lines, line => "{line.number}", columns, is_paged: false)
 
-  <data_table.Table table={@table} label="Missing pieces" cards={false} class="wants">
+  <data_table.Table table={@table} label={label} cards={false} class="wants">
     view row(index, row) {
       <data_table.TableRow
         table={@table}
@@ -73,7 +94,7 @@ view LineCell(line: Line, field: Text) {
     "piece" => <div class="piece">
       <Thumbnail shape={wanted}/>
       <div>
-        <strong>{names.of_shape(wanted)}</strong>
+        <strong>{names.of_picture(wanted)}</strong>
         <small class="muted">"{names.of_family(wanted.family())} · tile {line.number}"</small>
       </div>
     </div>
