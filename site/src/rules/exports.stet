@@ -2,6 +2,7 @@
 import csv
 import ./missing { Want }
 import ./names
+import ./piece { Piece }
 import ./project { Layout, Project }
 import ./sheet
 import ./tiled
@@ -24,7 +25,9 @@ pub fn numbers_csv(layout: Layout) -> Text {
 }
 
 pub fn missing_csv(layout: Layout) -> Text {
-  var rows: List<List<Text>> = [["cells", "tile", "family", "shape", "example x", "example y", "status"]]
+  var rows: List<List<Text>> = [
+    ["cells", "tile", "family", "shape", "example x", "example y", "status"],
+  ]
   for want in layout.wants { rows.push(row_for(want, layout, "missing")) }
   for want in layout.stand_ins { rows.push(row_for(want, layout, "stand-in")) }
   to_csv(rows)
@@ -54,9 +57,17 @@ pub fn tiled_json(layout: Layout) -> Text {
 }
 
 // Returns what goes in each slot of the sheet's picture. A piece that isn't drawn leaves a gap.
-pub fn sheet_tiles(available: Tileset) -> List<Tile?> {
+pub fn sheet_tiles(available: Tileset) -> List<Tile?> { sheet_of(shape => available.has(shape)) }
+
+// The same for the sheet that the artist paints over, which has just the pieces in the two lists.
+pub fn tiles_to_draw(layout: Layout) -> List<Tile?> {
+  listed = layout.wants + layout.stand_ins
+  sheet_of(shape => listed.any(want => want.piece == shape))
+}
+
+fn sheet_of(is_shown: fn(Piece) -> Bool) -> List<Tile?> {
   List.filled_by(sheet.slot_count(), slot => {
-    if sheet.piece_at(slot + 1) is some(shape) and available.has(shape) {
+    if sheet.piece_at(slot + 1) is some(shape) and is_shown(shape) {
       Tile.drawn(shape)
     } else {
       none

@@ -15,6 +15,7 @@ table Export   | label: Str            | file_name: Str {
   tiled_map    | "Map for Tiled"       | "map.tmj"
   tile_sheet   | "Tile sheet"          | tiled.sheet_file
   missing_list | "List for the artist" | "missing.csv"
+  to_draw      | "Sheet to paint over" | "to-draw.png"
   picture      | "Picture of the map"  | "map.png"
 }
 
@@ -37,6 +38,7 @@ fn download(choice: Export) {
     :tile_sheet =>
       download_picture(name, exports.sheet_tiles(editor.current.tileset), sheet.columns)
     :missing_list => Files.download(File([exports.missing_csv(layout)], name))
+    :to_draw => download_picture(name, exports.tiles_to_draw(layout), sheet.columns)
     :picture => download_picture(name, layout.tiles.map(tile => some(tile)), layout.ground.width)
   }
 }

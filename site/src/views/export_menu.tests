@@ -123,3 +123,16 @@ test "the exported numbers and sheet rebuild the picture of the map, apart from 
 
   expect rows.any(row => row.has(0)) and Set.of(rows.flat_map(row => row)).size > 12
 }
+
+test "the sheet to paint over has the page's picture of each listed piece, and nothing else" {
+  set_time_limit(120s)
+  picture = png.decode(exported(open_map("wswss wswss"), "to-draw.png").body)
+  expect (picture.width, picture.height) == (256, 1184)
+  for slot, pixels in tiles_in(picture) {
+    if [1, 3, 5, 7, 20, 25].has(slot + 1) and sheet.piece_at(slot + 1) is some(shape) {
+      expect pixels == pixels_of(:drawn(shape))
+    } else {
+      expect pixels.all(it => it % 256 == 0)
+    }
+  }
+}
