@@ -1,6 +1,8 @@
 import random
+import ./artwork { Art, Picture }
 import ./grid { Cell, Grid, Spot }
 import ./piece { Piece }
+import ./sheet
 import ./terrain { Terrain }
 import ./touching { Rules, all_pairs }
 
@@ -39,4 +41,14 @@ pub fn random_grid(seed: u64, locks: Int = 0) -> Grid {
 pub fn piece_of(rows: Str) -> Piece {
   (ground, middle) = (grid_of(rows), Spot { x: 1, y: 1 })
   Piece.fitting(ground.at(middle).terrain, ground.neighbors(middle))
+}
+
+// Makes a picture of random pixels for each of these numbers that has a piece.
+pub fn random_art(numbers: [Int], seed: u64 = 1) -> Art {
+  var rng = random.new(seed), pictures = Map<Int, Frozen<Picture>>()
+  for number in numbers.filter(it => sheet.piece_at(it) is not none) {
+    pictures[number] = Frozen.of(Picture(List.filled_by(768, _ => u8(rng.below(256)))))
+  }
+
+  Art { pictures: Frozen.of(pictures) }
 }

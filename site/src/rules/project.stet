@@ -13,7 +13,13 @@ pub data Project { painted: Grid, rules: Rules, tileset: Tileset, seed: u32 }
 
 // `ground` is the painting with its strips, and `tiles` has one tile for each of its cells. `wants`
 // lists the missing pieces, and `stand_ins` those that show the page's own picture.
-pub data Layout { ground: Grid, tiles: List<Tile>, wants: List<Want>, stand_ins: List<Want>, clashes: List<Spot> }
+pub data Layout {
+  ground: Grid,
+  tiles: List<Tile>,
+  wants: List<Want>,
+  stand_ins: List<Want>,
+  clashes: List<Spot>,
+}
 
 pub fn Project.new(painted: Grid) -> Project {
   Project { painted, rules: Rules.usual(), tileset: Tileset.starter(), seed: 1 }
@@ -98,7 +104,7 @@ pub fn Project.layout(self) -> Layout {
   tiles = tiling.choose(ground, @tileset, @seed)
   clashes = ground.spots().filter(spot => strips.is_clashing(ground, @rules, spot))
   wants = missing.list(tiles, tile => tile is :missing(_))
-  stand_ins = missing.list(tiles, tile => tile is :drawn(_))
+  stand_ins = missing.list(tiles, tile => tile is :drawn(shape) and not @tileset.has_art(shape))
   Layout { ground, tiles, wants, stand_ins, clashes }
 }
 

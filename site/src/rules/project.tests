@@ -1,6 +1,6 @@
 import random
 import ./grid { Cell }
-import ./helpers { grid_of, numbered_rules, piece_of, random_grid, rules_of }
+import ./helpers { grid_of, numbered_rules, piece_of, random_art, random_grid, rules_of }
 import ./names
 import ./sample
 
@@ -113,4 +113,13 @@ test "the largest map is laid out, however crowded it is" {
   painted = grid.Grid(64, 64, spot => cells[spot.y * 64 + spot.x])
   expect numbers_of(Project { ..Project(painted), rules: numbered_rules(each(0..64)) }).size
     == 64 * 64
+}
+
+test "art takes a piece off either list, and changes no cell's piece" {
+  plain = Project(grid_of("wswss wswss"))
+  var project = copy plain
+  project.tileset.add_art(random_art([1, 25]))
+  expect wants_of(project).is_empty() and numbers_of(project) == numbers_of(plain)
+  expect project.layout().stand_ins.map(it => (it.count, sheet.number_of(it.piece)))
+    == [(2, 20), (1, 3), (1, 5), (1, 7)]
 }

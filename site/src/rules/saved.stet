@@ -1,5 +1,6 @@
 // A project as it's written in the browser's storage and in a file.
 import json { Json }
+import ./artwork { Art, no_art }
 import ./grid { Grid }
 import ./piece { Piece }
 import ./project { Project }
@@ -8,13 +9,22 @@ import ./tileset { Tileset }
 import ./touching { Pair, Rules, all_pairs }
 
 // `touching` has names such as "water-sand", and `pieces` has the drawn transitions' numbers.
-pub data Saved { rows: List<Text>, touching: List<Text>, pieces: List<Int>, seed: u32 }
+pub data Saved {
+  rows: List<Text>,
+  touching: List<Text>,
+  pieces: List<Int>,
+  seed: u32,
+  art: Art = no_art,
+}
+
 Saved is Json
 
-// Whether this has the project's cells, its rules, its drawn pieces and its seed, and no others.
+// Whether this has the project's cells, its rules, its drawn pieces, its art and its seed, and no
+// others.
 pub spec fn Saved.describes(self, source: Project) -> Bool {
   source.painted.is_written_as(@rows)
     and @seed == source.seed
+    and @art == source.tileset.art
     and (every pair in source.rules.pairs { @touching.has(name_of(pair)) })
     and (every name in @touching {
       any pair in source.rules.pairs { name_of(pair) == name }
@@ -36,6 +46,7 @@ pub fn Saved.of(source: Project) -> Saved {
     touching: all_pairs.filter(pair => source.rules.pairs.has(pair)).map(name_of),
     pieces: source.tileset.transitions.keys().map(sheet.number_of).sorted(),
     seed: source.seed,
+    art: source.tileset.art,
   }
 }
 
@@ -83,7 +94,7 @@ fn Saved.tileset(self) -> Tileset? {
   var transitions = Set<Piece>()
   for number in @pieces { transitions.add(try sheet.piece_at(number)) }
 
-  Tileset { transitions }
+  Tileset(transitions, art: @art)
 }
 
 // Returns none unless the text holds a whole project.

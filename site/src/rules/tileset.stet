@@ -1,13 +1,30 @@
-// Which pieces have been drawn. The center pieces always have.
+// Which pieces have been drawn, and which of those have art. The center pieces are always drawn.
+import ./artwork { Art, no_art }
 import ./piece { Piece }
 import ./sheet
 
-pub data Tileset { transitions: Set<Piece> }
+// A drawn piece with no art is a stand-in.
+pub type Tileset { pub readonly transitions: Set<Piece>, pub readonly art: Art }
+  // A piece that has art is never missing.
+  claim every number, _ in @art.pictures.value {
+    sheet.piece_at(number) is some(shape) and (shape.is_center() or @transitions.has(shape))
+  }
+
+// A piece that has art is drawn, whether or not it's in `drawn`.
+pub fn Tileset.new(drawn: Set<Piece>, art: Art = no_art) -> Tileset {
+  var transitions = copy drawn
+  for number, _ in art.pictures {
+    shape = sheet.piece_at(number) else panic("art is only for pieces")
+    if not shape.is_center() { transitions.add(shape) }
+  }
+
+  Tileset { transitions, art }
+}
 
 // A tileset as it might be halfway through a project. Each terrain has edges and corners on the one
 // just below it, but not the thin shapes that are left until someone needs them.
 pub fn Tileset.starter() -> Tileset {
-  Tileset { transitions: Set.of(sheet.pieces().filter(it => is_one_step(it) and not is_thin(it))) }
+  Tileset(Set.of(sheet.pieces().filter(it => is_one_step(it) and not is_thin(it))))
 }
 
 pub fn Tileset.has(self, wanted: Piece) -> Bool {
@@ -16,10 +33,21 @@ pub fn Tileset.has(self, wanted: Piece) -> Bool {
   wanted.is_center() or @transitions.has(wanted)
 }
 
+pub fn Tileset.has_art(self, wanted: Piece) -> Bool { @art.has(sheet.number_of(wanted)) }
+
+// Adds or takes out stand-ins. A center, or a piece that has art, stays as it is.
 pub fn Tileset.set(edit self, pieces: [Piece], is_drawn: Bool) {
   for changed in pieces {
+    if changed.is_center() or @has_art(changed) { continue }
     if is_drawn { @transitions.add(changed) } else { _ = @transitions.swap_remove(changed) }
   }
+}
+
+// Each piece that gets a picture is then drawn, and loses any older art.
+pub fn Tileset.add_art(edit self, added: Art) {
+  var pictures = copy @art.pictures.value
+  for number, picture in added.pictures { pictures[number] = picture }
+  self = Tileset(@transitions, art: Art { pictures: Frozen.of(pictures) })
 }
 
 fn is_one_step(shape: Piece) -> Bool {
