@@ -3,6 +3,7 @@ import json
 import test_tabs { BrowserTab, TestColor, TestFile, becomes_true, css, open_blank_tab }
 import ./art/pictures
 import ./art/textures
+import ./rules/artwork { Art, no_art }
 import ./rules/helpers { grid_of }
 import ./rules/project { Project }
 import ./rules/saved { Saved }
@@ -14,8 +15,9 @@ pub fn open_map(rows: Str) -> BrowserTab { open_project(Project(grid_of(rows))) 
 pub fn open_project(source: Project) -> BrowserTab {
   tab = open_blank_tab()
   tab.resize(1400, 900)
-  tab.store(:local, "project", json.encode(Saved.of(source)))
+  tab.store(:local, "project", json.encode(Saved { ..Saved.of(source), art: no_art }))
   tab.visit("/")
+  if source.tileset.art != no_art { store_art(tab, source.tileset.art) }
   tab.type("Brush size", "1")
   tab
 }
@@ -24,14 +26,24 @@ pub fn open_project(source: Project) -> BrowserTab {
 // changed.
 pub fn stored(tab: BrowserTab) -> Saved {
   text = tab.stored(:unsent, "project") else tab.stored(:local, "project") else ""
-  Saved.read(text) else panic("no project is stored")
+  Saved { ..Saved.read(text) else panic("no project is stored"), art: stored_art(tab) }
+}
+
+fn stored_art(tab: BrowserTab) -> Art {
+  text = tab.stored(:unsent, "art") else return no_art
+  json.try_decode<Art>(text) else panic("the stored art is damaged")
+}
+
+// Changes the art as another tab would.
+pub fn store_art(tab: BrowserTab, art: Art, is_heard: Bool = true) {
+  tab.store(:unsent, "art", json.encode(art), is_heard: is_heard)
 }
 
 pub fn stored_rows(tab: BrowserTab) -> Text { stored(tab).rows.join(" ") }
 
 // A tab doesn't hear of a save while it's frozen, or in the browser's back and forward cache.
 pub fn save_in_another_tab(tab: BrowserTab, rows: Str, is_heard: Bool = true) {
-  written = Saved { ..stored(tab), rows: grid_of(rows).rows() }
+  written = Saved { ..stored(tab), rows: grid_of(rows).rows(), art: no_art }
   tab.store(:unsent, "project", json.encode(written), is_heard: is_heard)
 }
 
@@ -84,8 +96,20 @@ pub fn read_canvas(tab: BrowserTab, target: Str, columns: Size, rows: Size) -> T
   lines.map(letters => letters.join("")).join(" ")
 }
 
+// Returns the color in the middle of each of the map's cells, row by row, as 0xRRGGBB.
+pub fn cell_colors(tab: BrowserTab) -> List<Int> {
+  rows = stored(tab).rows
+  (width, target) = (rows[0].size, css(".board canvas"))
+  cell = tab.bounding_box(target).width / F64(width)
+  List.filled_by(width * rows.size, i => {
+    color_of(tab.color_at(target, (F64(i % width) + 0.53) * cell, (F64(i / width) + 0.53) * cell))
+  })
+}
+
+pub fn color_of(seen: TestColor) -> Int { (seen.r << 16) | (seen.g << 8) | seen.b }
+
 pub fn letter_for(seen: TestColor) -> Text {
-  color = (seen.r << 16) | (seen.g << 8) | seen.b
+  color = color_of(seen)
   if color == 0xffffff { return "?" }  // Only the question mark is pure white.
   if pictures.rock_face.has(color) { return "c" }
   for ground in Terrain.all {

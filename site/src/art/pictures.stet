@@ -1,5 +1,6 @@
 // Draws any piece as pixel art, by stacking its terrains from the lowest up.
 import math { tau }
+import ../rules/artwork { Art }
 import ../rules/noise
 import ../rules/piece { Piece }
 import ../rules/sheet { tile_size }
@@ -19,7 +20,12 @@ const question_mark: List<Text> = [
   " #### ", "##  ##", "    ##", "   ## ", "  ##  ", "      ", "  ##  ", "  ##  ",
 ]
 
-// Returns a tile's pixels, row by row.
+// Returns a tile's pixels, row by row, which are the artist's if its piece has art.
+pub fn with_art(tile: Tile, art: Art) -> List<Color> {
+  art.at(sheet.number_of(tile.piece()))?.colors() else of_tile(tile)
+}
+
+// Returns the page's own picture of a tile.
 pub fn of_tile(tile: Tile) -> List<Color> {
   match tile {
     :drawn(shape) => of_piece(shape)

@@ -18,6 +18,11 @@ pub fn Picture.new(take rgb: List<u8>) -> Picture {
   Picture { checksum: crc.crc32(0, rgb), rgb }
 }
 
+// Returns each pixel as 0xRRGGBB.
+pub fn Picture.colors(self) -> List<Int> {
+  List.filled_by(tile_pixels, i => Int(@rgb[3 * i]) * 0x10000 + Int(@rgb[3 * i + 1]) * 0x100 + Int(@rgb[3 * i + 2]))
+}
+
 // Each picture is under its piece's number. They can come to nearly a megabyte, so the copies of a
 // project and the steps of Undo all share them.
 pub data Art { pictures: Frozen<Map<Int, Frozen<Picture>>> }

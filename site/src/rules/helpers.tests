@@ -2,6 +2,7 @@ import random
 import ./artwork { Art, Picture }
 import ./grid { Cell, Grid, Spot }
 import ./piece { Piece }
+import ./project { Project }
 import ./sheet
 import ./terrain { Terrain }
 import ./touching { Rules, all_pairs }
@@ -51,4 +52,23 @@ pub fn random_art(numbers: [Int], seed: u64 = 1) -> Art {
   }
 
   Art { pictures: Frozen.of(pictures) }
+}
+
+pub const red = 0xff0000
+pub const green = 0x00ff00
+pub const blue = 0x0000ff
+
+// Makes a picture of one color for each number, given as (number, color).
+pub fn solid_art(colors: [(Int, Int)]) -> Art {
+  pictures = Map.of(colors, ((number, color)) => {
+    (number, Frozen.of(Picture(List.filled_by(768, i => u8.wrap(color >> (16 - i % 3 * 8))))))
+  })
+
+  Art { pictures: Frozen.of(pictures) }
+}
+
+pub fn project_with(rows: Str, art: Art) -> Project {
+  var project = Project(grid_of(rows))
+  project.tileset.add_art(art)
+  project
 }

@@ -3,6 +3,7 @@ import router
 import storage
 import extra/undo
 import widgets/toasts
+import ../rules/artwork { no_art }
 import ../rules/project { Project }
 import ../rules/sample
 import ../rules/saved { Saved }
@@ -23,7 +24,14 @@ live stored = storage.slot(
   on.outside_change: @history.clear(),
 )
 
-pub live current = project_in(@stored.value)
+// The art has a slot of its own, so that a stroke doesn't write it again, and so that a tab with an
+// earlier version of the page can't drop it.
+live stored_art = storage.slot("art", no_art, area: :unsent, on.outside_change: @history.clear())
+
+live written = Saved { ..@stored.value, art: @art }
+
+pub live art = @stored_art.value
+pub live current = @written.project() else panic("only a whole project is read or stored")
 pub live can_undo = @history.can_undo()
 pub live can_redo = @history.can_redo()
 
@@ -37,45 +45,59 @@ task warn_if_unreadable {
   )
 }
 
+task warn_if_art_is_unreadable {
+  run while @stored_art.is_unreadable
+
+  toasts.show(
+    "The art that was kept in this browser couldn't be read, so its pieces are stand-ins.",
+    kind: :warning,
+    duration: 0s,
+  )
+}
+
 task ask_if_unsaved {
-  run while @stored.has_failed
+  run while @stored.has_failed or @stored_art.has_failed
 
   await router.ask_before_leaving("Your map couldn't be kept in this browser. Leave anyway?")
 }
 
 // The change is made to the newest saved project, which this tab may not have heard of yet.
 pub fn change(make_change: pure fn(edit Project)) {
-  before = @stored.change(written => {
-    var changed = project_in(written)
-    make_change(edit changed)
-    replace(edit written, Saved.of(changed))
-  })
-
-  if before != @stored.value { @history.record(before) }
+  catch_up()
+  before = @written
+  var changed = copy @current
+  make_change(edit changed)
+  if changed != @current { @history.record(before) }
+  keep(Saved.of(changed))
 }
 
 // Takes in any change that another tab made while this one slept.
 pub fn catch_up() {
   @earlier.read_again()
   @stored.read_again()
+  @stored_art.read_again()
 }
 
 pub fn step_back() {
-  var written = copy @stored.value
-  if @history.undo(edit written) { go_to(written) }
+  var step = copy @written
+  if @history.undo(edit step) { go_to(step) }
 }
 
 pub fn step_forward() {
-  var written = copy @stored.value
-  if @history.redo(edit written) { go_to(written) }
+  var step = copy @written
+  if @history.redo(edit step) { go_to(step) }
 }
 
 // The history only leads on from the project that's shown, so a newer one is left as it is.
 fn go_to(step: Saved) {
-  shown = @stored.value
-  @stored.change(newest => if newest == shown { newest = step })
+  shown = @written
+  catch_up()
+  if @written == shown { keep(step) }
 }
 
-fn project_in(written: Saved) -> Project {
-  written.project() else panic("only a whole project is read or stored")
+// After a save has failed, `set` would erase what another tab has saved since, and `change`
+// doesn't.
+fn keep(next: Saved) {
+  @stored.change(it => it = Saved { ..next, art: no_art })
+  if next.art != @art or @stored_art.has_failed { @stored_art.change(it => it = next.art) }
 }

@@ -1,5 +1,9 @@
 import test_tabs { BrowserTab, becomes_true, css, open_blank_tab }
-import ../driver { click_at, drawn_rows, open_map, save_in_another_tab, stored, stored_rows }
+import ../driver {
+  cell_colors, click_at, drawn_rows, open_map, open_project, save_in_another_tab, store_art, stored,
+  stored_rows,
+}
+import ../rules/helpers { blue, project_with, red, solid_art }
 
 with test_tabs
 
@@ -98,4 +102,44 @@ test "a map that an earlier version kept is opened, and gives way to the changes
   tab.reload()
   expect drawn_rows(tab) == "gggg" and tab.value("Seed") == "7"
   expect tab.stored(:local, "project") == text
+}
+
+test "another tab's art is shown, and no stroke, Undo or Redo here erases it" {
+  set_time_limit(120s)
+  tab = open_map("wsw")
+  for seed in ["2", "3"] {
+    tab.type("Seed", seed)
+    tab.press("enter")
+  }
+
+  tab.click("Undo")
+  (step, is_heard) = each(
+    ("Undo", false),
+    ("Redo", false),
+    ("Pick another seed", false),
+    ("Pick another seed", true),
+  )
+  store_art(tab, solid_art([(25, red)]), is_heard: is_heard)
+  tab.click(step)
+  if step == "Pick another seed" { tab.click("Undo") }
+  expect stored(tab).seed == 2 and stored(tab).art == solid_art([(25, red)])
+  expect cell_colors(tab)[1] == red and tab.is_disabled("Undo")
+}
+
+test "art outlasts a reload, a new map and a stroke by an earlier version of the page" {
+  mine = solid_art([(1, blue), (25, red)])
+  tab = open_project(project_with("ssss", mine))
+  for label in ["New", "Create"] { tab.click(label) }
+  tab.store(:unsent, "project", `{"rows":["wsw"],"touching":["water-sand"],"pieces":[],"seed":1}`)
+  tab.reload()
+  expect cell_colors(tab) == [blue, red, blue] and stored(tab).art == mine
+}
+
+test "art that can't be read is left out with a warning, and the map is kept" {
+  tab = open_project(project_with("wsw", solid_art([(25, red)])))
+  damaged = (tab.stored(:unsent, "art") else "").replace(`"/wAA`, `"/wAB`)
+  tab.store(:unsent, "art", damaged)
+  tab.reload()
+  expect tab.has_text(css(".toast"), "The art that was kept in this browser couldn't be read")
+  expect tab.is_visible("Every cell has a tile") and tab.count(css(".stand-ins .piece")) == 2
 }

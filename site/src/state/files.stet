@@ -7,8 +7,8 @@ import ../rules/sample
 import ../rules/saved { Saved }
 import ./editor
 
-// The largest project is about 20 KB, so a file that's far larger isn't worth reading.
-const max_file_bytes = 1_000_000
+// The largest project is about 1.3 MB, so a file that's far larger isn't worth reading.
+const max_file_bytes = 10_000_000
 
 pub data ProjectFile { name: Text, contents: Project }
 

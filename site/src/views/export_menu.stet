@@ -3,6 +3,7 @@ import icons { Icon }
 import widgets/menus
 import widgets/toasts
 import ../art/canvas
+import ../rules/artwork { Art }
 import ../rules/exports
 import ../rules/sheet
 import ../rules/tiled
@@ -36,10 +37,11 @@ fn download(choice: Export) {
     :numbers => download_map(name, exports.numbers_csv(layout))
     :tiled_map => download_map(name, exports.tiled_json(layout))
     :tile_sheet =>
-      download_picture(name, exports.sheet_tiles(editor.current.tileset), sheet.columns)
+      download_picture(name, exports.sheet_tiles(editor.current.tileset), sheet.columns, editor.art)
     :missing_list => Files.download(File([exports.missing_csv(layout)], name))
-    :to_draw => download_picture(name, exports.tiles_to_draw(layout), sheet.columns)
-    :picture => download_picture(name, layout.tiles.map(tile => some(tile)), layout.ground.width)
+    :to_draw => download_picture(name, exports.tiles_to_draw(layout), sheet.columns, editor.art)
+    :picture =>
+      download_picture(name, layout.tiles.map(tile => some(tile)), layout.ground.width, editor.art)
   }
 }
 
@@ -51,11 +53,11 @@ fn download_map(name: Str, text: Str) {
   }
 }
 
-action download_picture(name: Text, tiles: List<Tile?>, columns: Int) {
+action download_picture(name: Text, tiles: List<Tile?>, columns: Int, art: Art) {
   queue if running
 
   target = document.create_element("canvas")
-  canvas.show(target, tiles, columns)
+  canvas.show(target, tiles, columns, art)
   if await target.blob("image/png") is some(picture) {
     Files.download(File([picture], name))
   } else {

@@ -3,7 +3,7 @@ import test_tabs { TestFile }
 import ../art/pictures
 import ../driver { exported, listed, open_map, open_project }
 import ../png { Picture }
-import ../rules/helpers { grid_of, piece_of }
+import ../rules/helpers { grid_of, piece_of, project_with, random_art }
 import ../rules/project { Project }
 
 with test_tabs
@@ -135,4 +135,18 @@ test "the sheet to paint over has the page's picture of each listed piece, and n
       expect pixels.all(it => it % 256 == 0)
     }
   }
+}
+
+test "art takes its stand-in's place in tiles.png and map.png, pixel for pixel" {
+  set_time_limit(120s)
+  art = random_art([1, 25, 1100])
+  tab = open_project(project_with("wswss wswss", art))
+  slots = tiles_in(png.decode(exported(tab, "tiles.png").body))
+  for number, picture in art.pictures {
+    expect slots[number - 1].flat_map(it => u32(it).be_bytes()[..3].map(byte => byte))
+      == picture.rgb
+  }
+
+  expect tiles_in(png.decode(exported(tab, "map.png").body))
+    == [1, 25, 1, 20, 5, 3, 25, 1, 20, 7].map(number => slots[number - 1])
 }

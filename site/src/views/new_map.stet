@@ -25,7 +25,7 @@ pub view NewMapDialog(on.close) {
     <form on.submit={create()}>
       <h2>"New map"</h2>
       <p class="muted">
-        "Your rules, tileset and seed stay as they are. Undo brings the old map back only until you close or reload this page, so Save it first if you want to keep it."
+        "Your rules, tileset, art and seed stay as they are. Undo brings the old map back only until you close or reload this page, so Save it first if you want to keep it."
       </p>
       <label>"Width in cells" <input inputmode="numeric" value={edit @width}/></label>
       <label>"Height in cells" <input inputmode="numeric" value={edit @height}/></label>

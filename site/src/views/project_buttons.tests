@@ -2,9 +2,10 @@ import json
 import random
 import test_tabs { BrowserTab, becomes_true, css, open_tab }
 import ../driver {
-  click_at, drawn_rows, open_map, open_project, save_in_another_tab, stored, stored_rows,
+  click_at, drawn_rows, open_map, open_project, save_in_another_tab, store_art, stored, stored_rows,
 }
-import ../rules/helpers { grid_of }
+import ../rules/artwork { no_art }
+import ../rules/helpers { grid_of, project_with, random_art }
 import ../rules/islands
 import ../rules/project { Project }
 import ../rules/sample
@@ -160,11 +161,13 @@ fn near_misses(start: Saved) -> List<Saved> {
     Saved { ..start, touching: start.touching[1..] },
     Saved { ..start, pieces: start.pieces[1..] },
     Saved { ..start, seed: start.seed + 1 },
+    Saved { ..start, art: random_art([1]) },
   ]
 }
 
 fn store_unheard(tab: BrowserTab, written: Saved) {
-  tab.store(:unsent, "project", json.encode(written), is_heard: false)
+  tab.store(:unsent, "project", json.encode(Saved { ..written, art: no_art }), is_heard: false)
+  store_art(tab, written.art, is_heard: false)
 }
 
 type Backup = the_sample | being_opened | last_saved | last_opened
@@ -291,4 +294,17 @@ test "the question about a long name fits a phone, and the largest maps are save
   expect not tab.overflows_horizontally(css("dialog"))
   tab.click("Save and open")
   expect downloaded(tab) == [some(Saved.of(mine))] and stored(tab) == Saved.of(theirs)
+}
+
+test "Open brings a file's art and no other, Undo brings the old back, and damaged art is refused" {
+  (mine, theirs) =
+    (project_with("wsw", random_art([1, 25])), project_with("wsw", random_art([2, 25], seed: 2)))
+  tab = open_project(mine)
+  choose_file(tab, "bad.json", Saved.of(theirs).file_text().replace(`"rgb": "`, `"rgb": "AAAA`))
+  expect becomes_true(5s, () => tab.count(css(".toast[data-kind=error]")) == 1)
+  expect stored(tab) == Saved.of(mine) and asks_to_open(tab, "a.json", Saved.of(theirs))
+  tab.click("Save and open")
+  expect downloaded(tab) == [some(Saved.of(mine))] and stored(tab) == Saved.of(theirs)
+  tab.click("Undo")
+  expect stored(tab) == Saved.of(mine)
 }
