@@ -72,3 +72,25 @@ pub fn project_with(rows: Str, art: Art) -> Project {
   project.tileset.add_art(art)
   project
 }
+
+// Makes the pixels of a sheet, as 0xRRGGBBAA. Each slot is given as (number, its 256 pixels), and
+// the rest are transparent.
+pub fn sheet_with(rows: Size, slots: [(Int, List<Int>)]) -> List<Int> {
+  var pixels = List.filled(256 * 16 * rows, 0)
+  for (number, tile) in slots {
+    corner = (number - 1) / 16 * 16 * 256 + (number - 1) % 16 * 16
+    for i, pixel in tile { pixels[corner + i / 16 * 256 + i % 16] = pixel }
+  }
+
+  pixels
+}
+
+pub fn opaque(colors: [Int]) -> List<Int> { colors.map(color => color * 256 + 0xff) }
+
+pub fn solid(color: Int) -> List<Int> { opaque(List.filled(256, color)) }
+
+pub fn bytes_of(pixels: [Int]) -> List<u8> {
+  var bytes = List<u8>()
+  for pixel in pixels { bytes.put_be32(u32(pixel)) }
+  bytes
+}

@@ -1,0 +1,46 @@
+import ../art/pictures
+import ./artwork { no_art }
+import ./helpers { blue, bytes_of, green, opaque, random_art, red, sheet_with, solid, solid_art }
+
+fn batch_of(rows: Size, slots: [(Int, List<Int>)]) -> Batch {
+  batch_in(bytes_of(sheet_with(rows, slots)), rows, shape => pictures.of_tile(:drawn(shape)))
+}
+
+fn own(number: Int) -> List<Int> {
+  opaque(pictures.of_tile(:drawn(sheet.piece_at(number) else panic("it has a piece"))))
+}
+
+test "each picture is taken from its own slot, pixel for pixel" {
+  art = random_art([1, 16, 17, 62, 80])
+  batch = batch_of(5, art.pictures.map((number, picture) => (number, opaque(picture.colors()))))
+  expect batch == Batch { art, skipped: [] }
+}
+
+test "a slot that's transparent or the page's own picture brings nothing, whatever color it hides" {
+  expect batch_of(4, [
+    (1, own(1)), (25, own(25)), (2, List.filled(256, 0xffffff00)),
+    (63, List.filled(256, 0x12345600)),
+  ]) == Batch { art: no_art, skipped: [] }
+}
+
+test "the page's picture is art once a pixel differs, or in another piece's slot" {
+  var touched = own(25)
+  touched[each(0, 255)] ^= 0x100
+  expect batch_of(2, [(25, touched), (2, own(1))]).art.pictures.keys() == [2, 25]
+}
+
+test "one pixel that isn't opaque skips a slot, and so does having no piece" {
+  var faint = own(20), speck = List.filled(256, 0)
+  faint[each(0, 255)] -= each(1, 0x80, 0xff)
+  speck[100] = 1
+  batch = batch_of(4, [(20, faint), (21, speck), (25, solid(green)), (63, solid(0)), (64, speck)])
+  expect batch.art == solid_art([(25, green)])
+  expect batch.skipped.map(it => (it.number, it.reason))
+    == [(20, Reason.not_opaque), (21, :not_opaque), (63, :no_piece), (64, :no_piece)]
+}
+
+test "art that a piece already has counts as neither first nor different" {
+  batch = batch_of(1, [1, 2, 3, 4].map(number => (number, solid(red))))
+  before = solid_art([(1, red), (2, blue), (5, blue)])
+  expect (batch.first_count(before), batch.different_count(before)) == (2, 1)
+}
