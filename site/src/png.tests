@@ -1,6 +1,8 @@
 // Decodes the PNGs that a browser writes, so that tests can look at the exported pictures. It knows
-// 8-bit RGB and RGBA, and skips the checksums. The names are those of RFC 1951 and RFC 2083.
+// 8-bit RGB and RGBA, and skips the checksums. It also writes PNGs for the page to load. The names
+// are those of RFC 1951 and RFC 2083.
 import codec
+import crc
 
 // `pixels` goes row by row, and each is 0xRRGGBBAA.
 pub data Picture { width: Int, height: Int, pixels: List<Int> }
@@ -158,6 +160,48 @@ fn inflate(packed: [u8]) -> List<u8> {
   }
 
   bytes
+}
+
+// `samples` goes row by row. The color type is 6 for RGBA, or 3 for a palette, and `chunks` come
+// before the pixels.
+pub fn encode(width: Int, height: Int, samples: [u8], color_type: u8 = 6, chunks: [u8] = []) -> List<u8> {
+  var header = List<u8>(), rows = List<u8>()
+  for side in [width, height] { header.put_be32(u32(side)) }
+  header.extend([8, color_type, 0, 0, 0])
+  for row in samples.chunks(width * if color_type == 6 { 4 } else { 1 }) {
+    rows.push(0)
+    rows.extend(row)
+  }
+
+  concat([[0x89], "PNG\r\n", [0x1a, 0x0a], chunk("IHDR", header), chunks, chunk("IDAT", stored(rows)), chunk("IEND", [])])
+}
+
+pub fn chunk(name: Str, contents: [u8]) -> List<u8> {
+  var bytes = List<u8>()
+  bytes.put_be32(u32(contents.size))
+  bytes.extend(name)
+  bytes.extend(contents)
+  bytes.put_be32(crc.crc32(0, bytes[4..]))
+  bytes
+}
+
+// A zlib stream whose blocks aren't compressed.
+fn stored(bytes: [u8]) -> List<u8> {
+  var packed: List<u8> = [0x78, 0x01], low = 1, high = 0
+  for block in bytes.chunks(0xffff) {
+    packed.push(0)
+    for size in [block.size, 0xffff - block.size] { packed.put_le16(u16(size)) }
+    packed.extend(block)
+  }
+
+  packed.extend([1, 0, 0, 0xff, 0xff])
+  for byte in bytes {
+    low = (low + Int(byte)) % 65_521
+    high = (high + low) % 65_521
+  }
+
+  packed.put_be32(u32((high << 16) | low))
+  packed
 }
 
 // The exports try the compressed blocks. This one is stored, and has a row for each filter.
