@@ -3,8 +3,9 @@ import json
 import test_tabs { BrowserTab, TestColor, TestFile, becomes_true, css, open_blank_tab }
 import ./art/pictures
 import ./art/textures
+import ./png
 import ./rules/artwork { Art, no_art }
-import ./rules/helpers { grid_of }
+import ./rules/helpers { blue, bytes_of, grid_of, red, sheet_with, solid }
 import ./rules/project { Project }
 import ./rules/saved { Saved }
 import ./rules/terrain { Terrain }
@@ -67,6 +68,29 @@ pub fn click_at(tab: BrowserTab, x: Int, y: Int) {
   press_at(tab, x, y)
   tab.pointer_up()
 }
+
+// Chooses a file for Load art, and leaves the Tileset tab open.
+pub fn choose_art(tab: BrowserTab, name: Str, file: [u8]) {
+  tab.click("Tileset")
+  tab.add_file(name, "image/png", file)
+  tab.type(css(".side-panel input[type=file]"), name)
+}
+
+// Loads a sheet, and returns the lines of its report. Each load needs a new name.
+pub fn load_art(tab: BrowserTab, name: Str, file: [u8]) -> List<Text> {
+  choose_art(tab, name, file)
+  expect becomes_true(10s, () => tab.count(css(".report strong", text: name)) == 1)
+  tab.texts(css(".report:first-child :is(p, li)"))
+}
+
+// Makes a PNG from the same slots as `sheet_with`.
+pub fn sheet_png(rows: Size, slots: [(Int, List<Int>)], chunks: [u8] = []) -> List<u8> {
+  png.encode(256, 16 * rows, bytes_of(sheet_with(rows, slots)), chunks: chunks)
+}
+
+pub fn blue_and_red() -> List<u8> { sheet_png(2, [(1, solid(blue)), (25, solid(red))]) }
+
+pub fn numbers(tab: BrowserTab) -> Text { exported(tab, "map.csv").text().lines().join(" ") }
 
 pub fn exported(tab: BrowserTab, name: Str) -> TestFile {
   earlier = tab.downloads().size

@@ -30,6 +30,15 @@ pub fn decode(file: [u8]) -> Picture {
   Picture { width, height, pixels }
 }
 
+// Cuts a picture into tiles of 16 by 16 pixels, row by row, as a game's engine would.
+pub fn tiles_in(picture: Picture) -> List<List<Int>> {
+  columns = picture.width / 16
+  List.filled_by(columns * picture.height / 16, slot => {
+    (left, top) = (slot % columns * 16, slot / columns * 16)
+    List.filled_by(256, i => picture.pixels[(top + i / 16) * picture.width + left + i % 16])
+  })
+}
+
 fn number_at(bytes: [u8], at: Int) -> Int { Int(bytes.be32(at) else panic("the PNG is cut short")) }
 
 // Each row begins with the number of a filter, which guesses a byte from those above and to its

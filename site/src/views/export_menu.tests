@@ -2,7 +2,7 @@ import json
 import test_tabs { TestFile }
 import ../art/pictures
 import ../driver { exported, listed, open_map, open_project }
-import ../png { Picture }
+import ../png { tiles_in }
 import ../rules/helpers { grid_of, piece_of, project_with, random_art }
 import ../rules/project { Project }
 
@@ -69,15 +69,6 @@ test "the Tiled map describes the sheet that's exported with it" {
   expect size_of(exported(tab, described.at("image").text()))
     == (described.at("imagewidth").int(), described.at("imageheight").int())
   expect size_of(exported(tab, "map.png")) == (32, 16)
-}
-
-// Cuts a picture into tiles of 16 by 16 pixels, row by row, as a game's engine would.
-fn tiles_in(picture: Picture) -> List<List<Int>> {
-  columns = picture.width / 16
-  List.filled_by(columns * picture.height / 16, slot => {
-    (left, top) = (slot % columns * 16, slot / columns * 16)
-    List.filled_by(256, i => picture.pixels[(top + i / 16) * picture.width + left + i % 16])
-  })
 }
 
 fn pixels_of(tile: Tile) -> List<Int> { pictures.of_tile(tile).map(color => color * 256 + 0xff) }

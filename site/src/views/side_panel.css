@@ -1,6 +1,6 @@
 .side-panel {
   display: grid;
-  grid-template: auto minmax(0, 1fr) / minmax(0, 1fr);
+  grid-template: auto auto minmax(0, 1fr) / minmax(0, 1fr);
   border-left: 1px solid var(--border);
 }
 

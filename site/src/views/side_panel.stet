@@ -1,5 +1,6 @@
 import widgets/tabs
 import ../state/painting
+import ./art_reports { ArtReports }
 import ./missing_panel { MissingPanel }
 import ./rules_panel { RulesPanel }
 import ./tileset_panel { TilesetPanel }
@@ -23,6 +24,7 @@ pub view SidePanel() {
     >
       view label(section) { {section.label} <Count section={section}/> }
     </tabs.Tabs>
+    <ArtReports/>
     <tabs.Panel id="side" class="panel">
       match @selected {
         :missing => <MissingPanel/>

@@ -1,12 +1,28 @@
 // Every transition, family by family, to tick off as it's drawn.
+import icons { Icon }
+import uploads
 import ../rules/names
 import ../rules/piece { Family, Piece }
 import ../rules/sheet
+import ../state/art_loading
 import ../state/editor
 import ../state/spotlight
 import ./tiles { Thumbnail }
 
 pub view TilesetPanel() {
+  <div class="row">
+    <uploads.FileButton
+      class="small"
+      accept=".png,image/png"
+      multiple={false}
+      on.files={for file in value { art_loading.load(file) }}
+    >
+      <Icon name={icons.image_up}/>"Load art"
+    </uploads.FileButton>
+  </div>
+  <p class="muted">
+    "Export the sheet to paint over, and load it here when your artist sends it back."
+  </p>
   <h2>"Which pieces are drawn?"</h2>
   <p class="muted">
     "The dim ones aren't yet. Click a piece to add it or take it out, until this matches the art that you have."

@@ -1,0 +1,149 @@
+import test_tabs { becomes_true, css, wait }
+import ../driver {
+  blue_and_red, cell_colors, choose_art, click_at, drawn_rows, exported, listed, load_art, numbers,
+  open_map, sheet_png, store_art, stored,
+}
+import ../png { tiles_in }
+import ../rules/helpers { blue, green, opaque, random_art, red, sheet_with, solid, solid_art }
+import ../rules/piece { Piece }
+
+with test_tabs
+
+const small_map = "wswss wswss"
+const two_first = "2 pieces got their first art, and 0 got different art."
+
+fn with_palette() -> List<u8> {
+  indexes = sheet_with(2, [(1, List.filled(256, 1)), (25, List.filled(256, 2))]).map(it => u8(it))
+  palette = png.chunk("PLTE", [9, 9, 9, 0, 0, 255, 255, 0, 0]) + png.chunk("tRNS", [0])
+  png.encode(256, 32, indexes, color_type: 3, chunks: palette)
+}
+
+test "a sheet's art is on the map and off the lists, as one step for Undo" {
+  set_time_limit(120s)
+  tab = open_map(small_map)
+  (start, before) = (stored(tab), cell_colors(tab))
+  expect load_art(tab, "art.png", if each(false, true) { with_palette() } else { blue_and_red() })
+    == [two_first]
+  expect stored(tab).art == solid_art([(1, blue), (25, red)])
+  expect numbers(tab) == "1,25,1,20,5 3,25,1,20,7"
+  expect cell_colors(tab) == [blue, red, blue] + before[3..6] + [red, blue] + before[8..]
+  cells = tiles_in(png.decode(exported(tab, "map.png").body))
+  expect [blue, red].map(color => cells.count(it => it == solid(color))) == [3, 2]
+
+  tab.click("Missing")
+  expect listed(tab, ".stand-ins") == [20, 3, 5, 7] and listed(tab, ".missing-pieces") == []
+  slots = tiles_in(png.decode(exported(tab, "to-draw.png").body))
+  expect List
+      .filled_by(1184, i => i + 1)
+      .filter(number => slots[number - 1].any(it => it % 256 != 0))
+    == [3, 5, 7, 20]
+
+  tab.click("Undo")
+  expect stored(tab) == start and cell_colors(tab) == before and tab.is_disabled("Undo")
+  expect listed(tab, ".missing-pieces") == [25] and listed(tab, ".stand-ins") == [1, 20, 3, 5, 7]
+}
+
+test "loading a sheet as it was exported changes nothing, and leaves Undo and Redo alone" {
+  set_time_limit(120s)
+  tab = open_map(small_map)
+  tab.click("Draw tile 25")
+  tab.click("Undo")
+  start = stored(tab)
+  for name in ["to-draw.png", "tiles.png"] {
+    expect load_art(tab, name, exported(tab, name).body)
+      == ["0 pieces got their first art, and 0 got different art."]
+  }
+
+  expect stored(tab) == start and drawn_rows(tab) == "w?wss w?wss"
+  expect tab.is_disabled("Undo") and tab.is_enabled("Redo")
+}
+
+test "a second batch replaces only what it brings, and its skipped slots stay up until dismissed" {
+  set_time_limit(120s)
+  tab = open_map(small_map)
+  _ = load_art(tab, "first.png", blue_and_red())
+  var yellow = solid(0xffff00)
+  yellow[40] = 0xffff0080
+  own = opaque(pictures.of_tile(:drawn(Piece.center(:water))))
+  skips: List<Text> = [
+    "Slot 20 was skipped: not opaque.",
+    "Slot 63 was skipped: no piece belongs there.",
+  ]
+  expect load_art(tab, "second.png", sheet_png(4, [
+    (1, own),
+    (20, yellow),
+    (25, solid(green)),
+    (63, solid(0)),
+  ])) == ["0 pieces got their first art, and 1 got different art."] + skips
+  expect stored(tab).art == solid_art([(1, blue), (25, green)])
+    and cell_colors(tab)[..2] == [blue, green]
+
+  expect load_art(tab, "third.png", sheet_png(1, [(2, solid(red))]))
+    == ["1 piece got its first art, and 0 got different art."]
+  tab.click("Missing")
+  tab.set_frame_rate(1)
+  wait(2m)
+  expect listed(tab, ".stand-ins").has(20) and tab.texts(css(".report li")) == skips
+  tab.click("Dismiss the report on second.png")
+  expect tab.texts(css(".report strong")) == ["third.png"]
+}
+
+test "any other file is refused with the reason, and changes nothing" {
+  set_time_limit(120s)
+  tab = open_map(small_map)
+  for x in 0..2 { click_at(tab, x, 0) }
+  tab.click("Undo")
+  start = stored(tab)
+  good = blue_and_red()
+  files: List<(List<u8>, Text)> = [
+    (png.encode(512, 32, List.filled(4 * 512 * 32, u8(255))), "is 512 by 32 pixels"),
+    (png.encode(256, 24, List.filled(4 * 256 * 24, u8(255))), "is 256 by 24 pixels"),
+    (png.encode(256, 1200, List.filled(4 * 256 * 1200, u8(255))), "is 256 by 1200 pixels"),
+    (concat(["Here's the art, with love."]), "isn't a PNG"),
+    (concat([good[..good.size - 2000]]), "is a damaged PNG"),
+    (png.encode(256, 32, List.filled(4 * 256 * 16, u8(255))), "is a damaged PNG"),
+  ]
+
+  for (file, reason) in files {
+    choose_art(tab, "art.png", file)
+    expect becomes_true(5s, () => tab.has_text(css(".toast[data-kind=error]"), "art.png {reason}"))
+    tab.click(css(".toast button"))
+    expect becomes_true(5s, () => tab.count(css(".toast")) == 0)
+  }
+
+  expect stored(tab) == start and tab.count(css(".report")) == 0
+  expect tab.is_enabled("Undo") and tab.is_enabled("Redo")
+}
+
+test "colors are taken as written, whatever the file says of its gamma or its rotation" {
+  tab = open_map(small_map)
+  art = random_art([1, 25])
+  upside_down =
+    concat(["MM", [0, 42, 0, 0, 0, 8, 0, 1, 1, 18, 0, 3, 0, 0, 0, 1, 0, 3, 0, 0, 0, 0, 0, 0]])
+  chunks = png.chunk("gAMA", [0, 1, 0x86, 0xa0]) + png.chunk("eXIf", upside_down)
+  slots = art.pictures.map((number, picture) => (number, opaque(picture.colors())))
+  expect load_art(tab, "art.png", sheet_png(2, slots, chunks: chunks)) == [two_first]
+  expect stored(tab).art == art
+}
+
+test "a load adds to the art of a tab that this one slept through, and counts from that" {
+  tab = open_map(small_map)
+  theirs = solid_art([(1, green), (2, green)])
+  store_art(tab, theirs, is_heard: false)
+  expect load_art(tab, "art.png", blue_and_red())
+    == ["1 piece got its first art, and 1 got different art."]
+  expect stored(tab).art == solid_art([(1, blue), (2, green), (25, red)])
+  tab.click("Undo")
+  expect stored(tab).art == theirs and tab.is_disabled("Undo")
+}
+
+test "art that couldn't be kept is still shown, and is kept with the next change" {
+  tab = open_map(small_map)
+  tab.set_storage_full(true)
+  _ = load_art(tab, "art.png", blue_and_red())
+  expect cell_colors(tab)[..2] == [blue, red] and stored(tab).art.size() == 0
+  tab.set_storage_full(false)
+  tab.click("Pick another seed")
+  tab.reload()
+  expect cell_colors(tab)[1] == red and tab.browser_messages() == []
+}
