@@ -33,6 +33,8 @@ pub fn piece_at(number: Int) -> Piece? {
 
 pub fn pieces() -> List<Piece> { whole.numbers.keys() }
 
+pub fn centers() -> List<Piece> { pieces().filter(it => it.is_center()) }
+
 // The families of edges and corners, in the order that they lie on the sheet.
 pub fn families() -> List<Family> {
   Set.of(pieces().filter(it => not it.is_center()).map(it => it.family())).keys()

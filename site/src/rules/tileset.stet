@@ -50,6 +50,13 @@ pub fn Tileset.add_art(edit self, added: Art) {
   self = Tileset(@transitions, art: Art { pictures: Frozen.of(pictures) })
 }
 
+// Turns those of these pieces that have art back into stand-ins.
+pub fn Tileset.remove_art(edit self, pieces: [Piece]) {
+  var pictures = copy @art.pictures.value
+  for changed in pieces { _ = pictures.swap_remove(sheet.number_of(changed)) }
+  @art = Art { pictures: Frozen.of(pictures) }
+}
+
 fn is_one_step(shape: Piece) -> Bool {
   shape.family().under is [lower] and Int(lower) + 1 == Int(shape.terrain)
 }

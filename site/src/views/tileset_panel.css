@@ -1,3 +1,9 @@
+h3 {
+  margin: 0 0 0.5rem;
+  font-size: inherit;
+  font-weight: 500;
+}
+
 summary span {
   flex: 1;
 }
@@ -11,6 +17,7 @@ summary span {
 }
 
 .pieces button {
+  position: relative;
   aspect-ratio: 1;
   padding: 0;
 }
@@ -18,4 +25,25 @@ summary span {
 .pieces [aria-pressed="false"] :global(canvas) {
   opacity: 0.4;
   filter: grayscale(0.8);
+}
+
+/* It has a dark rim, since the art under it may be any color. */
+.art-mark {
+  position: absolute;
+  top: -2px;
+  right: -2px;
+  display: grid;
+  place-items: center;
+  width: 16px;
+  height: 16px;
+  border: 1px solid black;
+  border-radius: 50%;
+  background: white;
+  color: black;
+}
+
+.art-mark :global(svg) {
+  width: 11px;
+  height: 11px;
+  stroke-width: 4;
 }

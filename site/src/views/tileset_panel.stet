@@ -1,4 +1,4 @@
-// Every transition, family by family, to tick off as it's drawn.
+// Every piece, family by family, and whether it has art, has a stand-in or is missing.
 import icons { Icon }
 import uploads
 import ../rules/names
@@ -19,15 +19,22 @@ pub view TilesetPanel() {
     >
       <Icon name={icons.image_up}/>"Load art"
     </uploads.FileButton>
+    <button class="small" disabled={editor.art.size() == 0} on.click={remove_art(sheet.pieces())}>
+      "Remove all art"
+    </button>
   </div>
   <p class="muted">
     "Export the sheet to paint over, and load it here when your artist sends it back."
   </p>
   <h2>"Which pieces are drawn?"</h2>
   <p class="muted">
-    "The dim ones aren't yet. Click a piece to add it or take it out, until this matches the art that you have."
+    "The dim ones aren't yet. Click a piece to add a stand-in or take it out. A tick marks art, which a click turns back into a stand-in."
   </p>
   <div>
+    <h3>"Centers"</h3>
+    <div class="pieces centers">
+      for i, center in sheet.centers() key i { <PieceToggle shape={center}/> }
+    </div>
     for i, family in sheet.families() key i {
       <FamilyDetails family={family} starts_open={i == 0}/>
     }
@@ -63,14 +70,16 @@ view FamilyDetails(family: Family, starts_open: Bool) {
 
 view PieceToggle(shape: Piece) {
   live is_drawn = editor.current.tileset.has(shape)
-  live label = "Tile {sheet.number_of(shape)}: {names.of_shape(shape)}"
+  live has_art = editor.current.tileset.has_art(shape)
+  live name = "Tile {sheet.number_of(shape)}: {names.of_picture(shape)}"
+  live label = if @has_art { "{@name}, has art" } else { @name }
 
   <button
     class="plain"
     aria-label={@label}
     aria-pressed={@is_drawn}
     data-tip={@label}
-    on.click={set([shape], not @is_drawn)}
+    on.click={if @has_art { remove_art([shape]) } else { set([shape], not @is_drawn) }}
     on.pointerenter={spotlight.shine_on(shape)}
     on.pointerleave={spotlight.turn_off()}
     on.focus={spotlight.shine_on(shape)}
@@ -78,7 +87,10 @@ view PieceToggle(shape: Piece) {
     on.mount={await spotlight.turn_off_when_gone(shape)}
   >
     <Thumbnail shape={shape}/>
+    if @has_art { <span class="art-mark"><Icon name={icons.check}/></span> }
   </button>
 }
 
 fn set(pieces: [Piece], is_drawn: Bool) { editor.change(it => it.tileset.set(pieces, is_drawn)) }
+
+fn remove_art(pieces: [Piece]) { editor.change(it => it.tileset.remove_art(pieces)) }
