@@ -1,4 +1,4 @@
-import test_tabs { becomes_true, css, wait }
+import test_tabs { becomes_true, css, open_tab, wait }
 import ../driver {
   blue_and_red, cell_colors, choose_art, click_at, drawn_rows, exported, listed, load_art, numbers,
   open_map, sheet_png, store_art, stored,
@@ -146,4 +146,18 @@ test "art that couldn't be kept is still shown, and is kept with the next change
   tab.click("Pick another seed")
   tab.reload()
   expect cell_colors(tab)[1] == red and tab.browser_messages() == []
+}
+
+test "two open tabs take turns to load, paint and remove art, and neither loses the other's work" {
+  set_time_limit(120s)
+  (one, two) = (open_map(small_map), open_tab("/"))
+  _ = load_art(one, "first.png", blue_and_red())
+  expect becomes_true(5s, () => cell_colors(two)[..2] == [blue, red])
+  _ = load_art(two, "second.png", sheet_png(2, [(20, solid(green))]))
+  expect becomes_true(5s, () => cell_colors(one)[3] == green) and one.is_disabled("Undo")
+  one.click("Water")
+  click_at(one, 4, 1)
+  two.click("Tile 1: Center 1, has art")
+  expect becomes_true(5s, () => one.is_visible("Tile 1: Center 1"))
+  expect stored(one).art == solid_art([(20, green), (25, red)]) and stored(two).rows[1] == "wswsw"
 }

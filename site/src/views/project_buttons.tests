@@ -2,14 +2,17 @@ import json
 import random
 import test_tabs { BrowserTab, becomes_true, css, open_tab }
 import ../driver {
-  click_at, drawn_rows, open_map, open_project, save_in_another_tab, store_art, stored, stored_rows,
+  blue_and_red, cell_colors, exported, load_art, sheet_png, click_at, drawn_rows, open_map,
+  open_project, save_in_another_tab, store_art, stored, stored_rows,
 }
+import ../png
 import ../rules/artwork { no_art }
-import ../rules/helpers { grid_of, project_with, random_art }
+import ../rules/helpers { blue, grid_of, opaque, project_with, random_art, red, sheet_with }
 import ../rules/islands
 import ../rules/project { Project }
 import ../rules/sample
 import ../rules/saved { Saved }
+import ../rules/sheet
 
 with test_tabs
 
@@ -53,11 +56,11 @@ test "a saved project opens as it was, and any other file is refused" {
   tab.click("Draw all")
   changed = stored(tab)
 
-  tab.type(css("input[type=file]"), "other.json")
+  tab.type(css(".top-bar input[type=file]"), "other.json")
   expect becomes_true(5s, () => tab.count(css(".toast[data-kind=error]")) == 1)
   expect stored(tab) == changed and changed != before
   expect not is_asking(tab)
-  tab.type(css("input[type=file]"), "mine.json")
+  tab.type(css(".top-bar input[type=file]"), "mine.json")
   expect becomes_true(5s, () => is_asking(tab))
   tab.click("Open without saving")
   expect becomes_true(5s, () => tab.is_visible("Opened mine.json."))
@@ -77,7 +80,7 @@ fn choose_file(tab: BrowserTab, name: Str, text: Str) {
   }
 
   tab.add_file(name, "application/json", text.bytes)
-  tab.type(css("input[type=file]"), name)
+  tab.type(css(".top-bar input[type=file]"), name)
 }
 
 // Chooses a good file, and returns whether the page asks about it. If not, it has to be opened.
@@ -307,4 +310,47 @@ test "Open brings a file's art and no other, Undo brings the old back, and damag
   expect downloaded(tab) == [some(Saved.of(mine))] and stored(tab) == Saved.of(theirs)
   tab.click("Undo")
   expect stored(tab) == Saved.of(mine)
+}
+
+fn open_in_fresh_browser(text: Str) -> BrowserTab {
+  tab = open_tab("/", browser: "fresh")
+  choose_file(tab, "mine.json", text)
+  expect becomes_true(10s, () => tab.is_visible("Opened mine.json."))
+  tab
+}
+
+test "art that's loaded into an older file's map counts as work, and goes with Save and open" {
+  set_time_limit(120s)
+  older = `{"rows":["wswss","wswss"],"touching":["water-sand","sand-grass","grass-cliff"],"pieces":[20],"seed":1}`
+  tab = open_tab("/")
+  choose_file(tab, "older.json", older)
+  expect becomes_true(5s, () => tab.is_visible("Opened older.json."))
+  _ = load_art(tab, "art.png", blue_and_red())
+  choose_file(tab, "older.json", older)
+  expect becomes_true(5s, () => is_asking(tab))
+  tab.click("Save and open")
+  expect drawn_rows(tab) == "w?wss w?wss" and stored(tab).art == no_art
+
+  colors = cell_colors(open_in_fresh_browser(tab.downloads()[0].text()))
+  expect [0, 1, 2, 6, 7].map(cell => colors[cell]) == [blue, red, blue, red, blue]
+}
+
+test "art for every piece comes out as it went in, through Undo, a reload, New, Save and Open" {
+  set_time_limit(300s)
+  art = random_art(List.filled_by(sheet.slot_count(), slot => slot + 1))
+  slots = art.pictures.map((number, picture) => (number, opaque(picture.colors())))
+  tab = open_project(Project(islands.paint(64, 64, 1)))
+  expect load_art(tab, "all.png", sheet_png(74, slots))
+    == ["1,116 pieces got their first art, and 0 got different art."]
+  click_at(tab, 0, 0)
+  for label in ["Undo", "Undo", "Redo"] { tab.click(label) }
+  tab.reload()
+  for label in ["New", "Create", "Save"] { tab.click(label) }
+  expect tab.browser_messages() == []
+
+  fresh = open_in_fresh_browser(tab.downloads()[0].text())
+  pixels = png.decode(exported(fresh, "tiles.png").body).pixels
+  is_as_loaded = pixels == sheet_with(74, slots)  // A failure would otherwise print every pixel.
+  expect is_as_loaded
+  expect exported(fresh, "missing.csv").text().lines().size == 1
 }
