@@ -161,3 +161,13 @@ test "two open tabs take turns to load, paint and remove art, and neither loses 
   expect becomes_true(5s, () => one.is_visible("Tile 1: Center 1"))
   expect stored(one).art == solid_art([(20, green), (25, red)]) and stored(two).rows[1] == "wswsw"
 }
+
+test "a new report is in sight, even if a long one was scrolled to its end" {
+  set_time_limit(120s)
+  tab = open_map(small_map)
+  expect load_art(tab, "faint.png", png.encode(256, 64, List.filled(4 * 256 * 64, u8(9)))).size
+    == 65
+  tab.scroll_by(css(".reports"), 0.0, 5000.0)
+  _ = load_art(tab, "art.png", blue_and_red())
+  expect tab.bounding_box(css(".report:first-child")).overlaps(tab.bounding_box(css(".reports")))
+}

@@ -1,7 +1,7 @@
 import test_tabs { BrowserTab, becomes_true, css, open_blank_tab }
 import ../driver {
-  cell_colors, click_at, drawn_rows, open_map, open_project, save_in_another_tab, store_art, stored,
-  stored_rows,
+  blue_and_red, load_art, cell_colors, click_at, drawn_rows, open_map, open_project,
+  save_in_another_tab, store_art, stored, stored_rows,
 }
 import ../rules/helpers { blue, project_with, red, solid_art }
 
@@ -142,4 +142,9 @@ test "art that can't be read is left out with a warning, and the map is kept" {
   tab.reload()
   expect tab.has_text(css(".toast"), "The art that was kept in this browser couldn't be read")
   expect tab.is_visible("Every cell has a tile") and tab.count(css(".stand-ins .piece")) == 2
+
+  // The next art that's loaded sets the damaged text aside, and ends the warnings.
+  _ = load_art(tab, "art.png", blue_and_red())
+  tab.reload()
+  expect tab.count(css(".toast")) == 0 and tab.stored(:unsent, "art.unread") == damaged
 }

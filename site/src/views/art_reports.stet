@@ -1,4 +1,5 @@
 // What each sheet brought, and the slots that were skipped.
+import browser
 import ../state/art_loading { Report }
 
 pub view ArtReports() {
@@ -11,7 +12,7 @@ view ArtReport(report: Report) {
   first = report.first_count
   whose = if first == 1 { "piece got its" } else { "pieces got their" }
 
-  <section class="report alert" class.warning={not report.skipped.is_empty()}>
+  <section class="report alert" on.mount={element.scroll_into_view(block: :nearest)} class.warning={not report.skipped.is_empty()}>
     <header class="row">
       <strong>{report.file_name}</strong>
       <button class="small end" aria-label="Dismiss the report on {report.file_name}" on.click={art_loading.dismiss(report.id)}>
