@@ -20,6 +20,11 @@ pub fn Picture.new(take rgb: List<u8>) -> Picture {
 
 // Returns each pixel as 0xRRGGBB.
 pub fn Picture.colors(self) -> List<Int> {
+  claim result.size == 256
+  claim every i, color in result {
+    color / 65_536 == @rgb[3 * i] and color / 256 % 256 == @rgb[3 * i + 1] and color % 256 == @rgb[3 * i + 2]
+  }
+
   List.filled_by(tile_pixels, i => Int(@rgb[3 * i]) * 0x10000 + Int(@rgb[3 * i + 1]) * 0x100 + Int(@rgb[3 * i + 2]))
 }
 

@@ -61,6 +61,16 @@ pub fn sheet_tiles(available: Tileset) -> List<Tile?> { sheet_of(shape => availa
 
 // The same for the sheet that the artist paints over, which has just the pieces in the two lists.
 pub fn tiles_to_draw(layout: Layout) -> List<Tile?> {
+  claim result.size == sheet.slot_count()
+  claim every slot, tile in result {
+    if sheet.piece_at(slot + 1) is some(shape)
+      and ((any want in layout.wants { want.piece == shape }) or any want in layout.stand_ins { want.piece == shape }) {
+      tile == Tile.drawn(shape)
+    } else {
+      tile is none
+    }
+  }
+
   listed = layout.wants + layout.stand_ins
   sheet_of(shape => listed.any(want => want.piece == shape))
 }

@@ -3,7 +3,6 @@ import ./artwork { Art, Picture, tile_pixels }
 import ./piece { Piece }
 import ./sheet { tile_size }
 
-const full_alpha = 255
 
 pub table Reason | label: Str {
   not_opaque     | "not opaque"
@@ -13,31 +12,97 @@ pub table Reason | label: Str {
 pub data Skip { key number: Int, reason: Reason }
 pub data Batch { art: Art, skipped: List<Skip> }
 
+// The red (0), green (1), blue (2) or alpha (3) of a pixel of a slot. It doesn't use `start_of`, so
+// that a slip there can't hide in the claims too.
+spec fn sample(rgba: [u8], number: Int, pixel: Int, channel: Int) -> u8 {
+  (row, column) = ((number - 1) / 16, (number - 1) % 16)
+  rgba[16_384 * row + 1024 * (pixel / 16) + 64 * column + 4 * (pixel % 16) + channel]
+}
+
+spec fn has_alpha(rgba: [u8], number: Int, alpha: Int) -> Bool {
+  every pixel in 0..256 { sample(rgba, number, pixel, 3) == alpha }
+}
+
+spec fn has_bytes(rgba: [u8], number: Int, rgb: [u8]) -> Bool {
+  every i in 0..768 { rgb[i] == sample(rgba, number, i / 3, i % 3) }
+}
+
+spec fn has_colors(rgba: [u8], number: Int, colors: [Int]) -> Bool {
+  colors.size == 256 and every pixel in 0..256 {
+    colors[pixel] == 65_536 * Int(sample(rgba, number, pixel, 0)) + 256 * Int(sample(rgba, number, pixel, 1)) + Int(sample(rgba, number, pixel, 2))
+  }
+}
+
+// A slot that isn't wholly transparent is skipped if it has no piece, or else if it isn't opaque.
+spec fn is_skipped(rgba: [u8], skip: Skip) -> Bool {
+  not has_alpha(rgba, skip.number, 0) and match skip.reason {
+    :no_piece => sheet.piece_at(skip.number) is none
+    :not_opaque => sheet.piece_at(skip.number) is not none and not has_alpha(rgba, skip.number, 255)
+  }
+}
+
 // `own_colors` gives the page's own picture of a piece, which a sheet that's painted over still has
 // wherever the artist hasn't got to.
-pub fn batch_in(rgba: [u8], rows: Int, own_colors: fn(Piece) -> List<Int>) -> Batch {
+pub fn batch_in(rgba: [u8], rows: Size, own_colors: fn(Piece) -> List<Int>) -> Batch {
   require rgba.size == 4 * tile_pixels * sheet.columns * rows
+
+  // A slot brings art just if it has a piece, is opaque, and isn't the page's own picture.
+  claim every number: Int {
+    result.art.has(number) == (number <= 16 * rows and sheet.piece_at(number) is some(shape) and has_alpha(rgba, number, 255) and not has_colors(rgba, number, own_colors(shape)))
+  }
+
+  // That art is the slot's own pixels.
+  claim every number, picture in result.art.pictures.value { has_bytes(rgba, number, picture.rgb) }
+  claim every skip: Skip {
+    result.skipped.has(skip) == (1 <= skip.number <= 16 * rows and is_skipped(rgba, skip))
+  }
 
   var pictures = Map<Int, Frozen<Picture>>(), skipped = List<Skip>()
   for number in 1..=sheet.columns * rows {
-    alphas = List.filled_by(tile_pixels, pixel => rgba[start_of(number, pixel) + 3])
-    if alphas.all(alpha => alpha == 0) { continue }
+    invariant every done: Int {
+      pictures.has(done) == (done < number and sheet.piece_at(done) is some(shape) and has_alpha(rgba, done, 255) and not has_colors(rgba, done, own_colors(shape)))
+    }
+    invariant every done, picture in pictures { has_bytes(rgba, done, picture.rgb) }
+    invariant every skip: Skip {
+      skipped.has(skip) == (1 <= skip.number < number and is_skipped(rgba, skip))
+    }
+
+    if is_all(rgba, number, 0) { continue }
 
     shape = sheet.piece_at(number) else {
       skipped.push(Skip { number, reason: :no_piece })
       continue
     }
 
-    if alphas.any(alpha => alpha != full_alpha) {
+    if not is_all(rgba, number, 255) {
       skipped.push(Skip { number, reason: :not_opaque })
       continue
     }
 
-    picture = Picture(List.filled_by(3 * tile_pixels, i => rgba[start_of(number, i / 3) + i % 3]))
+    picture = picture_in(rgba, number)
     if picture.colors() != own_colors(shape) { pictures[number] = Frozen.of(picture) }
   }
 
   Batch { art: Art { pictures: Frozen.of(pictures) }, skipped }
+}
+
+fn is_all(rgba: [u8], number: Int, alpha: u8) -> Bool {
+  require 1 <= number and 16_384 * ((number - 1) / 16 + 1) <= rgba.size
+  claim result == has_alpha(rgba, number, alpha)
+
+  for pixel in 0..tile_pixels {
+    if rgba[start_of(number, pixel) + 3] != alpha { return false }
+  }
+
+  true
+}
+
+fn picture_in(rgba: [u8], number: Int) -> Picture {
+  require 1 <= number and 16_384 * ((number - 1) / 16 + 1) <= rgba.size
+  claim has_bytes(rgba, number, result.rgb)
+  claim has_colors(rgba, number, result.colors())
+
+  Picture(List.filled_by(3 * tile_pixels, i => rgba[start_of(number, i / 3) + i % 3]))
 }
 
 // Returns where in `rgba` one of a slot's pixels starts.

@@ -68,6 +68,28 @@ pub fn Project.layout(self) -> Layout {
     if a.count == b.count { sheet.number_of(a.piece) <= sheet.number_of(b.piece) }
   }
 
+  // The stand-ins are listed in the same way.
+  claim every want in result.stand_ins {
+    @tileset.has(want.piece) and not @tileset.has_art(want.piece) and want.count > 0
+      and want.count == result.tiles.count(tile => tile.piece() == want.piece)
+  }
+
+  claim every i, a in result.stand_ins {
+    every j, b in result.stand_ins { i == j or a.piece != b.piece }
+  }
+
+  claim every i in 1..result.stand_ins.size {
+    (a, b) = (result.stand_ins[i - 1], result.stand_ins[i])
+    a.count > b.count or (a.count == b.count and sheet.number_of(a.piece) <= sheet.number_of(b.piece))
+  }
+
+  // A cell that shows art is in neither list, and any other is in just one.
+  claim every tile in result.tiles {
+    is_wanted = any want in result.wants { want.piece == tile.piece() }
+    is_stand_in = any want in result.stand_ins { want.piece == tile.piece() }
+    if @tileset.has_art(tile.piece()) { not is_wanted and not is_stand_in } else { is_wanted != is_stand_in }
+  }
+
   // The orange cells are just those that touch a terrain that they may not, and each is counted
   // once.
   claim every spot: Spot {

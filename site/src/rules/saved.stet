@@ -85,14 +85,21 @@ fn Saved.rules(self) -> Rules? {
 
 fn Saved.tileset(self) -> Tileset? {
   claim (result is not none) == every number in @pieces { sheet.piece_at(number) is not none }
+  claim if result is some(found) { identical(found.art, @art) }
   claim if result is some(found) {
     every shape: Piece {
-      found.transitions.has(shape) == any number in @pieces { sheet.piece_at(number) == shape }
+      found.transitions.has(shape) == (tileset.is_drawn_by(@art, shape) or any number in @pieces { sheet.piece_at(number) == shape })
     }
   }
 
   var transitions = Set<Piece>()
-  for number in @pieces { transitions.add(try sheet.piece_at(number)) }
+  for i, number in @pieces {
+    invariant every shape: Piece {
+      transitions.has(shape) == any seen in @pieces[..i] { sheet.piece_at(seen) == shape }
+    }
+
+    transitions.add(try sheet.piece_at(number))
+  }
 
   Tileset(transitions, art: @art)
 }

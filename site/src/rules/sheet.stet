@@ -14,6 +14,9 @@ type Sheet { slots: List<Piece?> = [], numbers: Map<Piece, Int> = Map() }
   claim every shape, number in @numbers {
     1 <= number <= @slots.size and @slots[number - 1] == shape
   }
+  claim every i, slot in @slots {
+    if slot is some(shape) { @numbers.get(shape) == i + 1 }
+  }
 
 const whole = Sheet.laid_out()
 
@@ -23,6 +26,9 @@ pub fn slot_count() -> Int { whole.slots.size }
 pub fn number_of(wanted: Piece) -> Int {
   // A number leads back to its piece, so no two pieces share one.
   claim piece_at(result) == wanted
+
+  // No other number leads to it, so a piece can't have two pictures.
+  claim every number: Int { if piece_at(number) == wanted { number == result } }
 
   whole.numbers.get(wanted) else panic("every piece that fits a cell is on the sheet")
 }
@@ -66,6 +72,7 @@ fn Sheet.laid_out() -> Sheet {
 
 fn Sheet.add_rows(edit self, members: [Piece]) {
   for member in members {
+    if @numbers.has(member) { panic("a piece has just one slot") }
     @slots.push(member)
     @numbers[member] = @slots.size
   }
