@@ -157,8 +157,8 @@ test "two open tabs take turns to load, paint and remove art, and neither loses 
   expect becomes_true(5s, () => cell_colors(one)[3] == green) and one.is_disabled("Undo")
   one.click("Water")
   click_at(one, 4, 1)
-  two.click("Tile 1: Center 1, has art")
-  expect becomes_true(5s, () => one.is_visible("Tile 1: Center 1"))
+  two.click("Tile 1: Center 1 of water, has art")
+  expect becomes_true(5s, () => one.is_visible("Tile 1: Center 1 of water"))
   expect stored(one).art == solid_art([(20, green), (25, red)]) and stored(two).rows[1] == "wswsw"
 }
 

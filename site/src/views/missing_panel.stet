@@ -70,6 +70,9 @@ view WantTable(wants: List<Want>, label: Str, columns: List<data_table.Column>) 
   live lines = wants.map(want => Line { number: sheet.number_of(want.piece), count: want.count })
   live table = data_table.table(@lines, line => "{line.number}", columns, is_paged: false)
 
+  // A row with no button takes the focus itself, so that the keys can pick out its cells too.
+  live has_buttons = columns.any(column => column.is_actions)
+
   <data_table.Table table={@table} label={label} cards={false} class="wants">
     view row(index, row) {
       <data_table.TableRow
@@ -77,6 +80,7 @@ view WantTable(wants: List<Want>, label: Str, columns: List<data_table.Column>) 
         index={index}
         row={row}
         cell={LineCell}
+        tabindex={if @has_buttons { none } else { some(0) }}
         on.pointerenter={spotlight.shine_on(row.record.piece())}
         on.pointerleave={spotlight.turn_off()}
         on.focusin={spotlight.shine_on(row.record.piece())}

@@ -89,8 +89,10 @@ test "the stand-ins that the map uses are listed below, with a row for each look
 
 test "a stand-in's row picks out the cells of its own look" {
   tab = open_map("wswss wswss")
-  tab.hover(css(".stand-ins .piece", showing: "tile 3"))
+  row = css(".stand-ins tr", showing: "tile 3")
+  by_key = each(false, true)
+  if by_key { tab.focus(row) } else { tab.hover(row) }
   expect tab.attribute(css(".spotlight"), "d") == "M0 1h1M0 2h1M0 1v1M1 1v1"
-  tab.hover("Grass")
+  if by_key { tab.focus("Grass") } else { tab.hover("Grass") }
   expect tab.count(css(".spotlight")) == 0
 }

@@ -71,7 +71,8 @@ view FamilyDetails(family: Family, starts_open: Bool) {
 view PieceToggle(shape: Piece) {
   live is_drawn = editor.current.tileset.has(shape)
   live has_art = editor.current.tileset.has_art(shape)
-  live name = "Tile {sheet.number_of(shape)}: {names.of_picture(shape)}"
+  live of_terrain = if shape.is_center() { " of {shape.terrain.name}" } else { "" }
+  live name = "Tile {sheet.number_of(shape)}: {names.of_picture(shape)}{@of_terrain}"
   live label = if @has_art { "{@name}, has art" } else { @name }
 
   <button

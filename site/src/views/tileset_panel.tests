@@ -49,13 +49,14 @@ test "a piece steps down from art to a stand-in to missing, and a center stops a
   expect stored(tab).art == solid_art([(1, blue)]) and drawn_rows(tab).starts_with("(0000ff)s(")
   steps.push(stored(tab))
   tab.click("Tile 25: North-south neck")
-  expect numbers(tab) == "1,0,1,0,5 3,0,1,0,7" and tab.is_visible("Tile 1: Center 1, has art")
+  expect numbers(tab) == "1,0,1,0,5 3,0,1,0,7"
+    and tab.is_visible("Tile 1: Center 1 of water, has art")
   steps.push(stored(tab))
   tab.click("Remove all art")
   expect drawn_rows(tab) == "w?w?s w?w?s" and tab.count(css(".art-mark")) == 0
 
   last = stored(tab)
-  tab.click("Tile 1: Center 1")
+  tab.click("Tile 1: Center 1 of water")
   expect stored(tab) == last and tab.is_disabled("Remove all art")
   for step in reverse steps {
     tab.click("Undo")
