@@ -10,8 +10,8 @@ A game map editor in which painted terrain picks its own edge and corner tiles, 
 
 - **Paint** water, sand, grass and cliff with a brush, a box or a fill. Point at a cell to see how its eight neighbors chose its tile. Press `?` for the keys.
 - **Rules** says which terrains may touch. Between two that may not, the page lays a strip of the terrains that link them. **Lock** a cell to keep strips off it.
-- **Missing** lists the pieces that the pink cells want, most wanted first. **Draw** has the page make a stand-in, and **Tileset** adds or takes out any piece.
-- **Export** gives the tile numbers as CSV or as a map for Tiled, the tile sheet, the artist's list, and a picture of the map.
+- **Missing** lists the pieces that the pink cells want, most wanted first. **Draw** has the page make a stand-in, which stays listed below until the artist draws it. **Tileset** loads the artist's pictures, and adds or takes out stand-ins.
+- **Export** gives the tile numbers as CSV or as a map for Tiled, the tile sheet, the artist's list, a sheet to paint over, and a picture of the map.
 
 The project is kept in the browser as you work, and is the same in every tab. If it can't be kept, the page says so, and the browser asks before you leave. **Save** and **Open** keep it in a file.
 
@@ -20,7 +20,7 @@ The project is kept in the browser as you work, and is the same in every tab. If
 A piece has *art* (the artist's picture), has a *stand-in* (the page's picture), or is missing.
 
 1. Paint your map. **Missing** lists the missing pieces, and below them the stand-ins that the map uses.
-2. From **Export**, send the artist the **List for the artist** (missing.csv) and the **Sheet to paint over** (to-draw.png). The sheet has the page's picture of each piece in those lists, in the slot that has its number. Slots are 16 by 16 pixels, 16 to a row, and count from 1.
+2. From **Export**, send the artist the **List for the artist** (missing.csv) and the **Sheet to paint over** (to-draw.png). The list's last column says whether each piece is missing or a stand-in. The sheet has the page's picture of each piece in those lists, in the slot that has its number. Slots are 16 by 16 pixels, 16 to a row, and count from 1.
 3. The artist paints over any of the slots, with opaque pixels, and saves the sheet as a PNG. It has to stay 256 pixels wide, but may be cut off below any whole row.
 4. In **Tileset**, press **Load art** and choose that file. The page says how many pieces got their first art, how many got different art, and which slots it skipped and why.
 5. The art now shows on the map, in the panels, and in tiles.png and map.png, and its pieces leave the lists. Go round again for the next batch.
@@ -51,10 +51,20 @@ The claims are in site/src/rules. The main ones are on `Project.layout`, the fun
 - Only tested: that the cell is drawn with a pink question mark, and that the page and the exported file show that list.
 
 **Every cell that doesn't show art is counted in exactly one row of the two lists.**
+- Proved: a cell whose piece has art is in neither list, and any other is in just one. Each stand-in that the map uses has one row, with the number of its cells, in the same order as the missing pieces.
+- Proved: the slots that are chosen for to-draw.png are just those of the listed pieces.
+- Only tested: that the page and missing.csv show the lists, and the pixels of to-draw.png.
 
 **Loading a sheet changes only the pieces that it brings art for.**
+- Proved: given a sheet's pixels, a slot brings art, or is skipped with its reason, exactly as the table above says. Those pieces get that art and are drawn, and every other piece keeps its art, its stand-in or its lack of one.
+- Proved: a piece with art is never missing. Adding or taking out stand-ins changes no art, and removing a piece's art leaves it drawn and leaves other art alone.
+- Only tested: decoding the PNG, which the browser does, refusing other files, the report and its counts, and that a load is one step for Undo.
 
 **Art comes out exactly as it went in,** pixel for pixel and at its own number, through Undo, a reload, Save and Open.
+- Proved: a piece's art is the pixels of the slot that has its number, and Save's file reads back with the same art at the same numbers.
+- Only tested: Undo, the browser's storage, other tabs, and drawing the art on the page and in the exports. One test takes random art for all 1,116 pieces through all of the steps above.
+- Checked whenever art is read, and tested: that each picture is whole, matches its checksum and has a piece.
+- Measured by hand: with art for every piece, ending a stroke or undoing one takes about 5 ms longer.
 
 **A piece fits its neighbors.**
 - Proved: each cell's piece is of the terrain that's shown there, strips included. It has an edge just where the neighbor on that side is lower, and an inner corner just where a corner's neighbor is lower and neither side's is. The lower terrain is what shows there.
@@ -82,12 +92,12 @@ The claims are in site/src/rules. The main ones are on `Project.layout`, the fun
 - Checked at run time, and tested for every terrain with every eight neighbors: that a piece has a number.
 
 **A saved project reads back the same.**
-- Proved: the text that Save writes is never refused as malformed, and reads back with the same paint, locks, rules, drawn pieces and seed. So does the one-line JSON that's kept in the browser. That takes the browser's JSON parser on trust.
-- Only tested: that the page stores, downloads and opens that text, that an earlier version's file still means the same, and that a damaged one is refused.
-- Only tested: that one tab doesn't erase another's work, even if it slept through it. That the latest strokes outlast a crash of the browser was tried by hand.
+- Proved: the text that Save writes is never refused as malformed, and reads back with the same paint, locks, rules, drawn pieces, art and seed. So does the same JSON on one line. That takes the browser's JSON parser on trust.
+- Only tested: that the page downloads and opens that text, that the browser keeps the map and the art as two texts and joins them again, that an earlier version's file still means the same, and that a damaged one is refused.
+- Only tested: that one tab doesn't erase another's work, even if it slept through it. That the latest strokes and art outlast a crash of the browser was tried by hand.
 
 **Open never replaces work that isn't in a file without asking first.** The browser keeps just one project, and Undo brings back a replaced one only until the page is closed or reloaded, or another tab makes a change. So Open offers "Save and open", "Open without saving" and "Cancel". New only says to save first.
-- Open doesn't ask if the project equals the untouched sample, the file that's being opened, or what this tab last saved or opened, whichever was later, since the page was loaded. Paint, locks, rules, drawn pieces and seed all count, and so does work in another tab. An export isn't a save.
+- Open doesn't ask if the project equals the untouched sample, the file that's being opened, or what this tab last saved or opened, whichever was later, since the page was loaded. Paint, locks, rules, drawn pieces, art and seed all count, and so does work in another tab. An export isn't a save.
 - The answer covers the project as it is when the button is pressed, even if another tab has changed it since the question.
 - Only tested: all of this, partly by random runs of edits, saves, reloads and other tabs' changes. The page can't tell whether the browser kept a download, so it counts as saved once it's offered.
 
@@ -115,11 +125,16 @@ The other two rings work alike, and the proofs and tests cover them too. In each
 - The seed picks among four looks of each center piece, and changes nothing else.
 - Every piece has a fixed number, counted from 1 along a sheet of 16 columns of 16-pixel tiles. A missing cell is exported as 0. Positions count from 0 at the top left.
 - The starter tileset lacks thin shapes and unusual pairs on purpose.
+- A slot that has no piece and isn't opaque either is reported as having no piece. Art that a piece already has counts as neither first nor different.
+- A report with skipped slots stays up through later loads, until it's dismissed or the page is reloaded. One with none gives way to the next.
+- A PNG with 16 bits to a color is taken at 8, and its opacity too. One that's cut short or fails a checksum is refused as damaged.
+- A center is "Center 1" to "Center 4" in the lists and in Tileset, and still just "Center" under the map.
+- If the browser has room for the map but not the art, the page says so and tries again at each change. After a reload, the map would have the art that was last kept.
 - One finger paints, and several paint nothing. A pinch on the map zooms only with Move.
 - A map is at most 64 cells each way. The Tiled file follows that editor's format, but hasn't been opened in it.
 
 ## The code
 
-site/src has four folders. rules/ has plain functions and their claims, and project.stet is the place to start. The terms that the claims about strips use are defined in strips/promises.stet and touching_specs.stet, and the rest of strips/ is their proof. art/ draws the tiles, state/ has the vars, and views/ has the markup.
+site/src has four folders. rules/ has plain functions and their claims, and project.stet is the place to start. The terms that the claims about strips use are defined in strips/promises.stet and touching_specs.stet, and the rest of strips/ is their proof. artwork.stet and loading.stet have the artist's pictures. art/ draws the tiles, state/ has the vars, and views/ has the markup.
 
-The page uses Stet's look, data_table, zoomable, undo, uploads, icons, dialog, toasts, tabs, menus, tooltips and shortcuts. It leaves out extra/panes, since the side columns gain nothing from resizing and have to stack on a phone, and extra/code_view, since the exports are files for other programs to read.
+The page uses Stet's look, data_table, zoomable, undo, uploads, icons, dialog, toasts, tabs, menus, tooltips and shortcuts. A load's report isn't a toast, since it can list over a thousand slots. The page leaves out extra/panes, since the side columns gain nothing from resizing and have to stack on a phone, and extra/code_view, since the exports are files for other programs to read.
