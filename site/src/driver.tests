@@ -97,7 +97,8 @@ pub fn exported(tab: BrowserTab, name: Str) -> TestFile {
   tab.click("Export")
   tab.click(css("[role=menuitem] small", text: name))
   expect becomes_true(10s, () => tab.downloads().size > earlier)
-  tab.downloads()[earlier..].first_where(file => file.name == name) else panic("it has another name")
+  tab.downloads()[earlier..].first_where(file => file.name == name)
+    else panic("it has another name")
 }
 
 // Returns the numbers of the tiles in one of Missing's two lists.

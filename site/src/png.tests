@@ -173,7 +173,13 @@ fn inflate(packed: [u8]) -> List<u8> {
 
 // `samples` goes row by row. The color type is 6 for RGBA, or 3 for a palette, and `chunks` come
 // before the pixels.
-pub fn encode(width: Int, height: Int, samples: [u8], color_type: u8 = 6, chunks: [u8] = []) -> List<u8> {
+pub fn encode(
+  width: Int,
+  height: Int,
+  samples: [u8],
+  color_type: u8 = 6,
+  chunks: [u8] = [],
+) -> List<u8> {
   var header = List<u8>(), rows = List<u8>()
   for side in [width, height] { header.put_be32(u32(side)) }
   header.extend([8, color_type, 0, 0, 0])
@@ -182,7 +188,15 @@ pub fn encode(width: Int, height: Int, samples: [u8], color_type: u8 = 6, chunks
     rows.extend(row)
   }
 
-  concat([[0x89], "PNG\r\n", [0x1a, 0x0a], chunk("IHDR", header), chunks, chunk("IDAT", stored(rows)), chunk("IEND", [])])
+  concat([
+    [0x89],
+    "PNG\r\n",
+    [0x1a, 0x0a],
+    chunk("IHDR", header),
+    chunks,
+    chunk("IDAT", stored(rows)),
+    chunk("IEND", []),
+  ])
 }
 
 pub fn chunk(name: Str, contents: [u8]) -> List<u8> {

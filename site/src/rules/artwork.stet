@@ -9,6 +9,7 @@ pub const tile_pixels = tile_size * tile_size
 // checksum to notice damage.
 pub data Picture { rgb: List<u8>, checksum: u32 }
   where rgb.size == 3 * tile_pixels and checksum == crc.crc32(0, rgb)
+
 Picture is Json
 
 pub fn Picture.new(take rgb: List<u8>) -> Picture {
@@ -22,16 +23,22 @@ pub fn Picture.new(take rgb: List<u8>) -> Picture {
 pub fn Picture.colors(self) -> List<Int> {
   claim result.size == 256
   claim every i, color in result {
-    color / 65_536 == @rgb[3 * i] and color / 256 % 256 == @rgb[3 * i + 1] and color % 256 == @rgb[3 * i + 2]
+    color / 65_536 == @rgb[3 * i]
+      and color / 256 % 256 == @rgb[3 * i + 1]
+      and color % 256 == @rgb[3 * i + 2]
   }
 
-  List.filled_by(tile_pixels, i => Int(@rgb[3 * i]) * 0x10000 + Int(@rgb[3 * i + 1]) * 0x100 + Int(@rgb[3 * i + 2]))
+  List.filled_by(
+    tile_pixels,
+    i => Int(@rgb[3 * i]) * 0x10000 + Int(@rgb[3 * i + 1]) * 0x100 + Int(@rgb[3 * i + 2]),
+  )
 }
 
 // Each picture is under its piece's number. They can come to nearly a megabyte, so the copies of a
 // project and the steps of Undo all share them.
 pub data Art { pictures: Frozen<Map<Int, Frozen<Picture>>> }
   where pictures.all((number, _) => sheet.piece_at(number) is not none)
+
 Art is Json
 
 pub const no_art = Art { pictures: Frozen.of(Map()) }

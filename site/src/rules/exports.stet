@@ -64,7 +64,8 @@ pub fn tiles_to_draw(layout: Layout) -> List<Tile?> {
   claim result.size == sheet.slot_count()
   claim every slot, tile in result {
     if sheet.piece_at(slot + 1) is some(shape)
-      and ((any want in layout.wants { want.piece == shape }) or any want in layout.stand_ins { want.piece == shape }) {
+        and ((any want in layout.wants { want.piece == shape })
+          or any want in layout.stand_ins { want.piece == shape }) {
       tile == Tile.drawn(shape)
     } else {
       tile is none

@@ -3,7 +3,6 @@ import ./artwork { Art, Picture, tile_pixels }
 import ./piece { Piece }
 import ./sheet { tile_size }
 
-
 pub table Reason | label: Str {
   not_opaque     | "not opaque"
   no_piece       | "no piece belongs there"
@@ -29,7 +28,10 @@ spec fn has_bytes(rgba: [u8], number: Int, rgb: [u8]) -> Bool {
 
 spec fn has_colors(rgba: [u8], number: Int, colors: [Int]) -> Bool {
   colors.size == 256 and every pixel in 0..256 {
-    colors[pixel] == 65_536 * Int(sample(rgba, number, pixel, 0)) + 256 * Int(sample(rgba, number, pixel, 1)) + Int(sample(rgba, number, pixel, 2))
+    colors[pixel]
+      == 65_536 * Int(sample(rgba, number, pixel, 0))
+        + 256 * Int(sample(rgba, number, pixel, 1))
+        + Int(sample(rgba, number, pixel, 2))
   }
 }
 
@@ -48,7 +50,11 @@ pub fn batch_in(rgba: [u8], rows: Size, own_colors: fn(Piece) -> List<Int>) -> B
 
   // A slot brings art just if it has a piece, is opaque, and isn't the page's own picture.
   claim every number: Int {
-    result.art.has(number) == (number <= 16 * rows and sheet.piece_at(number) is some(shape) and has_alpha(rgba, number, 255) and not has_colors(rgba, number, own_colors(shape)))
+    result.art.has(number)
+      == (number <= 16 * rows
+        and sheet.piece_at(number) is some(shape)
+        and has_alpha(rgba, number, 255)
+        and not has_colors(rgba, number, own_colors(shape)))
   }
 
   // That art is the slot's own pixels.
@@ -60,8 +66,13 @@ pub fn batch_in(rgba: [u8], rows: Size, own_colors: fn(Piece) -> List<Int>) -> B
   var pictures = Map<Int, Frozen<Picture>>(), skipped = List<Skip>()
   for number in 1..=sheet.columns * rows {
     invariant every done: Int {
-      pictures.has(done) == (done < number and sheet.piece_at(done) is some(shape) and has_alpha(rgba, done, 255) and not has_colors(rgba, done, own_colors(shape)))
+      pictures.has(done)
+        == (done < number
+          and sheet.piece_at(done) is some(shape)
+          and has_alpha(rgba, done, 255)
+          and not has_colors(rgba, done, own_colors(shape)))
     }
+
     invariant every done, picture in pictures { has_bytes(rgba, done, picture.rgb) }
     invariant every skip: Skip {
       skipped.has(skip) == (1 <= skip.number < number and is_skipped(rgba, skip))

@@ -70,7 +70,9 @@ pub fn Project.layout(self) -> Layout {
 
   // The stand-ins are listed in the same way.
   claim every want in result.stand_ins {
-    @tileset.has(want.piece) and not @tileset.has_art(want.piece) and want.count > 0
+    @tileset.has(want.piece)
+      and not @tileset.has_art(want.piece)
+      and want.count > 0
       and want.count == result.tiles.count(tile => tile.piece() == want.piece)
   }
 
@@ -80,14 +82,19 @@ pub fn Project.layout(self) -> Layout {
 
   claim every i in 1..result.stand_ins.size {
     (a, b) = (result.stand_ins[i - 1], result.stand_ins[i])
-    a.count > b.count or (a.count == b.count and sheet.number_of(a.piece) <= sheet.number_of(b.piece))
+    a.count > b.count
+      or (a.count == b.count and sheet.number_of(a.piece) <= sheet.number_of(b.piece))
   }
 
   // A cell that shows art is in neither list, and any other is in just one.
   claim every tile in result.tiles {
     is_wanted = any want in result.wants { want.piece == tile.piece() }
     is_stand_in = any want in result.stand_ins { want.piece == tile.piece() }
-    if @tileset.has_art(tile.piece()) { not is_wanted and not is_stand_in } else { is_wanted != is_stand_in }
+    if @tileset.has_art(tile.piece()) {
+      not is_wanted and not is_stand_in
+    } else {
+      is_wanted != is_stand_in
+    }
   }
 
   // The orange cells are just those that touch a terrain that they may not, and each is counted

@@ -88,7 +88,9 @@ fn Saved.tileset(self) -> Tileset? {
   claim if result is some(found) { identical(found.art, @art) }
   claim if result is some(found) {
     every shape: Piece {
-      found.transitions.has(shape) == (tileset.is_drawn_by(@art, shape) or any number in @pieces { sheet.piece_at(number) == shape })
+      found.transitions.has(shape)
+        == (tileset.is_drawn_by(@art, shape)
+          or any number in @pieces { sheet.piece_at(number) == shape })
     }
   }
 

@@ -28,7 +28,9 @@ pub fn number_of(wanted: Piece) -> Int {
   claim piece_at(result) == wanted
 
   // No other number leads to it, so a piece can't have two pictures.
-  claim every number: Int { if piece_at(number) == wanted { number == result } }
+  claim every number: Int {
+    if piece_at(number) == wanted { number == result }
+  }
 
   whole.numbers.get(wanted) else panic("every piece that fits a cell is on the sheet")
 }

@@ -68,7 +68,8 @@ pub fn Tileset.add_art(edit self, added: Art) {
   var pictures = copy @art.pictures.value
   for number, picture in added.pictures {
     invariant every it: Int {
-      pictures.get(it) == if added.has(it) and not _rest.has(it) { added.at(it) } else { @art.at(it) }
+      pictures.get(it)
+        == if added.has(it) and not _rest.has(it) { added.at(it) } else { @art.at(it) }
     }
 
     pictures[number] = picture
@@ -82,7 +83,8 @@ pub fn Tileset.remove_art(edit self, pieces: [Piece]) {
   claim @transitions == old @transitions
   claim every shape in pieces { not @has_art(shape) }
   claim every number: Int {
-    @art.at(number) == (old self).art.at(number) or any shape in pieces { sheet.piece_at(number) == shape }
+    @art.at(number) == (old self).art.at(number)
+      or any shape in pieces { sheet.piece_at(number) == shape }
   }
 
   var pictures = copy @art.pictures.value

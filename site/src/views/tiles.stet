@@ -12,7 +12,9 @@ pub view Tiles(tiles: List<Tile>, columns: Int, ...canvas) {
   task draw {
     restart on tiles, columns, editor.art, @target
 
-    if @target is some(target) { canvas.show(target, tiles.map(tile => some(tile)), columns, editor.art) }
+    if @target is some(target) {
+      canvas.show(target, tiles.map(tile => some(tile)), columns, editor.art)
+    }
   }
 
   <canvas class="tiles" on.mount={@target = element} ...></canvas>
