@@ -21,6 +21,8 @@ A piece has *art* (the artist's picture), has a *stand-in* (the page's picture),
 
 1. Paint your map. **Missing** lists the missing pieces, and below them the stand-ins that the map uses.
 2. From **Export**, send the artist the **List for the artist** (missing.csv) and the **Sheet to paint over** (to-draw.png). The list's last column says whether each piece is missing or a stand-in. The sheet has the page's picture of each piece in those lists, in the slot that has its number. Slots are 16 by 16 pixels, 16 to a row, and count from 1.
+   - **A pink badge** in the middle of a picture marks a missing piece, which leaves holes in the game, so paint those first. A white digit from 1 to 9 is the piece's place in Missing when the sheet was exported, and any further missing piece has a plain badge. A stand-in has none.
+   - **Paint over the badge too.** A slot that's left alone brings no art, badge and all. Once it's changed, it's art just as it stands, with whatever is left of the badge.
 3. The artist paints over any of the slots, with opaque pixels, and saves the sheet as a PNG. It has to stay 256 pixels wide, but may be cut off below any whole row.
 4. In **Tileset**, press **Load art** and choose that file. The page says how many pieces got their first art, how many got different art, and which slots it skipped and why.
 5. The art now shows on the map, in the panels, and in tiles.png and map.png, and its pieces leave the lists. Go round again for the next batch.
@@ -29,7 +31,7 @@ Any file but a PNG of 256 pixels by 1 to 74 whole rows is refused with the reaso
 
 | The slot | Its piece |
 |-|-|
-| is wholly transparent, or is the page's own picture of that piece | stays as it is |
+| is wholly transparent, or is the page's own picture of that piece, bare or with any one of the badges | stays as it is |
 | has a pixel that isn't opaque, or has no piece | is skipped |
 | is anything else | gets that art, in place of any older art, and is drawn if it was missing |
 
@@ -126,6 +128,7 @@ The other two rings work alike, and the proofs and tests cover them too. In each
 - Every piece has a fixed number, counted from 1 along a sheet of 16 columns of 16-pixel tiles. A missing cell is exported as 0. Positions count from 0 at the top left.
 - The starter tileset lacks thin shapes and unusual pairs on purpose.
 - A slot that has no piece and isn't opaque either is reported as having no piece. Art that a piece already has counts as neither first nor different.
+- A badge fills the middle 8 by 8 pixels of its slot. Load art knows all ten badges on any piece, since the list may have changed while the artist had the sheet.
 - A report with skipped slots stays up through later loads, until it's dismissed or the page is reloaded. One with none gives way to the next.
 - A PNG with 16 bits to a color is taken at 8, and its opacity too. One that's cut short or fails a checksum is refused as damaged.
 - A center is "Center 1" to "Center 4" in the lists and in Tileset, and still just "Center" under the map.
