@@ -1,6 +1,7 @@
 // Draws any piece as pixel art, by stacking its terrains from the lowest up.
 import math { tau }
 import ../rules/artwork { Art }
+import ../rules/missing { missing_pink }
 import ../rules/noise
 import ../rules/piece { Piece }
 import ../rules/sheet { tile_size }
@@ -13,7 +14,6 @@ const foam = 0xeef9fb
 const shallows = 0x5fb0dc
 pub const rock_face: List<Color> = [0x8a7468, 0x786359, 0x64514d]
 const rock_foot = 0x463a3e
-const missing_pink = 0xff2d95
 const white = 0xffffff
 
 const question_mark: List<Text> = [

@@ -3,6 +3,9 @@ import ./piece { Piece }
 import ./sheet
 import ./tiling { Tile }
 
+// The color that marks a missing piece, on the map and on the artist's sheet.
+pub const missing_pink = 0xff2d95
+
 // A piece that the artist has yet to draw, and how many cells want it.
 pub data Want { piece: Piece, count: Int }
 

@@ -1,0 +1,48 @@
+// The mark on a missing piece's picture, on the sheet that the artist paints over.
+import ./missing { missing_pink }
+import ./sheet { tile_size }
+
+pub type Digit = Int where 1 <= it <= 9
+pub type Badge = plain | numbered(Digit)
+
+// This many pixels of the picture stay in view on every side.
+const border = 4
+const side = tile_size - 2 * border
+const white = 0xffffff
+
+// The nine numbered badges, side by side. Load art knows a badge by its pixels, so a change here
+// would turn the badges on older sheets into art.
+const faces: List<Text> = [
+  "                                                                        ",
+  "    #      ##     ###     #  #    ####     ##     ####     ##      ##   ",
+  "   ##     #  #       #    #  #    #       #          #    #  #    #  #  ",
+  "    #        #     ##     #  #    ###     ###       #      ##     #  #  ",
+  "    #       #        #    ####       #    #  #     #      #  #     ###  ",
+  "    #      #         #       #       #    #  #     #      #  #       #  ",
+  "   ###    ####    ###        #    ###      ##      #       ##      ##   ",
+  "                                                                        ",
+]
+
+// Returns a picture's pixels, row by row, with this badge on them.
+pub fn Badge.over(self, colors: [Int]) -> List<Int> {
+  claim result.size == colors.size
+
+  // The middle 8 by 8 pixels are pink, or white for a digit, and the rest are as they were.
+  claim every pixel, color in result {
+    if 4 <= pixel % 16 < 12 and 4 <= pixel / 16 < 12 {
+      color == 0xff2d95 or (color == 0xffffff and self != :plain)
+    } else {
+      color == colors[pixel]
+    }
+  }
+
+  List.filled_by(colors.size, pixel => @color_at(pixel) else colors[pixel])
+}
+
+// This is none for a pixel of the tile that the badge doesn't cover.
+fn Badge.color_at(self, pixel: Int) -> Int? {
+  (x, y) = (pixel % tile_size - border, pixel / tile_size - border)
+  if not (0 <= x < side and 0 <= y < side) { return none }
+  is_ink = self is :numbered(digit) and faces[y][(digit - 1) * side + x] == '#'
+  if is_ink { white } else { missing_pink }
+}
