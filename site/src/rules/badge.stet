@@ -1,9 +1,12 @@
 // The mark on a missing piece's picture, on the sheet that the artist paints over.
+import ./artwork { tile_pixels }
 import ./missing { missing_pink }
 import ./sheet { tile_size }
 
 pub type Digit = Int where 1 <= it <= 9
 pub type Badge = plain | numbered(Digit)
+
+const all: List<Badge> = List.filled_by(9, i => Badge.numbered(i + 1)) + [Badge.plain]
 
 // This many pixels of the picture stay in view on every side.
 const border = 4
@@ -37,6 +40,15 @@ pub fn Badge.over(self, colors: [Int]) -> List<Int> {
   }
 
   List.filled_by(colors.size, pixel => @color_at(pixel) else colors[pixel])
+}
+
+// Whether `colors` is just the picture `under` with a badge on it.
+pub fn is_badged(colors: [Int], under: [Int]) -> Bool {
+  require colors.size == tile_pixels
+  claim result == any badge: Badge { colors == badge.over(under) }
+
+  // Hardly any art has this pink, so looking for it first spares drawing ten badges for each slot.
+  colors.has(missing_pink) and all.any(badge => colors == badge.over(under))
 }
 
 // This is none for a pixel of the tile that the badge doesn't cover.

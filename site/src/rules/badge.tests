@@ -12,8 +12,7 @@ fn row_of(badge: Badge, y: Int) -> Text {
 
 // Artists may hold sheets with these, which Load art has to go on knowing.
 test "the ten badges keep their looks" {
-  badges = List.filled_by(9, i => Badge.numbered(i + 1)) + [Badge.plain]
-  expect List.filled_by(8, y => badges.map(it => row_of(it, y)).join(" ")) == [
+  expect List.filled_by(8, y => all.map(it => row_of(it, y)).join(" ")) == [
     "........ ........ ........ ........ ........ ........ ........ ........ ........ ........",
     "....#... ...##... ..###... ..#..#.. ..####.. ...##... ..####.. ...##... ...##... ........",
     "...##... ..#..#.. .....#.. ..#..#.. ..#..... ..#..... .....#.. ..#..#.. ..#..#.. ........",

@@ -1,5 +1,6 @@
 // What an artist's sheet brings. `rgba` has four bytes for each of its pixels, row by row.
 import ./artwork { Art, Picture, tile_pixels }
+import ./badge { Badge, is_badged }
 import ./piece { Piece }
 import ./sheet { tile_size }
 
@@ -35,6 +36,11 @@ spec fn has_colors(rgba: [u8], number: Int, colors: [Int]) -> Bool {
   }
 }
 
+// The list may have changed since the sheet was exported, so any badge counts, on any piece.
+spec fn is_unpainted(rgba: [u8], number: Int, own: [Int]) -> Bool {
+  has_colors(rgba, number, own) or any badge: Badge { has_colors(rgba, number, badge.over(own)) }
+}
+
 // A slot that isn't wholly transparent is skipped if it has no piece, or else if it isn't opaque.
 spec fn is_skipped(rgba: [u8], skip: Skip) -> Bool {
   not has_alpha(rgba, skip.number, 0) and match skip.reason {
@@ -48,13 +54,14 @@ spec fn is_skipped(rgba: [u8], skip: Skip) -> Bool {
 pub fn batch_in(rgba: [u8], rows: Size, own_colors: fn(Piece) -> List<Int>) -> Batch {
   require rgba.size == 4 * tile_pixels * sheet.columns * rows
 
-  // A slot brings art just if it has a piece, is opaque, and isn't the page's own picture.
+  // A slot brings art just if it has a piece, is opaque, and isn't the page's own picture, bare
+  // or with a badge.
   claim every number: Int {
     result.art.has(number)
       == (number <= 16 * rows
         and sheet.piece_at(number) is some(shape)
         and has_alpha(rgba, number, 255)
-        and not has_colors(rgba, number, own_colors(shape)))
+        and not is_unpainted(rgba, number, own_colors(shape)))
   }
 
   // That art is the slot's own pixels.
@@ -70,7 +77,7 @@ pub fn batch_in(rgba: [u8], rows: Size, own_colors: fn(Piece) -> List<Int>) -> B
         == (done < number
           and sheet.piece_at(done) is some(shape)
           and has_alpha(rgba, done, 255)
-          and not has_colors(rgba, done, own_colors(shape)))
+          and not is_unpainted(rgba, done, own_colors(shape)))
     }
 
     invariant every done, picture in pictures { has_bytes(rgba, done, picture.rgb) }
@@ -91,7 +98,8 @@ pub fn batch_in(rgba: [u8], rows: Size, own_colors: fn(Piece) -> List<Int>) -> B
     }
 
     picture = picture_in(rgba, number)
-    if picture.colors() != own_colors(shape) { pictures[number] = Frozen.of(picture) }
+    (colors, own) = (picture.colors(), own_colors(shape))
+    if colors != own and not is_badged(colors, own) { pictures[number] = Frozen.of(picture) }
   }
 
   Batch { art: Art { pictures: Frozen.of(pictures) }, skipped }

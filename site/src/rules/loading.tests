@@ -6,9 +6,13 @@ fn batch_of(rows: Size, slots: [(Int, List<Int>)]) -> Batch {
   batch_in(bytes_of(sheet_with(rows, slots)), rows, shape => pictures.of_tile(:drawn(shape)))
 }
 
-fn own(number: Int) -> List<Int> {
-  opaque(pictures.of_tile(:drawn(sheet.piece_at(number) else panic("it has a piece"))))
+fn colors_of(number: Int) -> List<Int> {
+  pictures.of_tile(:drawn(sheet.piece_at(number) else panic("it has a piece")))
 }
+
+fn own(number: Int) -> List<Int> { opaque(colors_of(number)) }
+
+fn badged(number: Int, badge: Badge) -> List<Int> { opaque(badge.over(colors_of(number))) }
 
 test "each picture is taken from its own slot, pixel for pixel" {
   art = random_art([1, 16, 17, 62, 80])
@@ -27,6 +31,25 @@ test "the page's picture is art once a pixel differs, or in another piece's slot
   var touched = own(25)
   touched[each(0, 255)] ^= 0x100
   expect batch_of(2, [(25, touched), (2, own(1))]).art.pictures.keys() == [2, 25]
+}
+
+test "the page's picture brings nothing with any of the badges on it" {
+  badge = each(List.filled_by(9, i => Badge.numbered(i + 1)) + [Badge.plain])
+  expect batch_of(2, [(25, badged(25, badge))]) == Batch { art: no_art, skipped: [] }
+}
+
+test "a badged picture is art as it stands once a pixel differs, or in another piece's slot" {
+  var touched = badged(25, :numbered(1))
+  touched[each(0, 16 * 4 + 4, 16 * 8 + 8, 255)] ^= 0x100
+  art = batch_of(2, [(25, touched), (22, badged(25, :plain))]).art
+  expect art.pictures.map((number, picture) => (number, opaque(picture.colors())))
+    == [(22, badged(25, :plain)), (25, touched)]
+}
+
+test "painting just where a badge goes is art, even in the badge's own colors" {
+  var touched = badged(25, :plain)
+  touched[16 * 8 + 8] = 0xffffffff
+  expect batch_of(2, [(25, touched)]).art.pictures.keys() == [25]
 }
 
 test "one pixel that isn't opaque skips a slot, and so does having no piece" {
