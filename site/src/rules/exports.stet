@@ -1,5 +1,6 @@
 // The files that a game and an artist get.
 import csv
+import ./badge { Badge, Digit }
 import ./missing { Want }
 import ./names
 import ./piece { Piece }
@@ -74,6 +75,31 @@ pub fn tiles_to_draw(layout: Layout) -> List<Tile?> {
 
   listed = layout.wants + layout.stand_ins
   sheet_of(shape => listed.any(want => want.piece == shape))
+}
+
+// Returns the badge for each slot of that sheet.
+pub fn badges(layout: Layout) -> List<Badge?> {
+  claim result.size == sheet.slot_count()
+
+  // A slot has a badge exactly when its piece is in the missing list.
+  claim every slot, badge in result {
+    (badge is not none) == any want in layout.wants { sheet.piece_at(slot + 1) == want.piece }
+  }
+
+  // A digit is the piece's place in that list, and none of the first nine goes without one.
+  claim every slot, badge in result {
+    if badge is some(:numbered(digit)) {
+      digit <= layout.wants.size and sheet.piece_at(slot + 1) == layout.wants[digit - 1].piece
+    } else {
+      every i, want in layout.wants { i >= 9 or sheet.piece_at(slot + 1) != want.piece }
+    }
+  }
+
+  numbers = layout.wants.map(want => sheet.number_of(want.piece))
+  List.filled_by(sheet.slot_count(), slot => {
+    place = 1 + try numbers.find(slot + 1)
+    if Digit.of(place) is some(digit) { Badge.numbered(digit) } else { Badge.plain }
+  })
 }
 
 fn sheet_of(is_shown: fn(Piece) -> Bool) -> List<Tile?> {

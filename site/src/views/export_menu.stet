@@ -4,6 +4,7 @@ import widgets/menus
 import widgets/toasts
 import ../art/canvas
 import ../rules/artwork { Art }
+import ../rules/badge { Badge }
 import ../rules/exports
 import ../rules/sheet
 import ../rules/tiled
@@ -39,7 +40,13 @@ fn download(choice: Export) {
     :tile_sheet =>
       download_picture(name, exports.sheet_tiles(editor.current.tileset), sheet.columns, editor.art)
     :missing_list => Files.download(File([exports.missing_csv(layout)], name))
-    :to_draw => download_picture(name, exports.tiles_to_draw(layout), sheet.columns, editor.art)
+    :to_draw => download_picture(
+      name,
+      exports.tiles_to_draw(layout),
+      sheet.columns,
+      editor.art,
+      badges: exports.badges(layout),
+    )
     :picture =>
       download_picture(name, layout.tiles.map(tile => some(tile)), layout.ground.width, editor.art)
   }
@@ -53,11 +60,17 @@ fn download_map(name: Str, text: Str) {
   }
 }
 
-action download_picture(name: Text, tiles: List<Tile?>, columns: Int, art: Art) {
+action download_picture(
+  name: Text,
+  tiles: List<Tile?>,
+  columns: Int,
+  art: Art,
+  badges: List<Badge?> = [],
+) {
   queue if running
 
   target = document.create_element("canvas")
-  canvas.show(target, tiles, columns, art)
+  canvas.show(target, tiles, columns, art, badges: badges)
   if await target.blob("image/png") is some(picture) {
     Files.download(File([picture], name))
   } else {

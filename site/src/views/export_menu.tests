@@ -1,9 +1,10 @@
+import crc
 import json
-import test_tabs { TestFile }
+import test_tabs { BrowserTab, TestFile, css, open_tab }
 import ../art/pictures
-import ../driver { exported, listed, open_map, open_project }
+import ../driver { color_of, drawn_rows, exported, listed, open_map, open_project }
 import ../png { tiles_in }
-import ../rules/helpers { grid_of, piece_of, project_with, random_art }
+import ../rules/helpers { bytes_of, grid_of, piece_of, project_with, random_art }
 import ../rules/project { Project }
 
 with test_tabs
@@ -115,17 +116,117 @@ test "the exported numbers and sheet rebuild the picture of the map, apart from 
   expect rows.any(row => row.has(0)) and Set.of(rows.flat_map(row => row)).size > 12
 }
 
-test "the sheet to paint over has the page's picture of each listed piece, and nothing else" {
+// Returns the page's own picture of a piece with a badge, which has no digit if `digit` is 0.
+fn badged(number: Int, digit: Int) -> List<Int> {
+  badge = if digit == 0 { Badge.plain } else { Badge.numbered(digit) }
+  face = badge.over(List.filled(256, 0))
+  own = pixels_of(:drawn(sheet.piece_at(number) else panic("it has a piece")))
+  List.filled_by(256, i => if i % 16 is 4..=11 and i / 16 is 4..=11 {
+    face[i] * 256 + 0xff
+  } else {
+    own[i]
+  })
+}
+
+test "the sheet to paint over has each listed piece, a badge on the missing one, and nothing else" {
   set_time_limit(120s)
   picture = png.decode(exported(open_map("wswss wswss"), "to-draw.png").body)
   expect (picture.width, picture.height) == (256, 1184)
   for slot, pixels in tiles_in(picture) {
-    if [1, 3, 5, 7, 20, 25].has(slot + 1) and sheet.piece_at(slot + 1) is some(shape) {
+    if slot + 1 == 25 {
+      expect pixels == badged(25, 1)
+    } else if [1, 3, 5, 7, 20].has(slot + 1) and sheet.piece_at(slot + 1) is some(shape) {
       expect pixels == pixels_of(:drawn(shape))
     } else {
       expect pixels.all(it => it % 256 == 0)
     }
   }
+}
+
+fn slots_of(tab: BrowserTab, name: Str) -> List<List<Int>> {
+  tiles_in(png.decode(exported(tab, name).body))
+}
+
+// Checks that to-draw.png has this many pictures, with the digits from 1 up on `numbered`, a plain
+// badge on `plain`, and no other pixel that differs from the page's own. Returns its slots.
+fn expect_badges(
+  tab: BrowserTab,
+  count: Int,
+  numbered: [Int],
+  plain: [Int] = [],
+) -> List<List<Int>> {
+  slots = slots_of(tab, "to-draw.png")
+  expect slots.size == 1184 and slots.count(pixels => pixels.any(it => it % 256 != 0)) == count
+  for slot, pixels in slots {
+    if numbered.find(slot + 1) is some(i) {
+      expect pixels == badged(slot + 1, i + 1)
+    } else if plain.has(slot + 1) {
+      expect pixels == badged(slot + 1, 0)
+    } else if pixels.any(it => it % 256 != 0) {
+      expect sheet.piece_at(slot + 1) is some(shape) and pixels == pixels_of(:drawn(shape))
+    }
+  }
+
+  slots
+}
+
+test "the sample's badges count its missing pieces, and follow the list through Draw and Undo" {
+  set_time_limit(120s)
+  tab = open_tab("/")
+  _ = expect_badges(tab, 57, [27, 22, 262, 267, 271])
+  tab.click("Draw tile 27")
+  _ = expect_badges(tab, 57, [22, 262, 267, 271])
+  tab.click("Undo")
+  _ = expect_badges(tab, 57, [27, 22, 262, 267, 271])
+}
+
+test "only the first nine missing pieces get a digit, and a tie goes to the lower number" {
+  set_time_limit(120s)
+  tab = open_tab("/")
+  for label in ["Tileset", "Take all out: Sand on water"] { tab.click(label) }
+  tab.click(css("[role=tab] .missing"))
+  numbered: List<Int> = [17, 19, 20, 23, 21, 24, 26, 18, 33]
+  plain: List<Int> = [35, 32, 34, 27, 22, 48, 262, 40, 267, 271]
+  expect listed(tab, ".missing-pieces") == numbered + plain
+  expect tab.texts(css(".missing-pieces .count"))[8..10] == ["8", "8"]
+  slots = expect_badges(tab, 57, numbered, plain: plain)
+  expect Set.of(numbered.map(number => slots[number - 1].map(it => it == 0xffffffff))).size == 9
+}
+
+test "with no pink cells, the sheet to paint over has just the pictures of tiles.png" {
+  set_time_limit(120s)
+  tab = open_tab("/")
+  tab.click("Draw all")
+  drawn = slots_of(tab, "tiles.png")
+  for slot, pixels in expect_badges(tab, 57, []) {
+    expect pixels == drawn[slot] or pixels.all(it => it % 256 == 0)
+  }
+}
+
+// Whether the pixel at a badge's top left corner is pink, in a picture of one tile.
+fn shows_badge(tab: BrowserTab, target: Str) -> Bool {
+  corner = tab.bounding_box(css(target)).width * 4.5 / 16.0
+  color_of(tab.color_at(css(target), corner, corner)) == 0xff2d95
+}
+
+test "exporting the badges leaves none in the other files, the panels or the map" {
+  set_time_limit(120s)
+  tab = open_map("wswss wswss")
+  _ = exported(tab, "to-draw.png")
+
+  // These checksums are of what the page exported before it had badges.
+  expect ["map.csv", "map.tmj", "missing.csv"].map(name => crc.crc32(0, exported(tab, name).body))
+    == [0xf80ad9bb, 0x699f2e4e, 0x4809cf51]
+  for (name, checksum) in [("tiles.png", 0x49356314), ("map.png", 0xc088e556)] {
+    expect crc.crc32(0, bytes_of(png.decode(exported(tab, name).body).pixels)) == checksum
+  }
+
+  tab.click("Tileset")
+  expect not shows_badge(tab, `[aria-label^="Tile 25:"] canvas`)
+  tab.click("Missing 2")
+  expect not shows_badge(tab, ".missing-pieces .piece canvas") and tab.is_disabled("Undo")
+  tab.click("Draw tile 25")
+  expect drawn_rows(tab) == "wswss wswss"
 }
 
 test "art takes its stand-in's place in tiles.png and map.png, pixel for pixel" {
