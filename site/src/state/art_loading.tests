@@ -58,6 +58,25 @@ test "loading a sheet as it was exported changes nothing, and leaves Undo and Re
   expect tab.is_disabled("Undo") and tab.is_enabled("Redo")
 }
 
+test "a badged sheet brings just what was painted, even after the list has changed" {
+  set_time_limit(120s)
+  tab = open_tab("/")
+  for label in ["Tileset", "Take all out: Sand on water"] { tab.click(label) }
+  var slots = List<(Int, List<Int>)>()
+  for slot, pixels in tiles_in(png.decode(exported(tab, "to-draw.png").body)) {
+    slots.push((slot + 1, if slot + 1 == 19 { solid(green) } else { pixels }))
+  }
+
+  // Of the nineteen pieces with badges, one gets art meanwhile, and most get stand-ins again.
+  tab.click("Undo")
+  _ = load_art(tab, "first.png", sheet_png(2, [(27, solid(red))]))
+  expect load_art(tab, "second.png", sheet_png(74, slots))
+    == ["1 piece got its first art, and 0 got different art."]
+  expect stored(tab).art == solid_art([(19, green), (27, red)])
+  tab.click(css("[role=tab] .missing"))
+  expect listed(tab, ".missing-pieces") == [22, 262, 267, 271]
+}
+
 test "a second batch replaces only what it brings, and its skipped slots stay up until dismissed" {
   set_time_limit(120s)
   tab = open_map(small_map)
