@@ -13,7 +13,13 @@ var art_in_images = no_art
 
 // Fills a canvas with tiles, row by row, and leaves it clear where there's none. Any
 // `badges` are in the same order.
-pub fn show(target: HTMLCanvasElement, tiles: [Tile?], columns: Int, art: Art, badges: [Badge?] = []) {
+pub fn show(
+  target: HTMLCanvasElement,
+  tiles: [Tile?],
+  columns: Int,
+  art: Art,
+  badges: [Badge?] = [],
+) {
   if art != @art_in_images { @images.clear() }
   @art_in_images = art
   target.width = columns * tile_size

@@ -44,8 +44,13 @@ pub fn Badge.over(self, colors: [Int]) -> List<Int> {
 
 // Whether `colors` is just the picture `under` with a badge on it.
 pub fn is_badged(colors: [Int], under: [Int]) -> Bool {
-  require colors.size == tile_pixels
+  require under.size == tile_pixels
   claim result == any badge: Badge { colors == badge.over(under) }
+
+  // Every badge is pink at its top left corner.
+  prove every badge: Badge {
+    badge.over(under)[border * tile_size + border] == missing_pink
+  }
 
   // Hardly any art has this pink, so looking for it first spares drawing ten badges for each slot.
   colors.has(missing_pink) and all.any(badge => colors == badge.over(under))

@@ -128,3 +128,19 @@ pub proof fn numbers_find_their_tiles(source: Project) {
     }
   }
 }
+
+// The artist is sent first to every piece that leaves a hole in the game, and to no other. Each of
+// those has a picture for its badge to lie on.
+pub proof fn badges_mark_the_holes(source: Project) {
+  claim if source.layout() returns layout {
+    if badges(layout) returns marks {
+      every slot, badge in marks {
+        if sheet.piece_at(slot + 1) is some(shape) and layout.tiles.has(Tile.missing(shape)) {
+          badge is not none and tiles_to_draw(layout)[slot] == Tile.drawn(shape)
+        } else {
+          badge is none
+        }
+      }
+    }
+  }
+}
