@@ -57,10 +57,15 @@ The claims are in site/src/rules. The main ones are on `Project.layout`, the fun
 - Proved: the slots that are chosen for to-draw.png are just those of the listed pieces.
 - Only tested: that the page and missing.csv show the lists, and the pixels of to-draw.png.
 
+**A slot of to-draw.png has a badge exactly when its piece is missing,** and any digit is that piece's place in the list.
+- Proved: the slots that are chosen for badges are just those of the pieces that pink cells want, and each is chosen for a picture too. The first nine in the list get their places as digits, and the rest get the plain badge.
+- Proved: putting a badge on a picture makes its middle 8 by 8 pixels pink or white, or all pink if it's plain, and leaves every other pixel as it was.
+- Only tested: the shapes of the digits, that the exported file has those pixels, and that no badge shows on the page or in the other exports.
+
 **Loading a sheet changes only the pieces that it brings art for.**
-- Proved: given a sheet's pixels, a slot brings art, or is skipped with its reason, exactly as the table above says. Those pieces get that art and are drawn, and every other piece keeps its art, its stand-in or its lack of one.
+- Proved: given a sheet's pixels, a slot brings art, or is skipped with its reason, exactly as the table above says. Those pieces get that art and are drawn, and every other piece keeps its art, its stand-in or its lack of one. So a badged picture that the artist left alone never becomes art.
 - Proved: a piece with art is never missing. Adding or taking out stand-ins changes no art, and removing a piece's art leaves it drawn and leaves other art alone.
-- Only tested: decoding the PNG, which the browser does, refusing other files, the report and its counts, and that a load is one step for Undo.
+- Only tested: that a slot is compared with the picture that was exported for it, decoding the PNG, which the browser does, refusing other files, the report and its counts, and that a load is one step for Undo.
 
 **Art comes out exactly as it went in,** pixel for pixel and at its own number, through Undo, a reload, Save and Open.
 - Proved: a piece's art is the pixels of the slot that has its number, and Save's file reads back with the same art at the same numbers.
@@ -138,6 +143,6 @@ The other two rings work alike, and the proofs and tests cover them too. In each
 
 ## The code
 
-site/src has four folders. rules/ has plain functions and their claims, and project.stet is the place to start. The terms that the claims about strips use are defined in strips/promises.stet and touching_specs.stet, and the rest of strips/ is their proof. artwork.stet and loading.stet have the artist's pictures. art/ draws the tiles, state/ has the vars, and views/ has the markup.
+site/src has four folders. rules/ has plain functions and their claims, and project.stet is the place to start. The terms that the claims about strips use are defined in strips/promises.stet and touching_specs.stet, and the rest of strips/ is their proof. artwork.stet and loading.stet have the artist's pictures, and badge.stet has the badges. art/ draws the tiles, state/ has the vars, and views/ has the markup.
 
 The page uses Stet's look, data_table, zoomable, undo, uploads, icons, dialog, toasts, tabs, menus, tooltips and shortcuts. A load's report isn't a toast, since it can list over a thousand slots. The page leaves out extra/panes, since the side columns gain nothing from resizing and have to stack on a phone, and extra/code_view, since the exports are files for other programs to read.
