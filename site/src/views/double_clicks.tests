@@ -1,4 +1,4 @@
-import test_tabs { BrowserTab, becomes_true, css, open_tab, wait }
+import test_tabs { BrowserTab, becomes_true, css, open_blank_tab, wait }
 import ../driver { click_at, open_map, open_project, stored, stored_rows }
 import ../rules/helpers { grid_of }
 import ../rules/project { Project }
@@ -67,4 +67,95 @@ test "a double click on Create gives just the new map" {
   tab.type("Start with", "Open water")
   click_twice(tab, "Create", 150ms)
   expect stored_rows(tab) == water(32, 26)
+}
+
+type Dialog = new_map | open | help
+
+fn show(tab: BrowserTab, dialog: Dialog) {
+  match dialog {
+    :new_map => {
+      tab.click("New")
+      tab.type("Start with", "Open water")
+    }
+    :open => ask_to_open(tab, water(8, 8))
+    :help => tab.click("Help")
+  }
+}
+
+fn place_of(tab: BrowserTab, target: Str) -> (F64, F64) {
+  box = tab.bounding_box(target)
+  (box.x + box.width / 2.0, box.y + box.height / 2.0)
+}
+
+// Presses a point of the window, whatever is there.
+fn press(tab: BrowserTab, place: (F64, F64), is_finger: Bool) {
+  front = if tab.count(css("dialog[open]")) == 1 { css("dialog[open]") } else { css("html") }
+  corner = tab.bounding_box(front)
+  (x, y) = (place.0 - corner.x, place.1 - corner.y)
+  if is_finger {
+    tab.finger_down(front, x, y)
+    tab.finger_up()
+  } else {
+    tab.point_at(front, x, y)
+    tab.pointer_down()
+    tab.pointer_up()
+  }
+}
+
+// All that a stray press could change.
+data Outcome { kept: Saved, shown: Text, map_width: F64, downloads: Int }
+
+// Shows a dialog in a fresh browser, and presses `target` or whatever covers it. Each further press
+// comes after its gap, and a few pixels on, as a hand's would.
+fn outcome_of(
+  dialog: Dialog,
+  target: Str,
+  is_finger: Bool,
+  tool: Str,
+  gaps: [Duration],
+) -> Outcome {
+  tab = open_blank_tab(browser: "{gaps.size} more")
+  tab.resize(1400, 900)
+  tab.visit("/")
+  for label in ["Draw tile 27", tool] { tab.click(label) }
+  show(tab, dialog)
+  before = stored(tab)
+  (x, y) = place_of(tab, target)
+  press(tab, (x, y), is_finger)
+  for gap in gaps {
+    wait(gap)
+    press(tab, (x + if is_finger { 12.0 } else { 2.0 }, y), is_finger)
+  }
+
+  wait(1s)
+  expect tab.count(css("dialog[open]")) == 0
+  expect (stored(tab) != before) == (target is "Create" | "Open without saving" | "Save and open")
+  Outcome {
+    kept: stored(tab),
+    shown: tab.screen(),
+    map_width: tab.bounding_box(css(".board")).width,
+    downloads: tab.downloads().size,
+  }
+}
+
+test "however a dialog is closed, more clicks or taps in a row do just what one does" {
+  set_time_limit(120s)
+
+  // A press outside New or Help closes it too, and these have controls or the map behind them.
+  (dialog, target, tool) = each(
+    (Dialog.new_map, "Cancel", "Brush"),
+    (Dialog.new_map, "Cancel", "Move"),
+    (Dialog.new_map, "Create", "Box"),
+    (Dialog.new_map, css(".top-bar [aria-label=Undo]"), "Brush"),
+    (Dialog.new_map, css(".toolbox input[type=range]"), "Brush"),
+    (Dialog.open, "Cancel", "Fill"),
+    (Dialog.open, "Open without saving", "Brush"),
+    (Dialog.open, "Save and open", "Box"),
+    (Dialog.help, "Close", "Fill"),
+    (Dialog.help, css(".missing-pieces header button"), "Brush"),
+  )
+
+  is_finger = each(false, true)
+  expect outcome_of(dialog, target, is_finger, tool, [60ms, 450ms, 300ms])
+    == outcome_of(dialog, target, is_finger, tool, [])
 }
