@@ -136,6 +136,13 @@ Two other sets of rules form a ring, in which each terrain may touch just two ot
 - The answer covers the project as it is when the button is pressed, even if another tab has changed it since the question.
 - Only tested: all of this, partly by random runs of edits, saves, reloads and other tabs' changes. The page can't tell whether the browser kept a download, so it counts as saved once it's offered.
 
+### Dialogs
+
+**A click or tap that's meant for a dialog never changes the map behind it.** A double click or double tap that closes a dialog does just what a single one does, and so does a longer run.
+- A press belongs to such a run if it comes within half a second and 48 pixels of the one before, or if the browser counts it as the next click of a double click. It's ignored, whatever is under it. Any other press acts at once.
+- Only tested: each dialog and each way to close it by a press, with a mouse and with a finger.
+- Tried by hand: a double click that's slower than half a second.
+
 ## Where the brief was silent
 
 - Cells that meet at a corner count as touching. The ground is taken to go on past the map's border.

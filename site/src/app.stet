@@ -1,6 +1,7 @@
 import widgets/toasts
 import widgets/tooltips
 import ./state/commands
+import ./views/double_clicks
 import ./views/help { Help }
 import ./views/inspector { Inspector }
 import ./views/side_panel { SidePanel }
@@ -9,7 +10,7 @@ import ./views/toolbox { Toolbox }
 import ./views/top_bar { TopBar }
 
 view Page() {
-  <div class="app dark" on.keydown={commands.press(event)}>
+  <div class="app dark" on.keydown={commands.press(event)} on.mount={await double_clicks.guard()}>
     <TopBar/>
     <Toolbox/>
     <main><Stage/><Inspector/></main>

@@ -127,6 +127,8 @@ fn outcome_of(
     press(tab, (x + if is_finger { 12.0 } else { 2.0 }, y), is_finger)
   }
 
+  // The line below the map follows the pointer, so every run leaves that in the same place.
+  tab.hover(css("h1"))
   wait(1s)
   expect tab.count(css("dialog[open]")) == 0
   expect (stored(tab) != before) == (target is "Create" | "Open without saving" | "Save and open")
@@ -158,4 +160,26 @@ test "however a dialog is closed, more clicks or taps in a row do just what one 
   is_finger = each(false, true)
   expect outcome_of(dialog, target, is_finger, tool, [60ms, 450ms, 300ms])
     == outcome_of(dialog, target, is_finger, tool, [])
+}
+
+test "straight after a dialog closes, a click elsewhere paints, and so does any after Escape" {
+  tab = open_map("ssss ssss ssss")
+  for label in ["New", "Cancel"] { tab.click(label) }
+  click_at(tab, 0, 0)
+  expect stored_rows(tab) == "gsss ssss ssss"
+  tab.press("4")
+  tab.press("?")
+  expect tab.is_visible("Close")
+  tab.press("escape")
+  click_at(tab, 0, 0)
+  expect stored_rows(tab) == "csss ssss ssss"
+}
+
+test "the keys still press a button after a double click" {
+  tab = open_map("ssss")
+  tab.click("New")
+  click_twice(tab, "Cancel", 60ms)
+  expect tab.is_focused("New")
+  tab.press("enter")
+  expect tab.is_visible("Create")
 }
