@@ -1,10 +1,12 @@
-import test_tabs { becomes_true, css, open_tab, wait }
+import test_tabs { BrowserTab, becomes_true, css, open_tab, wait }
 import ../driver {
   blue_and_red, cell_colors, choose_art, click_at, drawn_rows, exported, listed, load_art, numbers,
   open_map, sheet_png, store_art, stored,
 }
 import ../png { tiles_in }
-import ../rules/helpers { blue, green, opaque, random_art, red, sheet_with, solid, solid_art }
+import ../rules/helpers {
+  blue, bytes_of, green, opaque, random_art, red, sheet_with, solid, solid_art,
+}
 import ../rules/piece { Piece }
 
 with test_tabs
@@ -189,4 +191,45 @@ test "a new report is in sight, even if a long one was scrolled to its end" {
   tab.scroll_by(css(".reports"), 0.0, 5000.0)
   _ = load_art(tab, "art.png", blue_and_red())
   expect tab.bounding_box(css(".report:first-child")).overlaps(tab.bounding_box(css(".reports")))
+}
+
+// Exports to-draw.png, and returns it as an editor that changes each pixel would save it.
+fn sheet_to_draw(tab: BrowserTab, change: fn(Int) -> Int) -> List<u8> {
+  sheet = png.decode(exported(tab, "to-draw.png").body)
+  png.encode(sheet.width, sheet.height, bytes_of(sheet.pixels.map(change)))
+}
+
+fn expect_refused_as_flat(tab: BrowserTab, file: [u8]) {
+  choose_art(tab, "flat.png", file)
+  expect becomes_true(10s, () => tab.has_text(css("body"), "flat.png"))
+  expect tab.has_text(
+    css(".toast[data-kind=error]"),
+    "flat.png has lost its transparent background, and should be saved with one.",
+  )
+}
+
+test "a sheet that's flattened onto white is refused, and leaves the art and Undo alone" {
+  set_time_limit(120s)
+  tab = open_tab("/")
+  _ = load_art(tab, "first.png", sheet_png(2, [(1, solid(blue)), (27, solid(red))]))
+  expect_refused_as_flat(tab, sheet_to_draw(tab, it => if it % 256 == 0 { 0xffffffff } else { it }))
+  expect stored(tab).art == solid_art([(1, blue), (27, red)])
+  tab.click("Undo")
+  expect stored(tab).art.size() == 0 and tab.is_disabled("Undo")
+}
+
+fn red_sheet(rows: Size, slots: Size) -> List<u8> {
+  sheet_png(rows, List.filled_by(slots, i => (i + 1, solid(red))))
+}
+
+test "a wholly red sheet is refused at four rows, but not at three or with two clear slots" {
+  set_time_limit(120s)
+  tab = open_tab("/")
+  expect_refused_as_flat(tab, red_sheet(4, 64))
+  expect tab.is_disabled("Undo")
+  expect load_art(tab, "four.png", red_sheet(4, 62))
+    == ["62 pieces got their first art, and 0 got different art."]
+  tab.click("Undo")
+  expect load_art(tab, "three.png", red_sheet(3, 48))
+    == ["48 pieces got their first art, and 0 got different art."]
 }
