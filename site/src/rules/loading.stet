@@ -36,6 +36,11 @@ spec fn has_colors(rgba: [u8], number: Int, colors: [Int]) -> Bool {
   }
 }
 
+// Slots 63 and 64 have no piece, so a sheet that reaches them should be transparent somewhere.
+spec fn is_flattened(rgba: [u8], rows: Int) -> Bool {
+  rows >= 4 and every pixel in 0..rgba.size / 4 { rgba[4 * pixel + 3] == 255 }
+}
+
 // The list may have changed since the sheet was exported, so any badge counts, on any piece.
 spec fn is_unpainted(rgba: [u8], number: Int, own: [Int]) -> Bool {
   has_colors(rgba, number, own) or any badge: Badge { has_colors(rgba, number, badge.over(own)) }
@@ -53,6 +58,7 @@ spec fn is_skipped(rgba: [u8], skip: Skip) -> Bool {
 // wherever the artist hasn't got to.
 pub fn batch_in(rgba: [u8], rows: Size, own_colors: fn(Piece) -> List<Int>) -> Batch {
   require rgba.size == 4 * tile_pixels * sheet.columns * rows
+  claim fails == is_flattened(rgba, rows)
 
   // A slot brings art just if it has a piece, is opaque, and isn't the page's own picture, bare
   // or with a badge.
