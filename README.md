@@ -23,11 +23,11 @@ A piece has *art* (the artist's picture), has a *stand-in* (the page's picture),
 2. From **Export**, send the artist the **List for the artist** (missing.csv) and the **Sheet to paint over** (to-draw.png). The list's last column says whether each piece is missing or a stand-in. The sheet has the page's picture of each piece in those lists, in the slot that has its number. Slots are 16 by 16 pixels, 16 to a row, and count from 1.
    - **A pink badge** in the middle of a picture marks a missing piece, which leaves holes in the game, so paint those first. A white digit from 1 to 9 is the piece's place in Missing when the sheet was exported, and any further missing piece has a plain badge. A stand-in has none.
    - **Paint over the badge too.** A slot that's left alone brings no art, badge and all. Once it's changed, it's art just as it stands, with whatever is left of the badge.
-3. The artist paints over any of the slots, with opaque pixels, and saves the sheet as a PNG. It has to stay 256 pixels wide, but may be cut off below any whole row.
+3. The artist paints over any of the slots, with opaque pixels, and saves the sheet as a PNG. It has to keep its transparent background and stay 256 pixels wide, but may be cut off below any whole row.
 4. In **Tileset**, press **Load art** and choose that file. The page says how many pieces got their first art, how many got different art, and which slots it skipped and why.
 5. The art now shows on the map, in the panels, and in tiles.png and map.png, and its pieces leave the lists. Go round again for the next batch.
 
-Any file but a PNG of 256 pixels by 1 to 74 whole rows is refused with the reason, and changes nothing. Colors are taken as written, whatever the color profile. Each slot takes the first rule that fits:
+Any file but a PNG of 256 pixels by 1 to 74 whole rows is refused with the reason, and changes nothing. So is a *flattened* sheet, which has four rows or more and no pixel that isn't opaque, although slots 63 and 64 have no piece. Colors are taken as written, whatever the color profile. Each slot takes the first rule that fits:
 
 | The slot | Its piece |
 |-|-|
@@ -113,7 +113,9 @@ Two other sets of rules form a ring, in which each terrain may touch just two ot
 
 **Loading a sheet changes only the pieces that it brings art for.**
 - Proved: given a sheet's pixels, a slot brings art, or is skipped with its reason, exactly as the table of slots above says. Those pieces get that art and are drawn, and every other piece stays as it was.
-- A slot that the artist left alone brings no art only if it comes back pixel for pixel. If the artist's editor shifts the colors, the page's pictures become art, badges and all. If it fills the transparent background, the empty slots become art too, in place of any older art.
+- A slot that the artist left alone brings no art only if it comes back pixel for pixel. If the artist's editor shifts the colors, the page's pictures become art, badges and all.
+- Proved: a sheet's pixels are refused exactly when it's flattened. That the project then stays as it was is only tested.
+- A flattened sheet of three rows or fewer can't be told from one that's painted all over. Its empty slots become art, in place of any older art.
 - Proved: a piece with art is never missing. Adding or taking out stand-ins changes no art, and removing a piece's art leaves it drawn and leaves other art alone.
 - Only tested: decoding the PNG, refusing other files, the report's counts, and that a slot is compared with the same picture that was exported for it.
 

@@ -3,6 +3,7 @@ import ./artwork { Art, Picture, tile_pixels }
 import ./badge { Badge, is_badged }
 import ./piece { Piece }
 import ./sheet { tile_size }
+import ./sheet_file { Refusal }
 
 pub table Reason | label: Str {
   not_opaque     | "not opaque"
@@ -62,19 +63,28 @@ pub fn batch_in(rgba: [u8], rows: Size, own_colors: fn(Piece) -> List<Int>) -> B
 
   // A slot brings art just if it has a piece, is opaque, and isn't the page's own picture, bare
   // or with a badge.
-  claim every number: Int {
-    result.art.has(number)
-      == (number <= 16 * rows
-        and sheet.piece_at(number) is some(shape)
-        and has_alpha(rgba, number, 255)
-        and not is_unpainted(rgba, number, own_colors(shape)))
+  claim if succeeds {
+    every number: Int {
+      result.art.has(number)
+        == (number <= 16 * rows
+          and sheet.piece_at(number) is some(shape)
+          and has_alpha(rgba, number, 255)
+          and not is_unpainted(rgba, number, own_colors(shape)))
+    }
   }
 
   // That art is the slot's own pixels.
-  claim every number, picture in result.art.pictures.value { has_bytes(rgba, number, picture.rgb) }
-  claim every skip: Skip {
-    result.skipped.has(skip) == (1 <= skip.number <= 16 * rows and is_skipped(rgba, skip))
+  claim if succeeds {
+    every number, picture in result.art.pictures.value { has_bytes(rgba, number, picture.rgb) }
   }
+
+  claim if succeeds {
+    every skip: Skip {
+      result.skipped.has(skip) == (1 <= skip.number <= 16 * rows and is_skipped(rgba, skip))
+    }
+  }
+
+  if rows >= 4 and is_opaque(rgba) { fail Refusal.flattened }
 
   var pictures = Map<Int, Frozen<Picture>>(), skipped = List<Skip>()
   for number in 1..=sheet.columns * rows {
@@ -109,6 +119,14 @@ pub fn batch_in(rgba: [u8], rows: Size, own_colors: fn(Piece) -> List<Int>) -> B
   }
 
   Batch { art: Art { pictures: Frozen.of(pictures) }, skipped }
+}
+
+fn is_opaque(rgba: [u8]) -> Bool {
+  for pixel in 0..rgba.size / 4 {
+    if rgba[4 * pixel + 3] != 255 { return false }
+  }
+
+  true
 }
 
 fn is_all(rgba: [u8], number: Int, alpha: u8) -> Bool {

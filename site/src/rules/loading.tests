@@ -67,3 +67,11 @@ test "art that a piece already has counts as neither first nor different" {
   before = solid_art([(1, red), (2, blue), (5, blue)])
   expect (batch.first_count(before), batch.different_count(before)) == (2, 1)
 }
+
+test "an opaque sheet is refused from four rows up, unless one pixel is the least bit clear" {
+  rows = each(4, 5)
+  var rgba = List.filled(16_384 * rows, u8(255))
+  expect batch_in(rgba, rows, _ => List.filled(256, 0)) fails Refusal.flattened
+  rgba[each(3, rgba.size - 1)] = 254
+  expect batch_in(rgba, rows, _ => List.filled(256, 0)).art.has(2)
+}

@@ -11,13 +11,14 @@ pub const header_size = 24
 pub const width = sheet.columns * tile_size
 pub const max_rows = sheet.slot_count() / sheet.columns
 
-pub type Refusal = unreadable | not_png | damaged | wrong_size(width: Int, height: Int)
+pub type Refusal = unreadable | not_png | damaged | flattened | wrong_size(width: Int, height: Int)
 
 pub fn Refusal.reason(self) -> Text {
   match self {
     :unreadable => "couldn't be read"
     :not_png => "isn't a PNG"
     :damaged => "is a damaged PNG"
+    :flattened => "has lost its transparent background, and should be saved with one"
     :wrong_size(across, down) => "is {across} by {down} pixels, but a sheet is {width} wide, with 1 to {max_rows} whole rows of {tile_size}"
   }
 }

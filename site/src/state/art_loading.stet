@@ -2,7 +2,7 @@
 import browser
 import widgets/toasts
 import ../art/pictures
-import ../rules/loading { Skip }
+import ../rules/loading { Batch, Skip }
 import ../rules/sheet_file { Refusal }
 import ./editor
 
@@ -22,7 +22,7 @@ var loads = 0
 pub action load(file: File) {
   queue if running
 
-  (rgba, rows) = await read(file) catch refusal {
+  batch = await read(file) catch refusal {
     toasts.show(
       "{Files.name(file)} {refusal.reason()}. Your project is unchanged.",
       kind: :error,
@@ -31,7 +31,6 @@ pub action load(file: File) {
     return
   }
 
-  batch = loading.batch_in(rgba, rows, shape => pictures.of_tile(:drawn(shape)))
   editor.catch_up()
   @loads += 1
   report = Report {
@@ -52,7 +51,7 @@ pub action load(file: File) {
 pub fn dismiss(id: Int) { @reports.retain(report => report.id != id) }
 
 // The size is checked first, so that a large file that's no sheet is never read.
-fn read(file: File) -> (List<u8>, Int) fails Refusal {
+fn read(file: File) -> Batch fails Refusal {
   header = Files.slice(file, 0, sheet_file.header_size)
   rows = sheet_file.rows_in(await Files.read_bytes(header) else fail Refusal.unreadable)
   plain = sheet_file.pixels_only(await Files.read_bytes(file) else fail Refusal.unreadable)
@@ -66,5 +65,6 @@ fn read(file: File) -> (List<u8>, Int) fails Refusal {
   pen = OffscreenCanvas(bitmap.width, bitmap.height).get_context("2d", will_read_frequently: true)
     else panic("a new canvas has a 2D context")
   pen.draw_image(bitmap, 0, 0)
-  (pen.get_image_data(0, 0, bitmap.width, bitmap.height).data.list(), rows)
+  rgba = pen.get_image_data(0, 0, bitmap.width, bitmap.height).data.list()
+  loading.batch_in(rgba, rows, shape => pictures.of_tile(:drawn(shape)))
 }
