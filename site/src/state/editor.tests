@@ -1,9 +1,10 @@
-import test_tabs { BrowserTab, becomes_true, css, open_blank_tab }
+import test_tabs { BrowserTab, TabStorageArea, becomes_true, css, open_blank_tab, open_tab }
 import ../driver {
-  blue_and_red, load_art, cell_colors, click_at, drawn_rows, open_map, open_project,
-  save_in_another_tab, store_art, stored, stored_rows,
+  blue_and_red, load_art, cell_colors, click_at, drawn_rows, exported, open_map, open_project,
+  save_in_another_tab, sheet_png, store_art, stored, stored_rows,
 }
-import ../rules/helpers { blue, project_with, red, solid_art }
+import ../png
+import ../rules/helpers { blue, project_with, red, solid, solid_art }
 
 with test_tabs
 
@@ -147,4 +148,56 @@ test "art that can't be read is left out with a warning, and the map is kept" {
   _ = load_art(tab, "art.png", blue_and_red())
   tab.reload()
   expect tab.count(css(".toast")) == 0 and tab.stored(:unsent, "art.unread") == damaged
+}
+
+fn clear_site_data(tab: BrowserTab) {
+  for area in [TabStorageArea.unsent, :local] {
+    for key in tab.stored_keys(area) { tab.store(area, key, none) }
+  }
+}
+
+fn is_warning(tab: BrowserTab) -> Bool {
+  tab.count(css(".toast"), showing: "This browser no longer has your project") == 1
+}
+
+fn saved_file(tab: BrowserTab) -> Saved {
+  tab.click("Save")
+  Saved.read(tab.downloads().last()?.text() else "") else panic("Save writes a whole project")
+}
+
+// Paints at the top of the map, and doesn't need a stored project to find the place.
+fn paint(tab: BrowserTab, pixels_across: F64) {
+  tab.point_at(css(".board"), pixels_across, 5.0)
+  tab.pointer_down()
+  tab.pointer_up()
+}
+
+fn red_cells(tab: BrowserTab) -> Int {
+  png.tiles_in(png.decode(exported(tab, "map.png").body)).count(it => it == solid(red))
+}
+
+test "a tab keeps its project when the site's data is cleared, and the next stroke stores it all" {
+  set_time_limit(120s)
+  tab = open_tab("/")
+  _ = load_art(tab, "art.png", sheet_png(2, [(27, solid(red))]))
+  paint(tab, 5.0)
+  (before, picture) = (saved_file(tab), exported(tab, "map.png").body)
+  expect not is_warning(tab) and red_cells(tab) == 3
+
+  clear_site_data(tab)
+  expect saved_file(tab) == before and exported(tab, "map.png").body == picture and is_warning(tab)
+
+  paint(tab, 200.0)
+  after = saved_file(tab)
+  expect becomes_true(5s, () => not is_warning(tab)) and after.rows != before.rows
+  tab.reload()
+  expect saved_file(tab) == after and after.rows[0].starts_with("g") and red_cells(tab) == 3
+  expect tab.browser_messages() == []
+}
+
+test "the browser asks before leaving a project that it no longer has" {
+  tab = open_map("ssss")
+  clear_site_data(tab)
+  tab.reload()
+  expect tab.browser_messages() == ["Leave site?"]
 }
