@@ -1,3 +1,4 @@
+import random
 import test_tabs { BrowserTab, TabStorageArea, becomes_true, css, open_blank_tab, open_tab }
 import ../driver {
   blue_and_red, load_art, cell_colors, click_at, drawn_rows, exported, open_map, open_project,
@@ -150,9 +151,9 @@ test "art that can't be read is left out with a warning, and the map is kept" {
   expect tab.count(css(".toast")) == 0 and tab.stored(:unsent, "art.unread") == damaged
 }
 
-fn clear_site_data(tab: BrowserTab) {
+fn clear_site_data(tab: BrowserTab, is_heard: Bool = true) {
   for area in [TabStorageArea.unsent, :local] {
-    for key in tab.stored_keys(area) { tab.store(area, key, none) }
+    for key in tab.stored_keys(area) { tab.store(area, key, none, is_heard: is_heard) }
   }
 }
 
@@ -200,4 +201,121 @@ test "the browser asks before leaving a project that it no longer has" {
   clear_site_data(tab)
   tab.reload()
   expect tab.browser_messages() == ["Leave site?"]
+}
+
+fn expect_kept(tab: BrowserTab, wanted: Saved) {
+  expect becomes_true(5s, () => not is_warning(tab))
+  fresh = open_tab("/")
+  expect saved_file(fresh) == wanted
+  fresh.close()
+}
+
+type Step = seed | load | remove_art | undo | redo
+
+// The model is the list of versions that Undo and Redo move along. Removals aren't in it at all.
+test "whatever is removed from the browser, and whenever, the tab goes on as if nothing had been" {
+  set_time_limit(120s)
+  tab = open_map("wsw")
+  tab.click("Tileset")
+  var rng = random.new(each(1, 2, 3)), versions: List<Saved> = [saved_file(tab)], at = 0
+  for turn in 0..12 {
+    for area in [TabStorageArea.unsent, :local] {
+      for key in tab.stored_keys(area) {
+        if rng.below(2) == 0 { tab.store(area, key, none, is_heard: rng.below(3) > 0) }
+      }
+    }
+
+    expect saved_file(tab) == versions[at]
+    var next = copy versions[at]
+    step = Step.all[rng.below(Step.all.size)]
+    if step == :undo and at > 0 {
+      tab.click("Undo")
+      at -= 1
+    } else if step == :redo and at + 1 < versions.size {
+      tab.click("Redo")
+      at += 1
+    } else {
+      if step == :load {
+        _ = load_art(tab, "{turn}.png", sheet_png(1, [(1, solid(turn))]))
+        next.art = solid_art([(1, turn)])
+      } else if step == :remove_art and next.art != no_art {
+        tab.click("Remove all art")
+        next.art = no_art
+      } else {
+        next.seed = u32(100 + turn)
+        tab.type("Seed", "{next.seed}")
+        tab.press("enter")
+      }
+
+      at += 1
+      versions.truncate(at)
+      versions.push(next)
+    }
+
+    expect_kept(tab, versions[at])
+  }
+}
+
+// Opens a map with art, and makes a change so that it's stored as this version stores it.
+fn open_work() -> BrowserTab {
+  tab = open_project(project_with("wsw", solid_art([(25, red)])))
+  tab.click("Pick another seed")
+  tab
+}
+
+test "of two tabs that lose the browser's copy, one's change stores it and the other follows" {
+  set_time_limit(120s)
+  (one, two) = (open_work(), open_tab("/"))
+  clear_site_data(one)
+  expect becomes_true(5s, () => is_warning(one) and is_warning(two))
+  for (changer, follower) in [(one, two), (two, one)] {
+    changer.click("Pick another seed")
+    latest = saved_file(changer)
+    expect latest.art == solid_art([(25, red)])
+    expect becomes_true(5s, () => saved_file(follower) == latest)
+    expect_kept(follower, latest)
+  }
+}
+
+test "a project that's begun in the emptied browser doesn't replace an open tab's, nor the reverse" {
+  set_time_limit(120s)
+  older = open_work()
+  mine = saved_file(older)
+  clear_site_data(older, is_heard: each(true, false))
+  newer = open_tab("/")
+  paint(newer, 5.0)
+  theirs = saved_file(newer)
+  expect becomes_true(5s, () => is_warning(older)) and saved_file(older) == mine
+  expect theirs.art == no_art and not is_warning(newer)
+
+  older.click("Undo")
+  expect_kept(older, Saved { ..mine, seed: 1 })
+  expect becomes_true(5s, () => is_warning(newer)) and saved_file(newer) == theirs
+  newer.click("Pick another seed")
+  expect_kept(newer, Saved { ..theirs, seed: saved_file(newer).seed })
+}
+
+test "a project that didn't fit is kept by the next change once the data has been cleared" {
+  set_time_limit(120s)
+  tab = open_work()
+  is_cleared_first = each(false, true)
+  if is_cleared_first { clear_site_data(tab) }
+  tab.set_storage_full(true)
+  _ = load_art(tab, "art.png", blue_and_red())
+  tab.click("Pick another seed")
+  before = saved_file(tab)
+  if not is_cleared_first { clear_site_data(tab) }
+  tab.set_storage_full(false)
+  expect saved_file(tab) == before and before.art == solid_art([(1, blue), (25, red)])
+  expect becomes_true(5s, () => is_warning(tab))
+  tab.click("Pick another seed")
+  expect_kept(tab, Saved { ..before, seed: saved_file(tab).seed })
+}
+
+test "a tab that has only ever shown the sample has nothing to lose, and follows another tab" {
+  tab = open_tab("/")
+  clear_site_data(tab)
+  other = open_tab("/")
+  paint(other, 5.0)
+  expect becomes_true(5s, () => saved_file(tab) == saved_file(other)) and not is_warning(tab)
 }
