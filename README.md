@@ -13,7 +13,7 @@ A game map editor in which painted terrain picks its own edge and corner tiles, 
 - **Missing** lists the pieces that the pink cells want, most wanted first. **Draw** has the page make a stand-in, which stays listed below until the artist draws it. **Tileset** loads the artist's pictures, and adds or takes out stand-ins.
 - **Export** gives the tile numbers as CSV or as a map for Tiled, the tile sheet, the artist's list, a sheet to paint over, and a picture of the map.
 
-The project is kept in the browser as you work, and is the same in every tab. If it can't be kept, the page says so, and the browser asks before you leave. **Save** and **Open** keep it in a file.
+The project is kept in the browser as you work, and is the same in every tab. If it can't be kept, or the browser's data is cleared, the page says so, and the browser asks before you leave. **Save** and **Open** keep it in a file.
 
 ## From the list to the artist, and back
 
@@ -132,6 +132,11 @@ Two other sets of rules form a ring, in which each terrain may touch just two ot
 - Only tested: that an earlier version's file still means the same, and that a damaged one is refused. Damage that leaves a valid project isn't noticed, such as a picture's number changed to another piece's, or a misspelled `"art"`, which opens with no art.
 - Only tested: that one tab doesn't erase another's work, even if it was asleep when that work was done.
 - Tried by hand: that the latest strokes and art outlast a crash of the browser.
+
+**An open tab never loses its project because the browser's copy was removed.** It goes on showing the project, art included, and Save and Undo work as before. The page warns that the browser no longer has it, and the browser asks before you leave. The next change keeps the whole project in the browser again, and ends the warning.
+- Other tabs that had the same project then follow that change. One that has work which the changing tab slept through keeps its own project, and goes on warning.
+- A tab that's opened after the removal starts on the sample, as a separate project. Neither tab takes the other's. The browser keeps the one that was changed last, and the other tab warns.
+- Only tested: all of this, partly by random runs that remove any part of what's stored, whether or not the tab hears of it.
 
 **Open never replaces work that isn't in a file without asking first.** The browser keeps just one project, and Undo brings back a replaced one only until the page is closed or reloaded, or another tab makes a change. So Open offers "Save and open", "Open without saving" and "Cancel". New only says to save first.
 - Open doesn't ask if the project equals the untouched sample, the file that's being opened, or what this tab last saved or opened, whichever was later, since the page was loaded. Paint, locks, rules, drawn pieces, art and seed all count, and so does work in another tab. An export isn't a save.

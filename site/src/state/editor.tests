@@ -1,5 +1,5 @@
 import random
-import test_tabs { BrowserTab, TabStorageArea, becomes_true, css, open_blank_tab, open_tab }
+import test_tabs { BrowserTab, TabStorageArea, becomes_true, css, open_blank_tab, open_tab, wait }
 import ../driver {
   blue_and_red, load_art, cell_colors, click_at, drawn_rows, exported, open_map, open_project,
   save_in_another_tab, sheet_png, store_art, stored, stored_rows,
@@ -318,4 +318,35 @@ test "a tab that has only ever shown the sample has nothing to lose, and follows
   other = open_tab("/")
   paint(other, 5.0)
   expect becomes_true(5s, () => saved_file(tab) == saved_file(other)) and not is_warning(tab)
+}
+
+fn copy_site_data(from: BrowserTab, to: BrowserTab) {
+  for area in [TabStorageArea.local, :unsent] {
+    for key in from.stored_keys(area) { to.store(area, key, from.stored(area, key)) }
+  }
+}
+
+// The two tabs are in different browsers, so each sleeps through what isn't copied to it.
+test "a tab follows another that stores their project again, unless that one had slept through work" {
+  set_time_limit(120s)
+  (one, two) = (open_work(), open_tab("/", browser: "apart"))
+  copy_site_data(one, two)
+  is_ahead = each(false, true)
+  paint(if is_ahead { one } else { two }, 5.0)
+  mine = saved_file(one)
+  for tab in [one, two] { clear_site_data(tab) }
+  two.click("Pick another seed")
+  copy_site_data(two, one)
+  expect becomes_true(5s, () => is_warning(one) == is_ahead)
+  expect saved_file(one) == if is_ahead { mine } else { saved_file(two) }
+}
+
+test "the warning's button downloads the project, and the warning stays" {
+  tab = open_work()
+  before = stored(tab)
+  clear_site_data(tab)
+  tab.click("Download it")
+  expect tab.downloads().map(it => Saved.read(it.text())) == [some(before)]
+  wait(1m)
+  expect is_warning(tab)
 }
