@@ -12,6 +12,8 @@ import ../rules/piece { Piece }
 with test_tabs
 
 const small_map = "wswss wswss"
+const no_art_came = "0 pieces got their first art, and 0 got different art."
+const one_first = "1 piece got its first art, and 0 got different art."
 const two_first = "2 pieces got their first art, and 0 got different art."
 
 fn with_palette() -> List<u8> {
@@ -52,8 +54,7 @@ test "loading a sheet as it was exported changes nothing, and leaves Undo and Re
   tab.click("Undo")
   start = stored(tab)
   for name in ["to-draw.png", "tiles.png"] {
-    expect load_art(tab, name, exported(tab, name).body)
-      == ["0 pieces got their first art, and 0 got different art."]
+    expect load_art(tab, name, exported(tab, name).body) == [no_art_came]
   }
 
   expect stored(tab) == start and drawn_rows(tab) == "w?wss w?wss"
@@ -72,8 +73,7 @@ test "a badged sheet brings just what was painted, even after the list has chang
   // Of the nineteen pieces with badges, one gets art meanwhile, and most get stand-ins again.
   tab.click("Undo")
   _ = load_art(tab, "first.png", sheet_png(2, [(27, solid(red))]))
-  expect load_art(tab, "second.png", sheet_png(74, slots))
-    == ["1 piece got its first art, and 0 got different art."]
+  expect load_art(tab, "second.png", sheet_png(74, slots)) == [one_first]
   expect stored(tab).art == solid_art([(19, green), (27, red)])
   tab.click(css("[role=tab] .missing"))
   expect listed(tab, ".missing-pieces") == [22, 262, 267, 271]
@@ -99,8 +99,7 @@ test "a second batch replaces only what it brings, and its skipped slots stay up
   expect stored(tab).art == solid_art([(1, blue), (25, green)])
     and cell_colors(tab)[..2] == [blue, green]
 
-  expect load_art(tab, "third.png", sheet_png(1, [(2, solid(red))]))
-    == ["1 piece got its first art, and 0 got different art."]
+  expect load_art(tab, "third.png", sheet_png(1, [(2, solid(red))])) == [one_first]
   tab.click("Missing")
   tab.set_frame_rate(1)
   wait(2m)
@@ -232,4 +231,43 @@ test "a wholly red sheet is refused at four rows, but not at three or with two c
   tab.click("Undo")
   expect load_art(tab, "three.png", red_sheet(3, 48))
     == ["48 pieces got their first art, and 0 got different art."]
+}
+
+// Moves an opaque pixel's green up, or down where it would pass 255.
+fn with_green_moved(pixel: Int, amount: Int) -> Int {
+  if pixel % 256 != 255 { return pixel }
+  pixel + 0x10000 * if (pixel >> 16) % 256 + amount > 255 { -amount } else { amount }
+}
+
+fn missing_on(tab: BrowserTab) -> List<Int> {
+  tab.click(css("[role=tab] .missing"))
+  listed(tab, ".missing-pieces")
+}
+
+test "an untouched sheet brings no art when its greens are a little off" {
+  set_time_limit(120s)
+  (tab, amount) = (open_tab("/"), each(1, 3))
+  expect load_art(tab, "off.png", sheet_to_draw(tab, it => with_green_moved(it, amount)))
+    == [no_art_came]
+  expect missing_on(tab) == [27, 22, 262, 267, 271] and tab.is_disabled("Undo")
+}
+
+fn exported_slots(tab: BrowserTab, name: Str) -> List<List<Int>> {
+  tiles_in(png.decode(exported(tab, name).body))
+}
+
+fn png_of(slots: [List<Int>]) -> List<u8> {
+  sheet_png(slots.size / 16, List.filled_by(slots.size, i => (i + 1, copy slots[i])))
+}
+
+test "one pixel that's off by 4 makes a slot art, just as it's written, and one off by 3 doesn't" {
+  set_time_limit(120s)
+  tab = open_tab("/")
+  var slots = exported_slots(tab, "to-draw.png")
+  expect slots[0][0] == 0x3a86c8ff
+  slots[0][0] = 0x3a89c8ff
+  expect load_art(tab, "three.png", png_of(slots)) == [no_art_came]
+  slots[0][0] = 0x3a8ac8ff
+  expect load_art(tab, "four.png", png_of(slots)) == [one_first]
+  expect exported_slots(tab, "tiles.png")[0] == slots[0]
 }
