@@ -37,6 +37,17 @@ spec fn has_colors(rgba: [u8], number: Int, colors: [Int]) -> Bool {
   }
 }
 
+// Whether an opaque slot's pixel has a red, a green and a blue that are each within 3 of a color's.
+spec fn matches(rgba: [u8], number: Int, pixel: Int, color: Int) -> Bool {
+  -3 <= Int(sample(rgba, number, pixel, 0)) - color / 65_536 <= 3
+    and -3 <= Int(sample(rgba, number, pixel, 1)) - color / 256 % 256 <= 3
+    and -3 <= Int(sample(rgba, number, pixel, 2)) - color % 256 <= 3
+}
+
+spec fn shows(rgba: [u8], number: Int, colors: [Int]) -> Bool {
+  every pixel in 0..256 { matches(rgba, number, pixel, colors[pixel]) }
+}
+
 // Slots 63 and 64 have no piece, so a sheet that reaches them should be transparent somewhere.
 spec fn is_flattened(rgba: [u8], rows: Int) -> Bool {
   rows >= 4 and every pixel in 0..rgba.size / 4 { rgba[4 * pixel + 3] == 255 }
@@ -44,7 +55,8 @@ spec fn is_flattened(rgba: [u8], rows: Int) -> Bool {
 
 // The list may have changed since the sheet was exported, so any badge counts, on any piece.
 spec fn is_unpainted(rgba: [u8], number: Int, own: [Int]) -> Bool {
-  has_colors(rgba, number, own) or any badge: Badge { has_colors(rgba, number, badge.over(own)) }
+  own.size == 256
+    and (shows(rgba, number, own) or any badge: Badge { shows(rgba, number, badge.over(own)) })
 }
 
 // A slot that isn't wholly transparent is skipped if it has no piece, or else if it isn't opaque.
@@ -61,8 +73,8 @@ pub fn batch_in(rgba: [u8], rows: Size, own_colors: fn(Piece) -> List<Int>) -> B
   require rgba.size == 4 * tile_pixels * sheet.columns * rows
   claim fails == is_flattened(rgba, rows)
 
-  // A slot brings art just if it has a piece, is opaque, and isn't the page's own picture, bare
-  // or with a badge.
+  // A slot brings art just if it has a piece, is opaque, and doesn't match the page's own picture,
+  // bare or with a badge.
   claim if succeeds {
     every number: Int {
       result.art.has(number)

@@ -1,3 +1,4 @@
+import random
 import ../art/pictures
 import ./artwork { no_art }
 import ./helpers { blue, bytes_of, green, opaque, random_art, red, sheet_with, solid, solid_art }
@@ -74,4 +75,23 @@ test "an opaque sheet is refused from four rows up, unless one pixel is the leas
   expect batch_in(rgba, rows, _ => List.filled(256, 0)) fails Refusal.flattened
   rgba[each(3, rgba.size - 1)] = 254
   expect batch_in(rgba, rows, _ => List.filled(256, 0)).art.has(2)
+}
+
+// Moves each red, green and blue at random, by 3 at most.
+fn blurred(pixels: [Int], seed: u64) -> List<Int> {
+  var rng = random.new(seed)
+  pixels.map(
+    pixel => 0xff + [8, 16, 24].sum(shift => {
+      ((pixel >> shift) % 256 + rng.below(7) - 3).clamp(0, 255) << shift
+    })
+  )
+}
+
+test "the page's picture brings nothing however its colors are moved by 3" (
+  badge: Badge?,
+  seed: u64,
+) {
+  number = 1 + Int(seed % 62)
+  pixels = if badge is some(it) { badged(number, it) } else { own(number) }
+  expect batch_of(4, [(number, blurred(pixels, seed))]) == Batch { art: no_art, skipped: [] }
 }
