@@ -27,13 +27,13 @@ A piece has *art* (the artist's picture), has a *stand-in* (the page's picture),
 4. In **Tileset**, press **Load art** and choose that file. The page says how many pieces got their first art, how many got different art, and which slots it skipped and why.
 5. The art now shows on the map, in the panels, and in tiles.png and map.png, and its pieces leave the lists. Go round again for the next batch.
 
-Any file but a PNG of 256 pixels by 1 to 74 whole rows is refused with the reason, and changes nothing. So is a *flattened* sheet, which has four rows or more and no pixel that isn't opaque, although slots 63 and 64 have no piece. Colors are taken as written, whatever the color profile. Each slot takes the first rule that fits:
+Any file but a PNG of 256 pixels by 1 to 74 whole rows is refused with the reason, and changes nothing. So is a *flattened* sheet, which has four rows or more and no pixel that isn't opaque, although slots 63 and 64 have no piece. Colors are taken as written, whatever the color profile. Two pixels *match* if both are opaque, and their red, green and blue each differ by 3 at most. Each slot takes the first rule that fits:
 
 | The slot | Its piece |
 |-|-|
-| is wholly transparent, or is the page's own picture of that piece, bare or with any one of the badges | stays as it is |
+| is wholly transparent, or matches the page's own picture of that piece in every pixel, bare or with any one of the badges | stays as it is |
 | has a pixel that isn't opaque, or has no piece | is skipped |
-| is anything else | gets that art, in place of any older art, and is drawn if it was missing |
+| is anything else | gets that art exactly as it's written, in place of any older art, and is drawn if it was missing |
 
 Tileset marks the pieces that have art. Click one to turn it back into a stand-in, or press **Remove all art**. Each is one step for Undo, and so is a load that changes anything. **Take all out** leaves pieces with art alone, and a center can't be taken out. Art is part of the project, so it's kept in the browser and in Save's file, counts for Open's question, and stays through New. An older project opens with no art, and a file with a damaged picture is refused.
 
@@ -113,7 +113,7 @@ Two other sets of rules form a ring, in which each terrain may touch just two ot
 
 **Loading a sheet changes only the pieces that it brings art for.**
 - Proved: given a sheet's pixels, a slot brings art, or is skipped with its reason, exactly as the table of slots above says. Those pieces get that art and are drawn, and every other piece stays as it was.
-- A slot that the artist left alone brings no art only if it comes back pixel for pixel. If the artist's editor shifts the colors, the page's pictures become art, badges and all.
+- A slot that the artist left alone brings no art only if it still matches. If the artist's editor shifts a color by more than 3, the page's pictures become art, badges and all.
 - Proved: a sheet's pixels are refused exactly when it's flattened. That the project then stays as it was is only tested.
 - A flattened sheet of three rows or fewer can't be told from one that's painted all over. Its empty slots become art, in place of any older art.
 - Proved: a piece with art is never missing. Adding or taking out stand-ins changes no art, and removing a piece's art leaves it drawn and leaves other art alone.

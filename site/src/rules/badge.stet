@@ -1,5 +1,6 @@
 // The mark on a missing piece's picture, on the sheet that the artist paints over.
 import ./artwork { tile_pixels }
+import ./matching { colors_match, pictures_match }
 import ./missing { missing_pink }
 import ./sheet { tile_size }
 
@@ -42,18 +43,18 @@ pub fn Badge.over(self, colors: [Int]) -> List<Int> {
   List.filled_by(colors.size, pixel => @color_at(pixel) else colors[pixel])
 }
 
-// Whether `colors` is just the picture `under` with a badge on it.
+// Whether `colors` matches the picture `under` with a badge on it.
 pub fn is_badged(colors: [Int], under: [Int]) -> Bool {
-  require under.size == tile_pixels
-  claim result == any badge: Badge { colors == badge.over(under) }
+  require colors.size == tile_pixels and under.size == tile_pixels
+  claim result == any badge: Badge { pictures_match(colors, badge.over(under)) }
 
   // Every badge is pink at its top left corner.
-  prove every badge: Badge {
-    badge.over(under)[border * tile_size + border] == missing_pink
-  }
+  corner = border * tile_size + border
+  prove every badge: Badge { badge.over(under)[corner] == missing_pink }
 
-  // Hardly any art has this pink, so looking for it first spares drawing ten badges for each slot.
-  colors.has(missing_pink) and all.any(badge => colors == badge.over(under))
+  // Hardly any art is pink there, so looking first spares drawing ten badges for each slot.
+  colors_match(colors[corner], missing_pink)
+    and all.any(badge => pictures_match(colors, badge.over(under)))
 }
 
 // This is none for a pixel of the tile that the badge doesn't cover.

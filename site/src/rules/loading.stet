@@ -1,6 +1,7 @@
 // What an artist's sheet brings. `rgba` has four bytes for each of its pixels, row by row.
 import ./artwork { Art, Picture, tile_pixels }
 import ./badge { Badge, is_badged }
+import ./matching { colors_match, pictures_match }
 import ./piece { Piece }
 import ./sheet { tile_size }
 import ./sheet_file { Refusal }
@@ -127,13 +128,37 @@ pub fn batch_in(rgba: [u8], rows: Size, own_colors: fn(Piece) -> List<Int>) -> B
 
     picture = picture_in(rgba, number)
     (colors, own) = (picture.colors(), own_colors(shape))
-    if colors != own and not is_badged(colors, own) { pictures[number] = Frozen.of(picture) }
+    proof compares_alike(rgba, number, colors, own)
+    is_left_alone = pictures_match(colors, own) or is_badged(colors, own)
+    prove is_left_alone == is_unpainted(rgba, number, own)
+    if is_left_alone { continue }
+    pictures[number] = Frozen.of(picture)
   }
 
   Batch { art: Art { pictures: Frozen.of(pictures) }, skipped }
 }
 
+// Comparing a slot's colors gives the same answer as comparing its bytes.
+proof fn compares_alike(rgba: [u8], number: Int, colors: [Int], own: [Int]) {
+  require 1 <= number and 16_384 * ((number - 1) / 16 + 1) <= rgba.size
+  require has_colors(rgba, number, colors)
+  claim pictures_match(colors, own) == (own.size == 256 and shows(rgba, number, own))
+  claim if own.size == 256 {
+    every badge: Badge {
+      pictures_match(colors, badge.over(own)) == shows(rgba, number, badge.over(own))
+    }
+  }
+
+  prove every pixel in 0..256 {
+    every color: Int {
+      colors_match(colors[pixel], color) == matches(rgba, number, pixel, color)
+    }
+  }
+}
+
 fn is_opaque(rgba: [u8]) -> Bool {
+  claim result == every pixel in 0..rgba.size / 4 { rgba[4 * pixel + 3] == 255 }
+
   for pixel in 0..rgba.size / 4 {
     if rgba[4 * pixel + 3] != 255 { return false }
   }

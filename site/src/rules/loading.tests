@@ -28,9 +28,9 @@ test "a slot that's transparent or the page's own picture brings nothing, whatev
   ]) == Batch { art: no_art, skipped: [] }
 }
 
-test "the page's picture is art once a pixel differs, or in another piece's slot" {
+test "the page's picture is art once a color is off by 4, or in another piece's slot" {
   var touched = own(25)
-  touched[each(0, 255)] ^= 0x100
+  touched[each(0, 255)] ^= each(0x400, 0x4_0000, 0x400_0000)
   expect batch_of(2, [(25, touched), (2, own(1))]).art.pictures.keys() == [2, 25]
 }
 
@@ -39,9 +39,9 @@ test "the page's picture brings nothing with any of the badges on it" {
   expect batch_of(2, [(25, badged(25, badge))]) == Batch { art: no_art, skipped: [] }
 }
 
-test "a badged picture is art as it stands once a pixel differs, or in another piece's slot" {
+test "a badged picture is art as it stands once a color is off by 4, or in another piece's slot" {
   var touched = badged(25, :numbered(1))
-  touched[each(0, 16 * 4 + 4, 16 * 8 + 8, 255)] ^= 0x100
+  touched[each(0, 16 * 4 + 4, 16 * 8 + 8, 255)] ^= 0x400
   art = batch_of(2, [(25, touched), (22, badged(25, :plain))]).art
   expect art.pictures.map((number, picture) => (number, opaque(picture.colors())))
     == [(22, badged(25, :plain)), (25, touched)]
