@@ -271,3 +271,23 @@ test "one pixel that's off by 4 makes a slot art, just as it's written, and one 
   expect load_art(tab, "four.png", png_of(slots)) == [one_first]
   expect exported_slots(tab, "tiles.png")[0] == slots[0]
 }
+
+test "a slot whose badge is left stays in Missing, until the badge is painted over" {
+  set_time_limit(120s)
+  (tab, amount) = (open_tab("/"), each(0, 1))
+  middle = List.filled_by(64, i => 16 * (4 + i / 8) + 4 + i % 8)
+  var slots = exported_slots(tab, "to-draw.png")
+  slots[21][0] = 0x000000ff
+  slots[26] = solid(red)
+  for pixel in middle {
+    slots[21][pixel] = with_green_moved(slots[21][pixel], amount)
+  }
+
+  expect load_art(tab, "first.png", png_of(slots))
+    == [one_first, "Slot 22 was skipped: its badge hasn't been painted over."]
+  expect missing_on(tab) == [22, 262, 267, 271] and stored(tab).art == solid_art([(27, red)])
+
+  for pixel in middle { slots[21][pixel] = 0x0000ffff }
+  expect load_art(tab, "second.png", png_of(slots)) == [one_first]
+  expect exported_slots(tab, "tiles.png")[21] == slots[21]
+}
