@@ -58,7 +58,9 @@ pub fn is_badged(colors: [Int], under: [Int]) -> Bool {
 }
 
 // This is none for a pixel of the tile that the badge doesn't cover.
-fn Badge.color_at(self, pixel: Int) -> Int? {
+pub fn Badge.color_at(self, pixel: Int) -> Int? {
+  claim (result is not none) == (4 <= pixel % 16 < 12 and 4 <= pixel / 16 < 12)
+
   (x, y) = (pixel % tile_size - border, pixel / tile_size - border)
   if not (0 <= x < side and 0 <= y < side) { return none }
   is_ink = self is :numbered(digit) and faces[y][(digit - 1) * side + x] == '#'

@@ -9,6 +9,7 @@ import ./sheet_file { Refusal }
 pub table Reason | label: Str {
   not_opaque     | "not opaque"
   no_piece       | "no piece belongs there"
+  has_badge      | "its badge hasn't been painted over"
 }
 
 pub data Skip { key number: Int, reason: Reason }
@@ -60,11 +61,29 @@ spec fn is_unpainted(rgba: [u8], number: Int, own: [Int]) -> Bool {
     and (shows(rgba, number, own) or any badge: Badge { shows(rgba, number, badge.over(own)) })
 }
 
-// A slot that isn't wholly transparent is skipped if it has no piece, or else if it isn't opaque.
-spec fn is_skipped(rgba: [u8], skip: Skip) -> Bool {
+spec fn shows_badge(rgba: [u8], number: Int) -> Bool {
+  any badge: Badge {
+    every pixel in 0..256 {
+      if badge.color_at(pixel) is some(color) { matches(rgba, number, pixel, color) }
+    }
+  }
+}
+
+// Whether a slot has a piece, is opaque, and doesn't match the page's own picture, bare or with a
+// badge.
+spec fn is_painted(rgba: [u8], number: Int, own_colors: fn(Piece) -> List<Int>) -> Bool {
+  sheet.piece_at(number) is some(shape)
+    and has_alpha(rgba, number, 255)
+    and not is_unpainted(rgba, number, own_colors(shape))
+}
+
+// A slot that isn't wholly transparent is skipped if it has no piece, or else if it isn't opaque,
+// or else if it's painted and still has a badge.
+spec fn is_skipped(rgba: [u8], skip: Skip, own_colors: fn(Piece) -> List<Int>) -> Bool {
   not has_alpha(rgba, skip.number, 0) and match skip.reason {
     :no_piece => sheet.piece_at(skip.number) is none
     :not_opaque => sheet.piece_at(skip.number) is not none and not has_alpha(rgba, skip.number, 255)
+    :has_badge => is_painted(rgba, skip.number, own_colors) and shows_badge(rgba, skip.number)
   }
 }
 
@@ -74,15 +93,13 @@ pub fn batch_in(rgba: [u8], rows: Size, own_colors: fn(Piece) -> List<Int>) -> B
   require rgba.size == 4 * tile_pixels * sheet.columns * rows
   claim fails == is_flattened(rgba, rows)
 
-  // A slot brings art just if it has a piece, is opaque, and doesn't match the page's own picture,
-  // bare or with a badge.
+  // A slot brings art just if it's painted and has no whole badge left.
   claim if succeeds {
     every number: Int {
       result.art.has(number)
         == (number <= 16 * rows
-          and sheet.piece_at(number) is some(shape)
-          and has_alpha(rgba, number, 255)
-          and not is_unpainted(rgba, number, own_colors(shape)))
+          and is_painted(rgba, number, own_colors)
+          and not shows_badge(rgba, number))
     }
   }
 
@@ -93,7 +110,8 @@ pub fn batch_in(rgba: [u8], rows: Size, own_colors: fn(Piece) -> List<Int>) -> B
 
   claim if succeeds {
     every skip: Skip {
-      result.skipped.has(skip) == (1 <= skip.number <= 16 * rows and is_skipped(rgba, skip))
+      result.skipped.has(skip)
+        == (1 <= skip.number <= 16 * rows and is_skipped(rgba, skip, own_colors))
     }
   }
 
@@ -103,15 +121,12 @@ pub fn batch_in(rgba: [u8], rows: Size, own_colors: fn(Piece) -> List<Int>) -> B
   for number in 1..=sheet.columns * rows {
     invariant every done: Int {
       pictures.has(done)
-        == (done < number
-          and sheet.piece_at(done) is some(shape)
-          and has_alpha(rgba, done, 255)
-          and not is_unpainted(rgba, done, own_colors(shape)))
+        == (done < number and is_painted(rgba, done, own_colors) and not shows_badge(rgba, done))
     }
 
     invariant every done, picture in pictures { has_bytes(rgba, done, picture.rgb) }
     invariant every skip: Skip {
-      skipped.has(skip) == (1 <= skip.number < number and is_skipped(rgba, skip))
+      skipped.has(skip) == (1 <= skip.number < number and is_skipped(rgba, skip, own_colors))
     }
 
     if is_all(rgba, number, 0) { continue }

@@ -95,3 +95,12 @@ test "the page's picture brings nothing however its colors are moved by 3" (
   pixels = if badge is some(it) { badged(number, it) } else { own(number) }
   expect batch_of(4, [(number, blurred(pixels, seed))]) == Batch { art: no_art, skipped: [] }
 }
+
+test "any badge on any picture skips its slot, however its colors are moved by 3" (
+  badge: Badge,
+  seed: u64,
+) {
+  picture = random_art([25], seed: seed).at(25) else panic("it has a piece")
+  expect batch_of(2, [(25, blurred(opaque(badge.over(picture.colors())), seed)), (26, solid(red))])
+    == Batch { art: solid_art([(26, red)]), skipped: [Skip { number: 25, reason: :has_badge }] }
+}
