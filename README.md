@@ -22,7 +22,7 @@ A piece has *art* (the artist's picture), has a *stand-in* (the page's picture),
 1. Paint your map. **Missing** lists the missing pieces, and below them the stand-ins that the map uses.
 2. From **Export**, send the artist the **List for the artist** (missing.csv) and the **Sheet to paint over** (to-draw.png). The list's last column says whether each piece is missing or a stand-in. The sheet has the page's picture of each piece in those lists, in the slot that has its number. Slots are 16 by 16 pixels, 16 to a row, and count from 1.
    - **A pink badge** in the middle of a picture marks a missing piece, which leaves holes in the game, so paint those first. A white digit from 1 to 9 is the piece's place in Missing when the sheet was exported, and any further missing piece has a plain badge. A stand-in has none.
-   - **Paint over the badge too.** A slot that's left alone brings no art, badge and all. Once it's changed, it's art just as it stands, with whatever is left of the badge.
+   - **Paint over the badge too.** A slot that's left alone brings no art, badge and all. One that's changed but still has its whole badge is skipped. Once any of the badge is painted over, the slot is art just as it stands, with whatever is left of the badge.
 3. The artist paints over any of the slots, with opaque pixels, and saves the sheet as a PNG. It has to keep its transparent background and stay 256 pixels wide, but may be cut off below any whole row.
 4. In **Tileset**, press **Load art** and choose that file. The page says how many pieces got their first art, how many got different art, and which slots it skipped and why.
 5. The art now shows on the map, in the panels, and in tiles.png and map.png, and its pieces leave the lists. Go round again for the next batch.
@@ -33,6 +33,7 @@ Any file but a PNG of 256 pixels by 1 to 74 whole rows is refused with the reaso
 |-|-|
 | is wholly transparent, or matches the page's own picture of that piece in every pixel, bare or with any one of the badges | stays as it is |
 | has a pixel that isn't opaque, or has no piece | is skipped |
+| has middle 8 by 8 pixels that all match one of the ten badges | is skipped |
 | is anything else | gets that art exactly as it's written, in place of any older art, and is drawn if it was missing |
 
 Tileset marks the pieces that have art. Click one to turn it back into a stand-in, or press **Remove all art**. Each is one step for Undo, and so is a load that changes anything. **Take all out** leaves pieces with art alone, and a center can't be taken out. Art is part of the project, so it's kept in the browser and in Save's file, counts for Open's question, and stays through New. An older project opens with no art, and a file with a damaged picture is refused.
@@ -118,6 +119,11 @@ Two other sets of rules form a ring, in which each terrain may touch just two ot
 - A flattened sheet of three rows or fewer can't be told from one that's painted all over. Its empty slots become art, in place of any older art.
 - Proved: a piece with art is never missing. Adding or taking out stand-ins changes no art, and removing a piece's art leaves it drawn and leaves other art alone.
 - Only tested: decoding the PNG, refusing other files, the report's counts, and that a slot is compared with the same picture that was exported for it.
+
+**Loading a sheet never gives a piece art that still has a whole badge, or that matches the page's own picture of it.**
+- Proved: both, for any sheet's pixels, as part of the table of slots.
+- A badge that's partly painted over still brings art, and so does one whose colors have shifted by more than 3. A middle that the artist paints all in the badge's pink counts as the plain badge.
+- Art that a project already has stays, even if it has a badge.
 
 **Art comes out exactly as it went in,** pixel for pixel and at its own number, through Undo, a reload, Save and Open.
 - Proved: a piece's art is the pixels of the slot that has its number, and Save's file reads back with the same art at the same numbers.

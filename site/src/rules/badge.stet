@@ -57,6 +57,25 @@ pub fn is_badged(colors: [Int], under: [Int]) -> Bool {
     and all.any(badge => pictures_match(colors, badge.over(under)))
 }
 
+// Whether the middle of `colors` matches one of the badges, whatever is round it.
+pub fn has_badge(colors: [Int]) -> Bool {
+  claim result == any badge: Badge { badge.is_on(colors) }
+
+  all.any(badge => badge.is_on(colors))
+}
+
+pub fn Badge.is_on(self, colors: [Int]) -> Bool {
+  claim result == every pixel, found in colors {
+    if @color_at(pixel) is some(color) { colors_match(found, color) }
+  }
+
+  for pixel, found in colors {
+    if @color_at(pixel) is some(color) and not colors_match(found, color) { return false }
+  }
+
+  true
+}
+
 // This is none for a pixel of the tile that the badge doesn't cover.
 pub fn Badge.color_at(self, pixel: Int) -> Int? {
   claim (result is not none) == (4 <= pixel % 16 < 12 and 4 <= pixel / 16 < 12)

@@ -1,6 +1,6 @@
 // What an artist's sheet brings. `rgba` has four bytes for each of its pixels, row by row.
 import ./artwork { Art, Picture, tile_pixels }
-import ./badge { Badge, is_badged }
+import ./badge { Badge, has_badge, is_badged }
 import ./matching { colors_match, pictures_match }
 import ./piece { Piece }
 import ./sheet { tile_size }
@@ -147,16 +147,22 @@ pub fn batch_in(rgba: [u8], rows: Size, own_colors: fn(Piece) -> List<Int>) -> B
     is_left_alone = pictures_match(colors, own) or is_badged(colors, own)
     prove is_left_alone == is_unpainted(rgba, number, own)
     if is_left_alone { continue }
-    pictures[number] = Frozen.of(picture)
+
+    if has_badge(colors) {
+      skipped.push(Skip { number, reason: :has_badge })
+    } else {
+      pictures[number] = Frozen.of(picture)
+    }
   }
 
   Batch { art: Art { pictures: Frozen.of(pictures) }, skipped }
 }
 
-// Comparing a slot's colors gives the same answer as comparing its bytes.
+// Comparing a slot's colors gives the same answers as comparing its bytes.
 proof fn compares_alike(rgba: [u8], number: Int, colors: [Int], own: [Int]) {
   require 1 <= number and 16_384 * ((number - 1) / 16 + 1) <= rgba.size
   require has_colors(rgba, number, colors)
+  claim has_badge(colors) == shows_badge(rgba, number)
   claim pictures_match(colors, own) == (own.size == 256 and shows(rgba, number, own))
   claim if own.size == 256 {
     every badge: Badge {

@@ -39,12 +39,19 @@ test "the page's picture brings nothing with any of the badges on it" {
   expect batch_of(2, [(25, badged(25, badge))]) == Batch { art: no_art, skipped: [] }
 }
 
-test "a badged picture is art as it stands once a color is off by 4, or in another piece's slot" {
+test "a badged picture is art as it stands once a color of the badge is off by 4" {
   var touched = badged(25, :numbered(1))
-  touched[each(0, 16 * 4 + 4, 16 * 8 + 8, 255)] ^= 0x400
-  art = batch_of(2, [(25, touched), (22, badged(25, :plain))]).art
+  touched[each(16 * 4 + 4, 16 * 8 + 8, 16 * 11 + 11)] ^= 0x400
+  art = batch_of(2, [(25, touched)]).art
   expect art.pictures.map((number, picture) => (number, opaque(picture.colors())))
-    == [(22, badged(25, :plain)), (25, touched)]
+    == [(25, touched)]
+}
+
+test "a badged picture is skipped once a color round the badge is off by 4, or in another slot" {
+  var touched = badged(25, :numbered(1))
+  touched[each(0, 16 * 4 + 3, 16 * 12 + 11, 255)] ^= 0x400
+  skipped = [22, 25].map(number => Skip { number, reason: :has_badge })
+  expect batch_of(2, [(25, touched), (22, badged(25, :plain))]) == Batch { art: no_art, skipped }
 }
 
 test "painting just where a badge goes is art, even in the badge's own colors" {

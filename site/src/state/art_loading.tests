@@ -1,11 +1,11 @@
 import test_tabs { BrowserTab, becomes_true, css, open_tab, wait }
 import ../driver {
   blue_and_red, cell_colors, choose_art, click_at, drawn_rows, exported, listed, load_art, numbers,
-  open_map, sheet_png, store_art, stored,
+  open_map, open_project, sheet_png, store_art, stored,
 }
 import ../png { tiles_in }
 import ../rules/helpers {
-  blue, bytes_of, green, opaque, random_art, red, sheet_with, solid, solid_art,
+  blue, bytes_of, green, opaque, project_with, random_art, red, sheet_with, solid, solid_art,
 }
 import ../rules/piece { Piece }
 
@@ -290,4 +290,13 @@ test "a slot whose badge is left stays in Missing, until the badge is painted ov
   for pixel in middle { slots[21][pixel] = 0x0000ffff }
   expect load_art(tab, "second.png", png_of(slots)) == [one_first]
   expect exported_slots(tab, "tiles.png")[21] == slots[21]
+}
+
+test "art that a project already has stays, even with a badge, and a skipped slot doesn't replace it" {
+  mine = solid_art([(1, blue), (25, 0xff2d95)])
+  tab = open_project(project_with(small_map, mine))
+  expect load_art(tab, "pink.png", sheet_png(1, [(1, solid(0xff2d95))]))
+    == [no_art_came, "Slot 1 was skipped: its badge hasn't been painted over."]
+  tab.reload()
+  expect stored(tab).art == mine and cell_colors(tab)[..2] == [blue, 0xff2d95]
 }
