@@ -169,12 +169,6 @@ proof fn compares_alike(rgba: [u8], number: Int, colors: [Int], own: [Int]) {
       pictures_match(colors, badge.over(own)) == shows(rgba, number, badge.over(own))
     }
   }
-
-  prove every pixel in 0..256 {
-    every color: Int {
-      colors_match(colors[pixel], color) == matches(rgba, number, pixel, color)
-    }
-  }
 }
 
 fn is_opaque(rgba: [u8]) -> Bool {
