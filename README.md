@@ -136,12 +136,12 @@ Two other sets of rules form a ring, in which each terrain may touch just two ot
 - Proved: the text that Save writes reads back with the same paint, locks, rules, drawn pieces, art and seed. That takes the browser's JSON parser on trust.
 - Checked whenever art is read, and tested: that each picture is whole, matches its checksum and has a piece.
 - Only tested: that an earlier version's file still means the same, and that a damaged one is refused. Damage that leaves a valid project isn't noticed, such as a picture's number changed to another piece's, or a misspelled `"art"`, which opens with no art.
-- Only tested: that one tab doesn't erase another's work, even if it was asleep when that work was done.
+- Only tested: that one tab doesn't erase another's work, even if it was asleep when that work was done. The exception is after the browser's copy has been removed (see below).
 - Tried by hand: that the latest strokes and art outlast a crash of the browser.
 
 **An open tab never loses its project because the browser's copy was removed.** It goes on showing the project, art included, and Save and Undo work as before. The page warns that the browser no longer has it, and the browser asks before you leave. The next change keeps the whole project in the browser again, and ends the warning.
 - Other tabs that had the same project then follow that change. One that has work which the changing tab slept through keeps its own project, and goes on warning.
-- A tab that's opened after the removal starts on the sample, as a separate project. Neither tab takes the other's. The browser keeps the one that was changed last, and the other tab warns.
+- A tab that's opened after the removal starts on the sample, as a separate project. Neither tab takes the other's. The browser keeps the one that was changed last. The other tab warns, and if it has been closed, its project is lost.
 - Only tested: all of this, partly by random runs that remove any part of what's stored, whether or not the tab hears of it.
 
 **Open never replaces work that isn't in a file without asking first.** The browser keeps just one project, and Undo brings back a replaced one only until the page is closed or reloaded, or another tab makes a change. So Open offers "Save and open", "Open without saving" and "Cancel". New only says to save first.
@@ -153,7 +153,7 @@ Two other sets of rules form a ring, in which each terrain may touch just two ot
 
 **A click or tap that's meant for a dialog never changes the map behind it.** A double click or double tap that closes a dialog does just what a single one does, and so does a longer run.
 - A press belongs to such a run if it comes within half a second and 48 pixels of the one before, or if the browser counts it as the next click of a double click. It's ignored, whatever is under it. Any other press acts at once.
-- Only tested: each dialog and each way to close it by a press, with a mouse and with a finger.
+- Only tested: each dialog's buttons, and a press outside New or Help, with a mouse and with a finger.
 - Tried by hand: a double click that's slower than half a second.
 
 ## Where the brief was silent
@@ -177,6 +177,6 @@ Two other sets of rules form a ring, in which each terrain may touch just two ot
 
 ## The code
 
-site/src has four folders. rules/ has plain functions and their claims, and `Project.layout` in project.stet, whose answer the page shows, is the place to start. The terms that the claims about strips use are defined in strips/promises.stet and touching_specs.stet, and the rest of strips/ is their proof. artwork.stet and loading.stet have the artist's pictures, and badge.stet has the badges. art/ draws the tiles, state/ has the vars, and views/ has the markup.
+site/src has four folders. rules/ has plain functions and their claims, and `Project.layout` in project.stet, whose answer the page shows, is the place to start. The terms that the claims about strips use are defined in strips/promises.stet and touching_specs.stet, and the rest of strips/ is their proof. artwork.stet and loading.stet have the artist's pictures, badge.stet has the badges, and inventory.stet tells another tab's change from a removal. art/ draws the tiles, state/ has the vars, and views/ has the markup.
 
 The page uses Stet's look, data_table, zoomable, undo, uploads, icons, dialog, toasts, tabs, menus, tooltips and shortcuts. A load's report isn't a toast, since it can list over a thousand slots. The page leaves out extra/panes, since the side columns gain nothing from resizing and have to stack on a phone, and extra/code_view, since the exports are files for other programs to read.

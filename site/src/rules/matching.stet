@@ -1,5 +1,7 @@
-// An artist's editor may shift colors by more than nothing and less than anyone can see. Each color
-// here is opaque, and is written 0xRRGGBB.
+// Comparing colors, which an artist's editor may have shifted by too little to see. Each is opaque,
+// and is written 0xRRGGBB.
+
+// This is for each of red, green and blue.
 const tolerance = 3
 
 pub fn colors_match(a: Int, b: Int) -> Bool {
