@@ -173,6 +173,10 @@ Two other sets of rules form a ring, in which each terrain may touch just two ot
 - A center is "Center 1" to "Center 4" in the lists and in Tileset, and still just "Center" under the map.
 - If the browser has room for the map but not the art, the page says so and tries again at each change. After a reload, the map would have the art that was last kept.
 - One finger paints, and several paint nothing. A pinch on the map zooms only with Move.
+- Where three terrains meet, an edge hides the corners beside it, which can leave a seam that no art can mend.
+- On a zoomed map, a drag that leaves the frame paints cells that are out of sight.
+- A touch on the map drops a pen's stroke.
+- Open refuses a file of more than 10,000,000 bytes.
 - A map is at most 64 cells each way. The Tiled file follows that editor's format, but hasn't been opened in it.
 
 ## The code
