@@ -101,6 +101,11 @@ pub fn exported(tab: BrowserTab, name: Str) -> TestFile {
     else panic("it has another name")
 }
 
+// Exports a picture, and returns the pixels of each of its tiles, row by row.
+pub fn exported_tiles(tab: BrowserTab, name: Str) -> List<List<Int>> {
+  png.tiles_in(png.decode(exported(tab, name).body))
+}
+
 // Returns the numbers of the tiles in one of Missing's two lists.
 pub fn listed(tab: BrowserTab, list: Str) -> List<Int> {
   tab.texts(css("{list} .piece small")).filter_map(it => it.cut_last(' ').1?.to_int())

@@ -1,5 +1,7 @@
 import random
+import ../art/pictures
 import ./artwork { Art, Picture }
+import ./badge { Badge }
 import ./grid { Cell, Grid, Spot }
 import ./piece { Piece }
 import ./project { Project }
@@ -46,12 +48,12 @@ pub fn piece_of(rows: Str) -> Piece {
 
 // Makes a picture of random pixels for each of these numbers that has a piece.
 pub fn random_art(numbers: [Int], seed: u64 = 1) -> Art {
-  var rng = random.new(seed), pictures = Map<Int, Frozen<Picture>>()
+  var rng = random.new(seed), by_number = Map<Int, Frozen<Picture>>()
   for number in numbers.filter(it => sheet.piece_at(it) is not none) {
-    pictures[number] = Frozen.of(Picture(List.filled_by(768, _ => u8(rng.below(256)))))
+    by_number[number] = Frozen.of(Picture(List.filled_by(768, _ => u8(rng.below(256)))))
   }
 
-  Art { pictures: Frozen.of(pictures) }
+  Art { pictures: Frozen.of(by_number) }
 }
 
 pub const red = 0xff0000
@@ -60,11 +62,11 @@ pub const blue = 0x0000ff
 
 // Makes a picture of one color for each number, given as (number, color).
 pub fn solid_art(colors: [(Int, Int)]) -> Art {
-  pictures = Map.of(colors, ((number, color)) => {
+  by_number = Map.of(colors, ((number, color)) => {
     (number, Frozen.of(Picture(List.filled_by(768, i => u8.wrap(color >> (16 - i % 3 * 8))))))
   })
 
-  Art { pictures: Frozen.of(pictures) }
+  Art { pictures: Frozen.of(by_number) }
 }
 
 pub fn project_with(rows: Str, art: Art) -> Project {
@@ -88,6 +90,23 @@ pub fn sheet_with(rows: Size, slots: [(Int, List<Int>)]) -> List<Int> {
 pub fn opaque(colors: [Int]) -> List<Int> { colors.map(color => color * 256 + 0xff) }
 
 pub fn solid(color: Int) -> List<Int> { opaque(List.filled(256, color)) }
+
+// Returns the page's own picture of the piece that has this number.
+pub fn own_picture(number: Int) -> List<Int> {
+  opaque(pictures.of_tile(:drawn(sheet.piece_at(number) else panic("it has a piece"))))
+}
+
+// The same with a badge on it. Only the middle is taken from `Badge.over`, so that a slip there
+// can't hide in what a test expects of the rest.
+pub fn badged(number: Int, badge: Badge) -> List<Int> {
+  (face, own) = (opaque(badge.over(List.filled(256, 0))), own_picture(number))
+  List.filled_by(256, i => if i % 16 is 4..=11 and i / 16 is 4..=11 { face[i] } else { own[i] })
+}
+
+// Returns each picture as a slot for `sheet_with`.
+pub fn slots_with(art: Art) -> List<(Int, List<Int>)> {
+  art.pictures.map((number, picture) => (number, opaque(picture.colors())))
+}
 
 pub fn bytes_of(pixels: [Int]) -> List<u8> {
   var bytes = List<u8>()

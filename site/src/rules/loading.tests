@@ -1,37 +1,32 @@
 import random
 import ../art/pictures
 import ./artwork { no_art }
-import ./helpers { blue, bytes_of, green, opaque, random_art, red, sheet_with, solid, solid_art }
+import ./helpers {
+  badged, blue, bytes_of, green, opaque, own_picture, random_art, red, sheet_with, slots_with,
+  solid, solid_art,
+}
 
 fn batch_of(rows: Size, slots: [(Int, List<Int>)]) -> Batch {
   batch_in(bytes_of(sheet_with(rows, slots)), rows, shape => pictures.of_tile(:drawn(shape)))
 }
 
-fn colors_of(number: Int) -> List<Int> {
-  pictures.of_tile(:drawn(sheet.piece_at(number) else panic("it has a piece")))
-}
-
-fn own(number: Int) -> List<Int> { opaque(colors_of(number)) }
-
-fn badged(number: Int, badge: Badge) -> List<Int> { opaque(badge.over(colors_of(number))) }
-
 test "each picture is taken from its own slot, pixel for pixel" {
   art = random_art([1, 16, 17, 62, 80])
-  batch = batch_of(5, art.pictures.map((number, picture) => (number, opaque(picture.colors()))))
+  batch = batch_of(5, slots_with(art))
   expect batch == Batch { art, skipped: [] }
 }
 
 test "a slot that's transparent or the page's own picture brings nothing, whatever color it hides" {
   expect batch_of(4, [
-    (1, own(1)), (25, own(25)), (2, List.filled(256, 0xffffff00)),
+    (1, own_picture(1)), (25, own_picture(25)), (2, List.filled(256, 0xffffff00)),
     (63, List.filled(256, 0x12345600)),
   ]) == Batch { art: no_art, skipped: [] }
 }
 
 test "the page's picture is art once a color is off by 4, or in another piece's slot" {
-  var touched = own(25)
+  var touched = own_picture(25)
   touched[each(0, 255)] ^= each(0x400, 0x4_0000, 0x400_0000)
-  expect batch_of(2, [(25, touched), (2, own(1))]).art.pictures.keys() == [2, 25]
+  expect batch_of(2, [(25, touched), (2, own_picture(1))]).art.pictures.keys() == [2, 25]
 }
 
 test "the page's picture brings nothing with any of the badges on it" {
@@ -42,9 +37,7 @@ test "the page's picture brings nothing with any of the badges on it" {
 test "a badged picture is art as it stands once a color of the badge is off by 4" {
   var touched = badged(25, :numbered(1))
   touched[each(16 * 4 + 4, 16 * 8 + 8, 16 * 11 + 11)] ^= 0x400
-  art = batch_of(2, [(25, touched)]).art
-  expect art.pictures.map((number, picture) => (number, opaque(picture.colors())))
-    == [(25, touched)]
+  expect slots_with(batch_of(2, [(25, touched)]).art) == [(25, touched)]
 }
 
 test "a badged picture is skipped once a color round the badge is off by 4, or in another slot" {
@@ -61,7 +54,7 @@ test "painting just where a badge goes is art, even in the badge's own colors" {
 }
 
 test "one pixel that isn't opaque skips a slot, and so does having no piece" {
-  var faint = own(20), speck = List.filled(256, 0)
+  var faint = own_picture(20), speck = List.filled(256, 0)
   faint[each(0, 255)] -= each(1, 0x80, 0xff)
   speck[100] = 1
   batch = batch_of(4, [(20, faint), (21, speck), (25, solid(green)), (63, solid(0)), (64, speck)])
@@ -99,7 +92,7 @@ test "the page's picture brings nothing however its colors are moved by 3" (
   seed: u64,
 ) {
   number = 1 + Int(seed % 62)
-  pixels = if badge is some(it) { badged(number, it) } else { own(number) }
+  pixels = if badge is some(it) { badged(number, it) } else { own_picture(number) }
   expect batch_of(4, [(number, blurred(pixels, seed))]) == Batch { art: no_art, skipped: [] }
 }
 

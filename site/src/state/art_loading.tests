@@ -1,13 +1,13 @@
 import test_tabs { BrowserTab, becomes_true, css, open_tab, wait }
 import ../driver {
-  blue_and_red, cell_colors, choose_art, click_at, drawn_rows, exported, listed, load_art, numbers,
-  open_map, open_project, sheet_png, store_art, stored,
+  blue_and_red, cell_colors, choose_art, click_at, drawn_rows, exported, exported_tiles, listed,
+  load_art, numbers, open_map, open_project, sheet_png, store_art, stored,
 }
-import ../png { tiles_in }
+import ../png
 import ../rules/helpers {
-  blue, bytes_of, green, opaque, project_with, random_art, red, sheet_with, solid, solid_art,
+  blue, bytes_of, green, own_picture, project_with, random_art, red, sheet_with, slots_with, solid,
+  solid_art,
 }
-import ../rules/piece { Piece }
 
 with test_tabs
 
@@ -31,12 +31,12 @@ test "a sheet's art is on the map and off the lists, as one step for Undo" {
   expect stored(tab).art == solid_art([(1, blue), (25, red)])
   expect numbers(tab) == "1,25,1,20,5 3,25,1,20,7"
   expect cell_colors(tab) == [blue, red, blue] + before[3..6] + [red, blue] + before[8..]
-  cells = tiles_in(png.decode(exported(tab, "map.png").body))
+  cells = exported_tiles(tab, "map.png")
   expect [blue, red].map(color => cells.count(it => it == solid(color))) == [3, 2]
 
   tab.click("Missing")
   expect listed(tab, ".stand-ins") == [20, 3, 5, 7] and listed(tab, ".missing-pieces") == []
-  slots = tiles_in(png.decode(exported(tab, "to-draw.png").body))
+  slots = exported_tiles(tab, "to-draw.png")
   expect List
       .filled_by(1184, i => i + 1)
       .filter(number => slots[number - 1].any(it => it % 256 != 0))
@@ -66,7 +66,7 @@ test "a badged sheet brings just what was painted, even after the list has chang
   tab = open_tab("/")
   for label in ["Tileset", "Take all out: Sand on water"] { tab.click(label) }
   var slots = List<(Int, List<Int>)>()
-  for slot, pixels in tiles_in(png.decode(exported(tab, "to-draw.png").body)) {
+  for slot, pixels in exported_tiles(tab, "to-draw.png") {
     slots.push((slot + 1, if slot + 1 == 19 { solid(green) } else { pixels }))
   }
 
@@ -85,13 +85,12 @@ test "a second batch replaces only what it brings, and its skipped slots stay up
   _ = load_art(tab, "first.png", blue_and_red())
   var yellow = solid(0xffff00)
   yellow[40] = 0xffff0080
-  own = opaque(pictures.of_tile(:drawn(Piece.center(:water))))
   skips: List<Text> = [
     "Slot 20 was skipped: not opaque.",
     "Slot 63 was skipped: no piece belongs there.",
   ]
   expect load_art(tab, "second.png", sheet_png(4, [
-    (1, own),
+    (1, own_picture(1)),
     (20, yellow),
     (25, solid(green)),
     (63, solid(0)),
@@ -141,8 +140,7 @@ test "colors are taken as written, whatever the file says of its gamma or its ro
   upside_down =
     concat(["MM", [0, 42, 0, 0, 0, 8, 0, 1, 1, 18, 0, 3, 0, 0, 0, 1, 0, 3, 0, 0, 0, 0, 0, 0]])
   chunks = png.chunk("gAMA", [0, 1, 0x86, 0xa0]) + png.chunk("eXIf", upside_down)
-  slots = art.pictures.map((number, picture) => (number, opaque(picture.colors())))
-  expect load_art(tab, "art.png", sheet_png(2, slots, chunks: chunks)) == [two_first]
+  expect load_art(tab, "art.png", sheet_png(2, slots_with(art), chunks: chunks)) == [two_first]
   expect stored(tab).art == art
 }
 
@@ -252,10 +250,6 @@ test "an untouched sheet brings no art when its greens are a little off" {
   expect missing_on(tab) == [27, 22, 262, 267, 271] and tab.is_disabled("Undo")
 }
 
-fn exported_slots(tab: BrowserTab, name: Str) -> List<List<Int>> {
-  tiles_in(png.decode(exported(tab, name).body))
-}
-
 fn png_of(slots: [List<Int>]) -> List<u8> {
   sheet_png(slots.size / 16, List.filled_by(slots.size, i => (i + 1, copy slots[i])))
 }
@@ -263,20 +257,20 @@ fn png_of(slots: [List<Int>]) -> List<u8> {
 test "one pixel that's off by 4 makes a slot art, just as it's written, and one off by 3 doesn't" {
   set_time_limit(120s)
   tab = open_tab("/")
-  var slots = exported_slots(tab, "to-draw.png")
+  var slots = exported_tiles(tab, "to-draw.png")
   expect slots[0][0] == 0x3a86c8ff
   slots[0][0] = 0x3a89c8ff
   expect load_art(tab, "three.png", png_of(slots)) == [no_art_came]
   slots[0][0] = 0x3a8ac8ff
   expect load_art(tab, "four.png", png_of(slots)) == [one_first]
-  expect exported_slots(tab, "tiles.png")[0] == slots[0]
+  expect exported_tiles(tab, "tiles.png")[0] == slots[0]
 }
 
 test "a slot whose badge is left stays in Missing, until the badge is painted over" {
   set_time_limit(120s)
   (tab, amount) = (open_tab("/"), each(0, 1))
   middle = List.filled_by(64, i => 16 * (4 + i / 8) + 4 + i % 8)
-  var slots = exported_slots(tab, "to-draw.png")
+  var slots = exported_tiles(tab, "to-draw.png")
   slots[21][0] = 0x000000ff
   slots[26] = solid(red)
   for pixel in middle {
@@ -289,7 +283,7 @@ test "a slot whose badge is left stays in Missing, until the badge is painted ov
 
   for pixel in middle { slots[21][pixel] = 0x0000ffff }
   expect load_art(tab, "second.png", png_of(slots)) == [one_first]
-  expect exported_slots(tab, "tiles.png")[21] == slots[21]
+  expect exported_tiles(tab, "tiles.png")[21] == slots[21]
 }
 
 test "art that a project already has stays, even with a badge, and a skipped slot doesn't replace it" {

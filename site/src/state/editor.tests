@@ -1,10 +1,9 @@
 import random
 import test_tabs { BrowserTab, TabStorageArea, becomes_true, css, open_blank_tab, open_tab, wait }
 import ../driver {
-  blue_and_red, load_art, cell_colors, click_at, drawn_rows, exported, open_map, open_project,
-  save_in_another_tab, sheet_png, store_art, stored, stored_rows,
+  blue_and_red, load_art, cell_colors, click_at, drawn_rows, exported, exported_tiles, open_map,
+  open_project, save_in_another_tab, sheet_png, store_art, stored, stored_rows,
 }
-import ../png
 import ../rules/helpers { blue, project_with, red, solid, solid_art }
 
 with test_tabs
@@ -174,7 +173,7 @@ fn paint(tab: BrowserTab, pixels_across: F64) {
 }
 
 fn red_cells(tab: BrowserTab) -> Int {
-  png.tiles_in(png.decode(exported(tab, "map.png").body)).count(it => it == solid(red))
+  exported_tiles(tab, "map.png").count(it => it == solid(red))
 }
 
 test "a tab keeps its project when the site's data is cleared, and the next stroke stores it all" {

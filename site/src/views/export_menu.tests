@@ -2,9 +2,11 @@ import crc
 import json
 import test_tabs { BrowserTab, TestFile, css, open_tab }
 import ../art/pictures
-import ../driver { color_of, drawn_rows, exported, listed, open_map, open_project }
+import ../driver { color_of, drawn_rows, exported, exported_tiles, listed, open_map, open_project }
 import ../png { tiles_in }
-import ../rules/helpers { bytes_of, grid_of, piece_of, project_with, random_art }
+import ../rules/helpers {
+  badged, bytes_of, grid_of, opaque, own_picture, piece_of, project_with, random_art,
+}
 import ../rules/project { Project }
 
 with test_tabs
@@ -72,8 +74,6 @@ test "the Tiled map describes the sheet that's exported with it" {
   expect size_of(exported(tab, "map.png")) == (32, 16)
 }
 
-fn pixels_of(tile: Tile) -> List<Int> { pictures.of_tile(tile).map(color => color * 256 + 0xff) }
-
 test "each drawn piece is at its own number on the sheet, and every other slot is clear" {
   set_time_limit(120s)
   var project = Project(grid_of("w"))
@@ -85,7 +85,7 @@ test "each drawn piece is at its own number on the sheet, and every other slot i
   expect (picture.width, picture.height) == (256, 74 * 16)
   for slot, pixels in tiles_in(picture) {
     if sheet.piece_at(slot + 1) is some(shape) and not undrawn.has(shape) {
-      expect pixels == pixels_of(:drawn(shape))
+      expect pixels == own_picture(slot + 1)
     } else {
       expect pixels.all(it => it % 256 == 0)
     }
@@ -96,7 +96,7 @@ test "the exported numbers and sheet rebuild the picture of the map, apart from 
   set_time_limit(120s)
   project = Project(grid_of("wwwwwwwsw wggggggsw wggccccgw wggccccgg wggccCcgg wwggggggg"))
   tab = open_project(project)
-  slots = tiles_in(png.decode(exported(tab, "tiles.png").body))
+  slots = exported_tiles(tab, "tiles.png")
   picture = png.decode(exported(tab, "map.png").body)
   rows = exported(tab, "map.csv")
     .text()
@@ -109,23 +109,11 @@ test "the exported numbers and sheet rebuild the picture of the map, apart from 
   for i, pixels in tiles_in(picture) {
     number = rows[i / 9][i % 9]
     expect for_tiled.at("layers").item(0).at("data").item(i).int() == number
-    expect pixels == pixels_of(tiles[i])
+    expect pixels == opaque(pictures.of_tile(tiles[i]))
     if number == 0 { expect pixels[0] == 0xff2d95ff } else { expect pixels == slots[number - 1] }
   }
 
   expect rows.any(row => row.has(0)) and Set.of(rows.flat_map(row => row)).size > 12
-}
-
-// Returns the page's own picture of a piece with a badge, which has no digit if `digit` is 0.
-fn badged(number: Int, digit: Int) -> List<Int> {
-  badge = if digit == 0 { Badge.plain } else { Badge.numbered(digit) }
-  face = badge.over(List.filled(256, 0))
-  own = pixels_of(:drawn(sheet.piece_at(number) else panic("it has a piece")))
-  List.filled_by(256, i => if i % 16 is 4..=11 and i / 16 is 4..=11 {
-    face[i] * 256 + 0xff
-  } else {
-    own[i]
-  })
 }
 
 test "the sheet to paint over has each listed piece, a badge on the missing one, and nothing else" {
@@ -134,17 +122,13 @@ test "the sheet to paint over has each listed piece, a badge on the missing one,
   expect (picture.width, picture.height) == (256, 1184)
   for slot, pixels in tiles_in(picture) {
     if slot + 1 == 25 {
-      expect pixels == badged(25, 1)
-    } else if [1, 3, 5, 7, 20].has(slot + 1) and sheet.piece_at(slot + 1) is some(shape) {
-      expect pixels == pixels_of(:drawn(shape))
+      expect pixels == badged(25, :numbered(1))
+    } else if [1, 3, 5, 7, 20].has(slot + 1) {
+      expect pixels == own_picture(slot + 1)
     } else {
       expect pixels.all(it => it % 256 == 0)
     }
   }
-}
-
-fn slots_of(tab: BrowserTab, name: Str) -> List<List<Int>> {
-  tiles_in(png.decode(exported(tab, name).body))
 }
 
 // Checks that to-draw.png has this many pictures, with the digits from 1 up on `numbered`, a plain
@@ -155,15 +139,15 @@ fn expect_badges(
   numbered: [Int],
   plain: [Int] = [],
 ) -> List<List<Int>> {
-  slots = slots_of(tab, "to-draw.png")
+  slots = exported_tiles(tab, "to-draw.png")
   expect slots.size == 1184 and slots.count(pixels => pixels.any(it => it % 256 != 0)) == count
   for slot, pixels in slots {
     if numbered.find(slot + 1) is some(i) {
-      expect pixels == badged(slot + 1, i + 1)
+      expect pixels == badged(slot + 1, :numbered(i + 1))
     } else if plain.has(slot + 1) {
-      expect pixels == badged(slot + 1, 0)
+      expect pixels == badged(slot + 1, :plain)
     } else if pixels.any(it => it % 256 != 0) {
-      expect sheet.piece_at(slot + 1) is some(shape) and pixels == pixels_of(:drawn(shape))
+      expect pixels == own_picture(slot + 1)
     }
   }
 
@@ -197,7 +181,7 @@ test "with no pink cells, the sheet to paint over has just the pictures of tiles
   set_time_limit(120s)
   tab = open_tab("/")
   tab.click("Draw all")
-  drawn = slots_of(tab, "tiles.png")
+  drawn = exported_tiles(tab, "tiles.png")
   for slot, pixels in expect_badges(tab, 57, []) {
     expect pixels == drawn[slot] or pixels.all(it => it % 256 == 0)
   }
@@ -233,12 +217,12 @@ test "art takes its stand-in's place in tiles.png and map.png, pixel for pixel" 
   set_time_limit(120s)
   art = random_art([1, 25, 1100])
   tab = open_project(project_with("wswss wswss", art))
-  slots = tiles_in(png.decode(exported(tab, "tiles.png").body))
+  slots = exported_tiles(tab, "tiles.png")
   for number, picture in art.pictures {
     expect slots[number - 1].flat_map(it => u32(it).be_bytes()[..3].map(byte => byte))
       == picture.rgb
   }
 
-  expect tiles_in(png.decode(exported(tab, "map.png").body))
+  expect exported_tiles(tab, "map.png")
     == [1, 25, 1, 20, 5, 3, 25, 1, 20, 7].map(number => slots[number - 1])
 }

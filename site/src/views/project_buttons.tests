@@ -7,7 +7,7 @@ import ../driver {
 }
 import ../png
 import ../rules/artwork { no_art }
-import ../rules/helpers { blue, grid_of, opaque, project_with, random_art, red, sheet_with }
+import ../rules/helpers { blue, grid_of, project_with, random_art, red, sheet_with, slots_with }
 import ../rules/islands
 import ../rules/project { Project }
 import ../rules/sample
@@ -338,7 +338,7 @@ test "art that's loaded into an older file's map counts as work, and goes with S
 test "art for every piece comes out as it went in, through Undo, a reload, New, Save and Open" {
   set_time_limit(300s)
   art = random_art(List.filled_by(sheet.slot_count(), slot => slot + 1))
-  slots = art.pictures.map((number, picture) => (number, opaque(picture.colors())))
+  slots = slots_with(art)
   tab = open_project(Project(islands.paint(64, 64, 1)))
   expect load_art(tab, "all.png", sheet_png(74, slots))
     == ["1,116 pieces got their first art, and 0 got different art."]
