@@ -48,9 +48,11 @@ pub fn save_in_another_tab(tab: BrowserTab, rows: Str, is_heard: Bool = true) {
   tab.store(:unsent, "project", json.encode(written), is_heard: is_heard)
 }
 
-// Returns where a cell's middle is, in pixels from the map's corner.
+// Returns where a cell's middle is, in pixels from the map's corner. It goes by the map that's
+// shown, which the browser may not have stored.
 pub fn middle_of(tab: BrowserTab, x: Int, y: Int) -> (F64, F64) {
-  cell = tab.bounding_box(css(".board")).width / F64(stored(tab).rows[0].size)
+  pixels = tab.attribute(css(".board canvas"), "width")?.to_int() else panic("no map is shown")
+  cell = tab.bounding_box(css(".board")).width / F64(pixels / 16)
   ((F64(x) + 0.5) * cell, (F64(y) + 0.5) * cell)
 }
 
@@ -67,6 +69,42 @@ pub fn press_at(tab: BrowserTab, x: Int, y: Int) {
 pub fn click_at(tab: BrowserTab, x: Int, y: Int) {
   press_at(tab, x, y)
   tab.pointer_up()
+}
+
+pub fn enter_seed(tab: BrowserTab, text: Str) {
+  tab.type("Seed", text)
+  tab.press("enter")
+}
+
+// Gives Open a file. Earlier toasts are dismissed first, so that none is taken for the answer.
+pub fn choose_file(tab: BrowserTab, name: Str, text: Str) {
+  for left in reverse 0..tab.count(css(".toast")) {
+    tab.click(css(".toast:last-child button"))
+    expect becomes_true(5s, () => tab.count(css(".toast")) <= left)
+  }
+
+  tab.add_file(name, "application/json", text.bytes)
+  tab.type(css(".top-bar input[type=file]"), name)
+}
+
+// Gives Open a good file, and returns whether the page asks about it. If not, it has to be opened.
+pub fn asks_to_open(tab: BrowserTab, name: Str, contents: Saved) -> Bool {
+  choose_file(tab, name, contents.file_text())
+  expect becomes_true(5s, () => tab.is_visible("Open {name}?") or tab.is_visible("Opened {name}."))
+  is_asking(tab)
+}
+
+pub fn is_asking(tab: BrowserTab) -> Bool { tab.count(css("dialog[open]")) == 1 }
+
+// Returns each download so far, or none for one that isn't a project.
+pub fn downloaded(tab: BrowserTab) -> List<Saved?> {
+  tab.downloads().map(it => Saved.read(it.text()))
+}
+
+// Presses Save, and returns what it wrote.
+pub fn saved_file(tab: BrowserTab) -> Saved {
+  tab.click("Save")
+  Saved.read(tab.downloads().last()?.text() else "") else panic("Save writes a whole project")
 }
 
 // Chooses a file for Load art, and leaves the Tileset tab open.

@@ -1,8 +1,9 @@
 import random
 import test_tabs { BrowserTab, TabStorageArea, becomes_true, css, open_blank_tab, open_tab, wait }
 import ../driver {
-  blue_and_red, load_art, cell_colors, click_at, drawn_rows, exported, exported_tiles, open_map,
-  open_project, save_in_another_tab, sheet_png, store_art, stored, stored_rows,
+  asks_to_open, blue_and_red, cell_colors, click_at, downloaded, drawn_rows, enter_seed, exported,
+  exported_tiles, load_art, open_map, open_project, save_in_another_tab, saved_file, sheet_png,
+  store_art, stored, stored_rows,
 }
 import ../rules/helpers { blue, project_with, red, solid, solid_art }
 
@@ -27,9 +28,7 @@ fn make(tab: BrowserTab, change: Edit) {
     :seed => tab.click("Pick another seed")
     :new_map => for label in ["New", "Create"] { tab.click(label) }
     :open_file => {
-      tab.add_file("mine.json", "application/json", Saved.of(sample.island()).file_text().bytes)
-      tab.type(css("input[type=file]"), "mine.json")
-      expect becomes_true(5s, () => tab.is_visible("Open mine.json?"))
+      expect asks_to_open(tab, "mine.json", Saved.of(sample.island()))
       tab.click("Open without saving")
       expect tab.is_visible("Opened mine.json.")
     }
@@ -108,11 +107,7 @@ test "a map that an earlier version kept is opened, and gives way to the changes
 test "another tab's art is shown, and no stroke, Undo or Redo here erases it" {
   set_time_limit(120s)
   tab = open_map("wsw")
-  for seed in ["2", "3"] {
-    tab.type("Seed", seed)
-    tab.press("enter")
-  }
-
+  for seed in ["2", "3"] { enter_seed(tab, seed) }
   tab.click("Undo")
   (step, is_heard) = each(
     ("Undo", false),
@@ -160,18 +155,6 @@ fn is_warning(tab: BrowserTab) -> Bool {
   tab.count(css(".toast"), showing: "This browser no longer has your project") == 1
 }
 
-fn saved_file(tab: BrowserTab) -> Saved {
-  tab.click("Save")
-  Saved.read(tab.downloads().last()?.text() else "") else panic("Save writes a whole project")
-}
-
-// Paints at the top of the map, and doesn't need a stored project to find the place.
-fn paint(tab: BrowserTab, pixels_across: F64) {
-  tab.point_at(css(".board"), pixels_across, 5.0)
-  tab.pointer_down()
-  tab.pointer_up()
-}
-
 fn red_cells(tab: BrowserTab) -> Int {
   exported_tiles(tab, "map.png").count(it => it == solid(red))
 }
@@ -180,14 +163,14 @@ test "a tab keeps its project when the site's data is cleared, and the next stro
   set_time_limit(120s)
   tab = open_tab("/")
   _ = load_art(tab, "art.png", sheet_png(2, [(27, solid(red))]))
-  paint(tab, 5.0)
+  click_at(tab, 0, 0)
   (before, picture) = (saved_file(tab), exported(tab, "map.png").body)
   expect not is_warning(tab) and red_cells(tab) == 3
 
   clear_site_data(tab)
   expect saved_file(tab) == before and exported(tab, "map.png").body == picture and is_warning(tab)
 
-  paint(tab, 200.0)
+  click_at(tab, 6, 0)
   after = saved_file(tab)
   expect becomes_true(5s, () => not is_warning(tab)) and after.rows != before.rows
   tab.reload()
@@ -242,8 +225,7 @@ test "whatever is removed from the browser, and whenever, the tab goes on as if 
         next.art = no_art
       } else {
         next.seed = u32(100 + turn)
-        tab.type("Seed", "{next.seed}")
-        tab.press("enter")
+        enter_seed(tab, "{next.seed}")
       }
 
       at += 1
@@ -282,7 +264,7 @@ test "a project that's begun in the emptied browser doesn't replace an open tab'
   mine = saved_file(older)
   clear_site_data(older, is_heard: each(true, false))
   newer = open_tab("/")
-  paint(newer, 5.0)
+  click_at(newer, 0, 0)
   theirs = saved_file(newer)
   expect becomes_true(5s, () => is_warning(older)) and saved_file(older) == mine
   expect theirs.art == no_art and not is_warning(newer)
@@ -315,7 +297,7 @@ test "a tab that has only ever shown the sample has nothing to lose, and follows
   tab = open_tab("/")
   clear_site_data(tab)
   other = open_tab("/")
-  paint(other, 5.0)
+  click_at(other, 0, 0)
   expect becomes_true(5s, () => saved_file(tab) == saved_file(other)) and not is_warning(tab)
 }
 
@@ -331,7 +313,7 @@ test "a tab follows another that stores their project again, unless that one had
   (one, two) = (open_work(), open_tab("/", browser: "apart"))
   copy_site_data(one, two)
   is_ahead = each(false, true)
-  paint(if is_ahead { one } else { two }, 5.0)
+  click_at(if is_ahead { one } else { two }, 0, 0)
   mine = saved_file(one)
   for tab in [one, two] { clear_site_data(tab) }
   two.click("Pick another seed")
@@ -345,7 +327,7 @@ test "the warning's button downloads the project, and the warning stays" {
   before = stored(tab)
   clear_site_data(tab)
   tab.click("Download it")
-  expect tab.downloads().map(it => Saved.read(it.text())) == [some(before)]
+  expect downloaded(tab) == [some(before)]
   wait(1m)
   expect is_warning(tab)
 }

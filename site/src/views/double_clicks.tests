@@ -1,5 +1,5 @@
-import test_tabs { BrowserTab, becomes_true, css, open_blank_tab, wait }
-import ../driver { click_at, open_map, open_project, stored, stored_rows }
+import test_tabs { BrowserTab, css, open_blank_tab, wait }
+import ../driver { asks_to_open, click_at, open_map, open_project, stored, stored_rows }
 import ../rules/helpers { grid_of }
 import ../rules/project { Project }
 import ../rules/sample
@@ -19,11 +19,7 @@ fn click_twice(tab: BrowserTab, target: Str, gap: Duration) {
 
 fn water(width: Size, height: Size) -> Text { "{"w".repeat(width)} ".repeat(height).trim() }
 
-fn ask_to_open(tab: BrowserTab, rows: Str) {
-  tab.add_file("sea.json", "application/json", Saved.of(Project(grid_of(rows))).file_text().bytes)
-  tab.type(css(".top-bar input[type=file]"), "sea.json")
-  expect becomes_true(5s, () => tab.is_visible("Open sea.json?"))
-}
+fn sea(width: Size, height: Size) -> Saved { Saved.of(Project(grid_of(water(width, height)))) }
 
 test "a double click on Cancel fills nothing, and a click there a second later fills as usual" {
   set_time_limit(120s)
@@ -53,7 +49,7 @@ test "a double click on an answer to Open's question opens the file as it is, in
   tab = open_project(sample.island())
   for label in ["Draw tile 27", "Fill"] { tab.click(label) }
   island = stored(tab)
-  ask_to_open(tab, water(28, 24))
+  expect asks_to_open(tab, "sea.json", sea(28, 24))
   (answer, saves) = each(("Save and open", 1), ("Open without saving", 0))
   click_twice(tab, answer, 150ms)
   expect stored_rows(tab) == water(28, 24) and tab.downloads().size == saves
@@ -77,7 +73,7 @@ fn show(tab: BrowserTab, dialog: Dialog) {
       tab.click("New")
       tab.type("Start with", "Open water")
     }
-    :open => ask_to_open(tab, water(8, 8))
+    :open => expect asks_to_open(tab, "sea.json", sea(8, 8))
     :help => tab.click("Help")
   }
 }

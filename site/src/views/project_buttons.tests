@@ -2,8 +2,9 @@ import json
 import random
 import test_tabs { BrowserTab, becomes_true, css, open_tab }
 import ../driver {
-  blue_and_red, cell_colors, exported, load_art, sheet_png, click_at, drawn_rows, open_map,
-  open_project, save_in_another_tab, store_art, stored, stored_rows,
+  asks_to_open, blue_and_red, cell_colors, choose_file, click_at, downloaded, drawn_rows,
+  enter_seed, exported, is_asking, load_art, open_map, open_project, save_in_another_tab, sheet_png,
+  store_art, stored, stored_rows,
 }
 import ../png
 import ../rules/artwork { no_art }
@@ -51,16 +52,14 @@ test "a saved project opens as it was, and any other file is refused" {
   tab = open_map("wswsgC")
   before = stored(tab)
   tab.click("Save")
-  tab.add_file("mine.json", "application/json", tab.downloads()[0].body)
-  tab.add_file("other.json", "application/json", `{"rows":["lava"]}`.bytes)
   tab.click("Draw all")
   changed = stored(tab)
 
-  tab.type(css(".top-bar input[type=file]"), "other.json")
+  choose_file(tab, "other.json", `{"rows":["lava"]}`)
   expect becomes_true(5s, () => tab.count(css(".toast[data-kind=error]")) == 1)
   expect stored(tab) == changed and changed != before
   expect not is_asking(tab)
-  tab.type(css(".top-bar input[type=file]"), "mine.json")
+  choose_file(tab, "mine.json", tab.downloads()[0].text())
   expect becomes_true(5s, () => is_asking(tab))
   tab.click("Open without saving")
   expect becomes_true(5s, () => tab.is_visible("Opened mine.json."))
@@ -70,36 +69,10 @@ test "a saved project opens as it was, and any other file is refused" {
 const file_a = Saved.of(Project(grid_of("wwss")))
 const file_b = Saved.of(Project(grid_of("ssgg")))
 
-fn is_asking(tab: BrowserTab) -> Bool { tab.count(css("dialog[open]")) == 1 }
-
-// Earlier toasts are dismissed first, so that none is taken for the answer.
-fn choose_file(tab: BrowserTab, name: Str, text: Str) {
-  for left in reverse 0..tab.count(css(".toast")) {
-    tab.click(css(".toast:last-child button"))
-    expect becomes_true(5s, () => tab.count(css(".toast")) <= left)
-  }
-
-  tab.add_file(name, "application/json", text.bytes)
-  tab.type(css(".top-bar input[type=file]"), name)
-}
-
-// Chooses a good file, and returns whether the page asks about it. If not, it has to be opened.
-fn asks_to_open(tab: BrowserTab, name: Str, contents: Saved) -> Bool {
-  choose_file(tab, name, contents.file_text())
-  expect becomes_true(5s, () => is_asking(tab) or tab.is_visible("Opened {name}."))
-  is_asking(tab)
-}
-
-fn downloaded(tab: BrowserTab) -> List<Saved?> { tab.downloads().map(it => Saved.read(it.text())) }
-
 test "Open asks once only the seed has changed, and Cancel or Escape changes nothing" {
   tab = open_tab("/")
   expect not asks_to_open(tab, "a.json", file_a) and not asks_to_open(tab, "b.json", file_b)
-  for seed in ["8", "9"] {
-    tab.type("Seed", seed)
-    tab.press("enter")
-  }
-
+  for seed in ["8", "9"] { enter_seed(tab, seed) }
   tab.click("Undo")
   expect asks_to_open(tab, "a.json", file_a)
   expect tab.texts(css("dialog h2")) == ["Open a.json?"]

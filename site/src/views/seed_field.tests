@@ -1,5 +1,5 @@
 import test_tabs { BrowserTab, css }
-import ../driver { open_map, point_at, stored }
+import ../driver { enter_seed, open_map, point_at, stored }
 
 with test_tabs
 
@@ -8,11 +8,6 @@ fn tile_numbers(tab: BrowserTab) -> List<Text> {
     point_at(tab, x, 0)
     tab.texts(css(".inspector .badge"))[0]
   })
-}
-
-fn enter_seed(tab: BrowserTab, text: Str) {
-  tab.type("Seed", text)
-  tab.press("enter")
 }
 
 test "another seed gives other tiles, and the first seed brings the first tiles back" {
