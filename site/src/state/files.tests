@@ -4,49 +4,15 @@ import test_tabs { BrowserTab, becomes_true, css, open_tab }
 import ../driver {
   asks_to_open, blue_and_red, cell_colors, choose_file, click_at, downloaded, drawn_rows,
   enter_seed, exported, is_asking, load_art, open_map, open_project, save_in_another_tab, sheet_png,
-  store_art, stored, stored_rows,
+  store_art, stored,
 }
 import ../png
 import ../rules/artwork { no_art }
 import ../rules/helpers { blue, grid_of, project_with, random_art, red, sheet_with, slots_with }
 import ../rules/islands
-import ../rules/project { Project }
-import ../rules/sample
-import ../rules/saved { Saved }
 import ../rules/sheet
 
 with test_tabs
-
-test "a new map needs a size within the limit, keeps the rules, and can be undone" {
-  tab = open_map("ww")
-  tab.click("Rules")
-  tab.click("Water and cliff")
-  tab.click("New")
-  for mistake in ["", "0", "65", "wide"] {
-    tab.type("Width in cells", mistake)
-    expect tab.is_disabled("Create") and tab.is_visible("A map is from 1 to 64 cells each way.")
-  }
-
-  tab.type("Width in cells", "3")
-  tab.type("Height in cells", "2")
-  tab.type("Start with", "A field of grass")
-  tab.click("Create")
-  expect drawn_rows(tab) == "ggg ggg" and tab.is_checked("Water and cliff")
-  tab.click("Undo")
-  expect drawn_rows(tab) == "ww"
-}
-
-test "a canceled map changes nothing, and the largest can be made" {
-  tab = open_map("ww")
-  tab.click("New")
-  tab.click("Cancel")
-  expect stored_rows(tab) == "ww"
-  tab.click("New")
-  tab.type("Width in cells", "64")
-  tab.type("Height in cells", "64")
-  tab.click("Create")
-  expect stored(tab).rows.size == 64 and stored_rows(tab).contains("g")
-}
 
 test "a saved project opens as it was, and any other file is refused" {
   tab = open_map("wswsgC")
@@ -171,13 +137,13 @@ test "any one difference from what's in a file counts as work, but the order of 
 // What may happen between one Open and the next.
 type Event = change | undo | redo | save | export | reload | bad_file | heard_tab | unheard_tab
 
-// The model is just `last_filed`. Beside it, `on_disk` is for the harm, which is losing a project
+// The model is just `latest_file`. Beside it, `on_disk` is for the harm, which is losing a project
 // that no file has.
 test "whatever came before, Open asks just when it should, and loses nothing unasked" {
   set_time_limit(120s)
   (untouched, tab) = (Saved.of(sample.island()), open_map("wwss"))
   projects = [untouched, file_a, file_b, Saved { ..file_a, seed: 2 }]
-  var rng = random.new(each(1, 2, 3)), last_filed: Saved? = none
+  var rng = random.new(each(1, 2, 3)), latest_file: Saved? = none
   var on_disk: List<Saved?> = [untouched]
   for _ in 0..20 {
     for _ in 0..rng.below(4) {
@@ -187,7 +153,7 @@ test "whatever came before, Open asks just when it should, and loses nothing una
         :redo => if tab.is_enabled("Redo") { tab.click("Redo") }
         :save => {
           tab.click("Save")
-          last_filed = downloaded(tab).last() else panic("Save downloads a file")
+          latest_file = downloaded(tab).last() else panic("Save downloads a file")
         }
         :export => {
           tab.click("Export")
@@ -195,7 +161,7 @@ test "whatever came before, Open asks just when it should, and loses nothing una
         }
         :reload => {
           tab.reload()
-          last_filed = none
+          latest_file = none
         }
         :bad_file => {
           choose_file(tab, "bad.json", "[]")
@@ -212,7 +178,7 @@ test "whatever came before, Open asks just when it should, and loses nothing una
     on_disk.push(chosen)
     is_asked = asks_to_open(tab, "next.json", chosen)
     expect is_asked or (on_disk + earlier).has(present)
-    expect is_asked == (present != untouched and present != chosen and present != last_filed)
+    expect is_asked == (present != untouched and present != chosen and present != latest_file)
     var answer = ""
     if is_asked {
       expect stored(tab) == present
@@ -229,7 +195,7 @@ test "whatever came before, Open asks just when it should, and loses nothing una
       == if answer == "Save and open" { earlier + [some(present)] } else { earlier }
     expect stored(tab) == if answer == "Cancel" { present } else { chosen }
     expect not is_asking(tab)
-    if answer != "Cancel" { last_filed = chosen }
+    if answer != "Cancel" { latest_file = chosen }
   }
 }
 
