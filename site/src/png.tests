@@ -171,19 +171,26 @@ fn inflate(packed: [u8]) -> List<u8> {
   bytes
 }
 
-// `samples` goes row by row. The color type is 6 for RGBA, or 3 for a palette, and `chunks` come
-// before the pixels.
+// `samples` goes row by row. The color type is 6 for RGBA, 2 for RGB or 3 for a palette, and
+// `chunks` come before the pixels.
 pub fn encode(
   width: Int,
   height: Int,
   samples: [u8],
   color_type: u8 = 6,
+  bit_depth: u8 = 8,
   chunks: [u8] = [],
 ) -> List<u8> {
   var header = List<u8>(), rows = List<u8>()
   for side in [width, height] { header.put_be32(u32(side)) }
-  header.extend([8, color_type, 0, 0, 0])
-  for row in samples.chunks(width * if color_type == 6 { 4 } else { 1 }) {
+  header.extend([bit_depth, color_type, 0, 0, 0])
+  channels = match color_type {
+    6 => 4
+    2 => 3
+    else => 1
+  }
+
+  for row in samples.chunks(width * channels * Int(bit_depth) / 8) {
     rows.push(0)
     rows.extend(row)
   }

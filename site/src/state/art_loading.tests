@@ -231,6 +231,22 @@ test "a wholly red sheet is refused at four rows, but not at three or with two c
     == ["48 pieces got their first art, and 0 got different art."]
 }
 
+fn blue_rgb_sheet(rows: Size) -> List<u8> {
+  samples = List.filled_by(3 * 256 * 16 * rows, i => u8(if i % 3 == 2 { 255 } else { 0 }))
+  png.encode(256, 16 * rows, samples, color_type: 2)
+}
+
+test "a sheet may have 16 bits to a color, and one with no alpha loads unless it's flattened" {
+  set_time_limit(120s)
+  tab = open_tab("/")
+  deep = bytes_of(sheet_with(1, [(1, solid(red))])).flat_map(byte => [byte, byte])
+  expect load_art(tab, "deep.png", png.encode(256, 16, deep, bit_depth: 16)) == [one_first]
+  expect exported_tiles(tab, "tiles.png")[0] == solid(red)
+  expect_refused_as_flat(tab, blue_rgb_sheet(4))
+  expect load_art(tab, "blue.png", blue_rgb_sheet(1))
+    == ["15 pieces got their first art, and 1 got different art."]
+}
+
 // Moves an opaque pixel's green up, or down where it would pass 255.
 fn with_green_moved(pixel: Int, amount: Int) -> Int {
   if pixel % 256 != 255 { return pixel }

@@ -120,6 +120,17 @@ test "the browser asks before leaving a project that it no longer has" {
   expect tab.browser_messages() == ["Leave site?"]
 }
 
+test "Undo stores a project that the browser had lost, and ends the warning" {
+  tab = open_map("ssss")
+  click_at(tab, 0, 0)
+  clear_site_data(tab)
+  expect becomes_true(5s, () => is_warning(tab))
+  tab.click("Undo")
+  expect becomes_true(5s, () => not is_warning(tab)) and tab.is_enabled("Redo")
+  tab.reload()
+  expect tab.browser_messages() == [] and drawn_rows(tab) == "ssss"
+}
+
 fn expect_kept(tab: BrowserTab, wanted: Saved) {
   expect becomes_true(5s, () => not is_warning(tab))
   fresh = open_tab("/")

@@ -38,6 +38,16 @@ test "Escape, Undo or Help in the middle of a drag drops just that drag" {
   expect drawn_rows(tab) == "gsss"
 }
 
+test "Redo does nothing in the middle of a drag, and the stroke then leaves nothing to redo" {
+  tab = open_map("ssss")
+  click_at(tab, 0, 0)
+  tab.click("Undo")
+  press_at(tab, 2, 0)
+  tab.press("ctrl+shift+z")
+  tab.pointer_up()
+  expect stored_rows(tab) == "ssgs" and tab.is_disabled("Redo")
+}
+
 test "a stroke is dropped if the focus leaves while Space is held" {
   tab = open_map("sss")
   tab.focus(css(".board"))

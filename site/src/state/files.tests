@@ -3,8 +3,8 @@ import random
 import test_tabs { BrowserTab, becomes_true, css, open_tab }
 import ../driver {
   asks_to_open, blue_and_red, cell_colors, choose_file, click_at, downloaded, drawn_rows,
-  enter_seed, exported, is_asking, load_art, open_map, open_project, save_in_another_tab, sheet_png,
-  store_art, stored,
+  enter_seed, exported, is_asking, load_art, open_map, open_project, save_in_another_tab,
+  saved_file, sheet_png, store_art, stored,
 }
 import ../png
 import ../rules/artwork { no_art }
@@ -34,6 +34,17 @@ test "a saved project opens as it was, and any other file is refused" {
 
 const file_a = Saved.of(Project(grid_of("wwss")))
 const file_b = Saved.of(Project(grid_of("ssgg")))
+
+test "a file of 10,000,000 bytes is opened, and one that's a byte longer is refused" {
+  set_time_limit(120s)
+  tab = open_tab("/")
+  choose_file(tab, "over.json", file_a.file_text().pad_end(10_000_001))
+  refusal = "over.json isn't a project that this page saved. Your map is unchanged."
+  expect becomes_true(10s, () => tab.is_visible(refusal))
+  expect saved_file(tab) == Saved.of(sample.island())
+  choose_file(tab, "full.json", file_a.file_text().pad_end(10_000_000))
+  expect becomes_true(10s, () => tab.is_visible("Opened full.json.")) and stored(tab) == file_a
+}
 
 test "Open asks once only the seed has changed, and Cancel or Escape changes nothing" {
   tab = open_tab("/")

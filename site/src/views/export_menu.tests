@@ -22,6 +22,26 @@ test "the tile numbers go row by row, with 0 and a warning for a missing cell" {
   expect tab.is_visible("map.csv has a 0 for 2 cells with no tile yet.")
 }
 
+test "where three terrains meet, an edge hides the corners beside it" {
+  tab = open_map("wsw wsw ggg ggg")
+  for label in ["Rules", "Water and grass"] { tab.click(label) }
+  tab.click(css("[role=tab] .missing"))
+  tab.click("Draw all")
+  expect exported(tab, "map.csv").text().lines() == ["1,25,1", "3,25,1", "65,113,65", "9,9,9"]
+}
+
+test "the map for Tiled warns of its missing cells too, and the smallest map is exported" {
+  tab = open_tab("/")
+  _ = exported(tab, "map.tmj")
+  expect tab.is_visible("map.tmj has a 0 for 9 cells with no tile yet.")
+  tab.click("New")
+  for label in ["Width in cells", "Height in cells"] { tab.type(label, "1") }
+  tab.type("Start with", "Open water")
+  tab.click("Create")
+  expect exported(tab, "map.csv").text().lines() == ["1"]
+  expect exported(tab, "missing.csv").text().lines()[1..] == ["1,1,Water,Center 1,0,0,stand-in"]
+}
+
 test "the artist's file has the list that the page shows" {
   tab = open_map("wwww sssw wwww")
   lines = exported(tab, "missing.csv").text().lines().map(line => "{line}")

@@ -172,3 +172,11 @@ test "the keys keep their cell in sight all the way round a zoomed map" {
   tab.press("space")
   expect stored_rows(tab) == "ssssssss ".repeat(5) + "sssssssg"
 }
+
+test "a fill goes by the paint under a strip, and leaves a lock on its cell" {
+  tab = open_map("wwwgGg")
+  expect drawn_rows(tab) == "wwwsgg"
+  for label in ["Cliff", "Fill"] { tab.click(label) }
+  click_at(tab, 3, 0)
+  expect stored_rows(tab) == "wwwcCc" and drawn_rows(tab) == "wwsgcc"
+}
