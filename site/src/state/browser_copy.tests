@@ -4,9 +4,7 @@ import ../driver {
   blue_and_red, cell_colors, click_at, downloaded, drawn_rows, enter_seed, exported, exported_tiles,
   load_art, open_map, open_project, save_in_another_tab, saved_file, sheet_png, stored, stored_rows,
 }
-import ../rules/artwork { no_art }
 import ../rules/helpers { blue, project_with, red, solid, solid_art }
-import ../rules/saved { Saved }
 
 with test_tabs
 

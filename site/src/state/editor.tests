@@ -4,6 +4,7 @@ import ../driver {
   store_art, stored, stored_rows,
 }
 import ../rules/helpers { red, solid_art }
+import ../rules/sample
 
 with test_tabs
 

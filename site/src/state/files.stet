@@ -5,7 +5,6 @@ import widgets/toasts
 import ../rules/project { Project }
 import ../rules/sample
 import ../rules/saved { Saved }
-import ./browser_copy
 import ./editor
 
 // The largest project is about 1.3 MB, so a file that's far larger isn't worth reading.
@@ -18,16 +17,6 @@ pub var waiting: ProjectFile? = none
 
 // What this tab last saved or opened.
 var last_filed: Project? = none
-
-// A download doesn't put the project back in the browser, so the warning comes up again after one.
-task warn_if_gone {
-  run while browser_copy.is_gone
-
-  warning = "This browser no longer has your project. Your next change will keep it here again."
-  while await toasts.show_with_button(warning, "Download it", kind: :warning, duration: 0s) {
-    save()
-  }
-}
 
 pub fn save() {
   Files.download(File([Saved.of(editor.current).file_text()], "tile-map.json"))
