@@ -44,7 +44,7 @@ pub fn Badge.over(self, colors: [Int]) -> List<Int> {
 }
 
 // Whether `colors` matches the picture `under` with a badge on it.
-pub fn is_badged(colors: [Int], under: [Int]) -> Bool {
+pub fn matches_with_any_badge(colors: [Int], under: [Int]) -> Bool {
   require colors.size == tile_pixels and under.size == tile_pixels
   claim result == any badge: Badge { pictures_match(colors, badge.over(under)) }
 
@@ -58,13 +58,13 @@ pub fn is_badged(colors: [Int], under: [Int]) -> Bool {
 }
 
 // Whether the middle of `colors` matches one of the badges, whatever is round it.
-pub fn has_badge(colors: [Int]) -> Bool {
-  claim result == any badge: Badge { badge.is_on(colors) }
+pub fn has_whole_badge(colors: [Int]) -> Bool {
+  claim result == any badge: Badge { badge.is_whole_in(colors) }
 
-  all.any(badge => badge.is_on(colors))
+  all.any(badge => badge.is_whole_in(colors))
 }
 
-pub fn Badge.is_on(self, colors: [Int]) -> Bool {
+pub fn Badge.is_whole_in(self, colors: [Int]) -> Bool {
   claim result == every pixel, found in colors {
     if @color_at(pixel) is some(color) { colors_match(found, color) }
   }
