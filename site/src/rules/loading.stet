@@ -3,8 +3,8 @@ import ./artwork { Art, Picture, tile_pixels }
 import ./badge { Badge, has_whole_badge, matches_with_any_badge }
 import ./matching { pictures_match }
 import ./piece { Piece }
+import ./refusal { Refusal }
 import ./sheet { tile_size }
-import ./sheet_file { Refusal }
 
 part loading_specs
 

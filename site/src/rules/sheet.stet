@@ -9,6 +9,9 @@ pub const columns = 16
 // A tile is this many pixels each way.
 pub const tile_size = 16
 
+pub const pixel_width = columns * tile_size
+pub const row_count = slot_count() / columns
+
 // `slots` goes row by row. Each family begins a row, which leaves some slots empty.
 type Sheet { slots: List<Piece?> = [], numbers: Map<Piece, Int> = Map() }
   claim every shape, number in @numbers {

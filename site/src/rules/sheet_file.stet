@@ -1,6 +1,7 @@
 // Checks an artist's PNG before the browser decodes it. A browser would take a JPEG or half a file
 // too, and would apply a color profile or a rotation.
 import crc
+import ./refusal { Refusal }
 import ./sheet { tile_size }
 
 const signature: [u8; 8] = [0x89, 'P', 'N', 'G', 0x0d, 0x0a, 0x1a, 0x0a]
@@ -8,27 +9,14 @@ const signature: [u8; 8] = [0x89, 'P', 'N', 'G', 0x0d, 0x0a, 0x1a, 0x0a]
 // The width and the height end here.
 pub const header_size = 24
 
-pub const width = sheet.columns * tile_size
-pub const max_rows = sheet.slot_count() / sheet.columns
-
-pub type Refusal = unreadable | not_png | damaged | flattened | wrong_size(width: Int, height: Int)
-
-pub fn Refusal.reason(self) -> Text {
-  match self {
-    :unreadable => "couldn't be read"
-    :not_png => "isn't a PNG"
-    :damaged => "is a damaged PNG"
-    :flattened => "has lost its transparent background, and should be saved with one"
-    :wrong_size(across, down) => "is {across} by {down} pixels, but a sheet is {width} wide, with 1 to {max_rows} whole rows of {tile_size}"
-  }
-}
-
 // Returns how many rows of tiles a file has, from its first bytes.
 pub fn rows_in(header: [u8]) -> Int {
   if not header.starts_with(signature) { fail Refusal.not_png }
   if header.size < header_size or not header[12..].starts_with("IHDR") { fail Refusal.damaged }
   (across, down) = (number_at(header, 16), number_at(header, 20))
-  if across != width or down % tile_size != 0 or not 1 <= down / tile_size <= max_rows {
+  if across != sheet.pixel_width
+      or down % tile_size != 0
+      or not 1 <= down / tile_size <= sheet.row_count {
     fail Refusal.wrong_size(width: across, height: down)
   }
 

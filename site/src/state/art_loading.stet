@@ -3,7 +3,8 @@ import browser
 import widgets/toasts
 import ../art/pictures
 import ../rules/loading { Batch, Skip }
-import ../rules/sheet_file { Refusal }
+import ../rules/refusal { Refusal }
+import ../rules/sheet_file
 import ./editor
 
 pub data Report {
