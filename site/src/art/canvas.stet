@@ -1,7 +1,7 @@
 // Puts tiles on the browser's canvases.
 import browser
 import ../rules/artwork { Art, no_art }
-import ../rules/badge { Badge }
+import ../rules/exports { ToDraw }
 import ../rules/sheet { tile_size }
 import ../rules/tiling { Tile }
 import ./pictures
@@ -11,32 +11,48 @@ import ./textures { Color }
 var images = Map<Tile, ImageData>()
 var art_in_images = no_art
 
-// Fills a canvas with tiles, row by row, and leaves it clear where there's none. Any
-// `badges` are in the same order.
-pub fn show(
-  target: HTMLCanvasElement,
-  tiles: [Tile?],
-  columns: Int,
-  art: Art,
-  badges: [Badge?] = [],
-) {
-  if art != @art_in_images { @images.clear() }
-  @art_in_images = art
-  target.width = columns * tile_size
-  target.height = tiles.size.ceil_div(columns) * tile_size
-  pen = target.get_context("2d", will_read_frequently: true) else return
-  for i, slot in tiles {
-    tile = slot else continue
+pub fn show(target: HTMLCanvasElement, tiles: [Tile?], columns: Int, art: Art) {
+  drop_stale_images(art)
+  fill(target, tiles, columns, tile => image_of(tile, art))
+}
+
+// Returns a new canvas with these tiles on it.
+pub fn of_tiles(tiles: [Tile?], columns: Int, art: Art) -> HTMLCanvasElement {
+  target = document.create_element("canvas")
+  show(target, tiles, columns, art)
+  target
+}
+
+// Returns a new canvas with the sheet that the artist paints over.
+pub fn of_slots_to_draw(slots: [ToDraw?], art: Art) -> HTMLCanvasElement {
+  drop_stale_images(art)
+  target = document.create_element("canvas")
+  fill(target, slots, sheet.columns, slot => {
+    tile = Tile.drawn(slot.piece)
+    badge = slot.badge else return image_of(tile, art)
 
     // A badged picture stays out of `images`, which the map and the panels are drawn from.
-    image = if badges.get(i) is some(some(badge)) {
-      image_from(badge.over(pictures.with_art(tile, art)))
-    } else {
-      image_of(tile, art)
-    }
+    image_from(badge.over(pictures.with_art(tile, art)))
+  })
 
-    pen.put_image_data(image, i % columns * tile_size, i / columns * tile_size)
+  target
+}
+
+// Fills a canvas with an image for each slot, row by row, and leaves it clear where there's none.
+fn fill<T>(target: HTMLCanvasElement, slots: [T?], columns: Int, image_for: fn(T) -> ImageData) {
+  target.width = columns * tile_size
+  target.height = slots.size.ceil_div(columns) * tile_size
+  pen = target.get_context("2d", will_read_frequently: true) else return
+  for i, slot in slots {
+    if slot is some(filled) {
+      pen.put_image_data(image_for(filled), i % columns * tile_size, i / columns * tile_size)
+    }
   }
+}
+
+fn drop_stale_images(art: Art) {
+  if art != @art_in_images { @images.clear() }
+  @art_in_images = art
 }
 
 fn image_of(tile: Tile, art: Art) -> ImageData {

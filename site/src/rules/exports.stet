@@ -10,6 +10,9 @@ import ./tiled
 import ./tileset { Tileset }
 import ./tiling { Tile }
 
+// One slot of the sheet that the artist paints over.
+pub data ToDraw { piece: Piece, badge: Badge? }
+
 // A missing cell is 0, which engines read as "no tile", and not the number of an empty slot.
 fn tile_numbers(layout: Layout) -> List<Int> {
   claim result.size == layout.tiles.size
@@ -58,58 +61,58 @@ pub fn tiled_json(layout: Layout) -> Text {
 }
 
 // Returns what goes in each slot of the sheet's picture. A piece that isn't drawn leaves a gap.
-pub fn sheet_tiles(available: Tileset) -> List<Tile?> { sheet_of(shape => available.has(shape)) }
+pub fn sheet_tiles(available: Tileset) -> List<Tile?> {
+  List.filled_by(sheet.slot_count(), slot => {
+    shape = try sheet.piece_at(slot + 1)
+    if available.has(shape) { Tile.drawn(shape) } else { none }
+  })
+}
 
-// The same for the sheet that the artist paints over, which has just the pieces in the two lists.
-pub fn tiles_to_draw(layout: Layout) -> List<Tile?> {
+// The same for the sheet that the artist paints over.
+pub fn slots_to_draw(layout: Layout) -> List<ToDraw?> {
   claim result.size == sheet.slot_count()
-  claim every slot, tile in result {
+
+  // It has just the pieces in the two lists, each in its own slot.
+  claim every slot, entry in result {
     if sheet.piece_at(slot + 1) is some(shape)
         and ((any want in layout.wants { want.piece == shape })
           or any want in layout.stand_ins { want.piece == shape }) {
-      tile == Tile.drawn(shape)
+      entry?.piece == shape
     } else {
-      tile is none
+      entry is none
     }
   }
 
-  listed = layout.wants + layout.stand_ins
-  sheet_of(shape => listed.any(want => want.piece == shape))
-}
-
-// Returns the badge for each slot of that sheet.
-pub fn badges(layout: Layout) -> List<Badge?> {
-  claim result.size == sheet.slot_count()
-
   // A slot has a badge exactly when its piece is in the missing list.
-  claim every slot, badge in result {
-    (badge is not none) == any want in layout.wants { sheet.piece_at(slot + 1) == want.piece }
+  claim every slot, entry in result {
+    (entry?.badge is not none)
+      == any want in layout.wants { sheet.piece_at(slot + 1) == want.piece }
   }
 
   // A digit is the piece's place in that list, and none of the first nine goes without one.
-  claim every slot, badge in result {
-    if badge is some(:numbered(digit)) {
+  claim every slot, entry in result {
+    if entry?.badge is some(:numbered(digit)) {
       digit <= layout.wants.size and sheet.piece_at(slot + 1) == layout.wants[digit - 1].piece
     } else {
       every i, want in layout.wants { i >= 9 or sheet.piece_at(slot + 1) != want.piece }
     }
   }
 
-  numbers = layout.wants.map(want => sheet.number_of(want.piece))
+  missing_numbers = layout.wants.map(want => sheet.number_of(want.piece))
   List.filled_by(sheet.slot_count(), slot => {
-    place = 1 + try numbers.find(slot + 1)
-    if Digit.of(place) is some(digit) { Badge.numbered(digit) } else { Badge.plain }
-  })
-}
-
-fn sheet_of(is_shown: fn(Piece) -> Bool) -> List<Tile?> {
-  List.filled_by(sheet.slot_count(), slot => {
-    if sheet.piece_at(slot + 1) is some(shape) and is_shown(shape) {
-      Tile.drawn(shape)
+    shape = try sheet.piece_at(slot + 1)
+    if missing_numbers.find(slot + 1) is some(i) {
+      ToDraw { piece: shape, badge: badge_for(i + 1) }
+    } else if layout.stand_ins.any(want => want.piece == shape) {
+      ToDraw { piece: shape, badge: none }
     } else {
       none
     }
   })
+}
+
+fn badge_for(place: Int) -> Badge {
+  if Digit.of(place) is some(digit) { :numbered(digit) } else { :plain }
 }
 
 // A cell is exported as 0 just when its piece is missing. Any other number finds that cell's own
@@ -133,12 +136,12 @@ pub proof fn numbers_find_their_tiles(source: Project) {
 // those has a picture for its badge to lie on.
 pub proof fn badges_mark_the_holes(source: Project) {
   claim if source.layout() returns layout {
-    if badges(layout) returns marks {
-      every slot, badge in marks {
+    if slots_to_draw(layout) returns slots {
+      every slot, entry in slots {
         if sheet.piece_at(slot + 1) is some(shape) and layout.tiles.has(Tile.missing(shape)) {
-          badge is not none and tiles_to_draw(layout)[slot] == Tile.drawn(shape)
+          entry?.badge is not none and entry?.piece == shape
         } else {
-          badge is none
+          entry?.badge is none
         }
       }
     }

@@ -3,12 +3,9 @@ import icons { Icon }
 import widgets/menus
 import widgets/toasts
 import ../art/canvas
-import ../rules/artwork { Art }
-import ../rules/badge { Badge }
 import ../rules/exports
 import ../rules/sheet
 import ../rules/tiled
-import ../rules/tiling { Tile }
 import ../state/editor
 import ../state/painting
 
@@ -37,18 +34,17 @@ fn download(choice: Export) {
   match choice {
     :numbers => download_map(name, exports.numbers_csv(layout))
     :tiled_map => download_map(name, exports.tiled_json(layout))
-    :tile_sheet =>
-      download_picture(name, exports.sheet_tiles(editor.current.tileset), sheet.columns, editor.art)
+    :tile_sheet => {
+      tiles = exports.sheet_tiles(editor.current.tileset)
+      download_picture(name, canvas.of_tiles(tiles, sheet.columns, editor.art))
+    }
     :missing_list => Files.download(File([exports.missing_csv(layout)], name))
-    :to_draw => download_picture(
-      name,
-      exports.tiles_to_draw(layout),
-      sheet.columns,
-      editor.art,
-      badges: exports.badges(layout),
-    )
-    :picture =>
-      download_picture(name, layout.tiles.map(tile => some(tile)), layout.ground.width, editor.art)
+    :to_draw =>
+      download_picture(name, canvas.of_slots_to_draw(exports.slots_to_draw(layout), editor.art))
+    :picture => {
+      tiles = layout.tiles.map(tile => some(tile))
+      download_picture(name, canvas.of_tiles(tiles, layout.ground.width, editor.art))
+    }
   }
 }
 
@@ -60,18 +56,10 @@ fn download_map(name: Str, text: Str) {
   }
 }
 
-action download_picture(
-  name: Text,
-  tiles: List<Tile?>,
-  columns: Int,
-  art: Art,
-  badges: List<Badge?> = [],
-) {
+action download_picture(name: Text, drawing: HTMLCanvasElement) {
   queue if running
 
-  target = document.create_element("canvas")
-  canvas.show(target, tiles, columns, art, badges: badges)
-  if await target.blob("image/png") is some(picture) {
+  if await drawing.blob("image/png") is some(picture) {
     Files.download(File([picture], name))
   } else {
     toasts.show("This browser couldn't make {name}.", kind: :error)
