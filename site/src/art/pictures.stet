@@ -1,7 +1,7 @@
 // Draws any piece as pixel art, by stacking its terrains from the lowest up.
 import math { tau }
 import ../rules/artwork { Art }
-import ../rules/missing { missing_pink }
+import ../rules/badge { missing_pink }
 import ../rules/noise
 import ../rules/piece { Piece }
 import ../rules/sheet { tile_size }

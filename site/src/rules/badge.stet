@@ -1,8 +1,10 @@
 // The mark on a missing piece's picture, on the sheet that the artist paints over.
 import ./artwork { tile_pixels }
 import ./matching { colors_match, pictures_match }
-import ./missing { missing_pink }
 import ./sheet { tile_size }
+
+// The color that marks a missing piece, here and on the map.
+pub const missing_pink = 0xff2d95
 
 pub type Digit = Int where 1 <= it <= 9
 pub type Badge = plain | numbered(Digit)

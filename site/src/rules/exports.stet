@@ -1,7 +1,7 @@
 // The files that a game and an artist get.
 import csv
 import ./badge { Badge, Digit }
-import ./missing { Want }
+import ./artist_lists { Want }
 import ./names
 import ./piece { Piece }
 import ./project { Layout, Project }
@@ -32,7 +32,7 @@ pub fn missing_csv(layout: Layout) -> Text {
   var rows: List<List<Text>> = [
     ["cells", "tile", "family", "shape", "example x", "example y", "status"],
   ]
-  for want in layout.wants { rows.push(row_for(want, layout, "missing")) }
+  for want in layout.missing { rows.push(row_for(want, layout, "missing")) }
   for want in layout.stand_ins { rows.push(row_for(want, layout, "stand-in")) }
   to_csv(rows)
 }
@@ -75,7 +75,7 @@ pub fn slots_to_draw(layout: Layout) -> List<ToDraw?> {
   // It has just the pieces in the two lists, each in its own slot.
   claim every slot, entry in result {
     if sheet.piece_at(slot + 1) is some(shape)
-        and ((any want in layout.wants { want.piece == shape })
+        and ((any want in layout.missing { want.piece == shape })
           or any want in layout.stand_ins { want.piece == shape }) {
       entry?.piece == shape
     } else {
@@ -86,19 +86,19 @@ pub fn slots_to_draw(layout: Layout) -> List<ToDraw?> {
   // A slot has a badge exactly when its piece is in the missing list.
   claim every slot, entry in result {
     (entry?.badge is not none)
-      == any want in layout.wants { sheet.piece_at(slot + 1) == want.piece }
+      == any want in layout.missing { sheet.piece_at(slot + 1) == want.piece }
   }
 
   // A digit is the piece's place in that list, and none of the first nine goes without one.
   claim every slot, entry in result {
     if entry?.badge is some(:numbered(digit)) {
-      digit <= layout.wants.size and sheet.piece_at(slot + 1) == layout.wants[digit - 1].piece
+      digit <= layout.missing.size and sheet.piece_at(slot + 1) == layout.missing[digit - 1].piece
     } else {
-      every i, want in layout.wants { i >= 9 or sheet.piece_at(slot + 1) != want.piece }
+      every i, want in layout.missing { i >= 9 or sheet.piece_at(slot + 1) != want.piece }
     }
   }
 
-  missing_numbers = layout.wants.map(want => sheet.number_of(want.piece))
+  missing_numbers = layout.missing.map(want => sheet.number_of(want.piece))
   List.filled_by(sheet.slot_count(), slot => {
     shape = try sheet.piece_at(slot + 1)
     if missing_numbers.find(slot + 1) is some(i) {

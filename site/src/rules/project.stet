@@ -1,6 +1,6 @@
 // A project is all that the game maker decides, and a layout is all that follows from it.
 import ./grid { Grid, Mark, Spot }
-import ./missing { Want }
+import ./artist_lists { Want }
 import ./piece { Piece }
 import ./sheet
 import ./strips
@@ -11,12 +11,12 @@ import ./touching { Rules }
 
 pub data Project { painted: Grid, rules: Rules, tileset: Tileset, seed: u32 }
 
-// `ground` is the painting with its strips, and `tiles` has one tile for each of its cells. `wants`
-// lists the missing pieces, and `stand_ins` those that show the page's own picture.
+// `ground` is the painting with its strips, and `tiles` has one tile for each of its cells.
+// `missing` lists the missing pieces, and `stand_ins` those that show the page's own picture.
 pub data Layout {
   ground: Grid,
   tiles: List<Tile>,
-  wants: List<Want>,
+  missing: List<Want>,
   stand_ins: List<Want>,
   clashes: List<Spot>,
 }
@@ -42,29 +42,29 @@ pub fn Project.layout(self) -> Layout {
 
   // No cell shows a piece that hasn't been drawn, and the artist isn't asked for one that has.
   claim every tile in result.tiles { (tile is :drawn(_)) == @tileset.has(tile.piece()) }
-  claim every want in result.wants { not @tileset.has(want.piece) }
+  claim every want in result.missing { not @tileset.has(want.piece) }
 
   // Each missing piece has one row, with the number of cells that want it. There are no other rows.
   claim every tile in result.tiles {
     if tile is :missing(wanted) {
-      any want in result.wants { want.piece == wanted }
+      any want in result.missing { want.piece == wanted }
     }
   }
 
-  claim every want in result.wants {
+  claim every want in result.missing {
     want.count > 0 and want.count == result.tiles.count(tile => tile == :missing(want.piece))
   }
 
-  claim every i, a in result.wants {
-    every j, b in result.wants { i == j or a.piece != b.piece }
+  claim every i, a in result.missing {
+    every j, b in result.missing { i == j or a.piece != b.piece }
   }
 
   claim result.missing_count() == result.tiles.count(tile => tile is :missing(_))
 
   // The most wanted piece comes first, and then the one with the lower number.
-  claim every i in 1..result.wants.size { result.wants[i - 1].count >= result.wants[i].count }
-  claim every i in 1..result.wants.size {
-    (a, b) = (result.wants[i - 1], result.wants[i])
+  claim every i in 1..result.missing.size { result.missing[i - 1].count >= result.missing[i].count }
+  claim every i in 1..result.missing.size {
+    (a, b) = (result.missing[i - 1], result.missing[i])
     if a.count == b.count { sheet.number_of(a.piece) <= sheet.number_of(b.piece) }
   }
 
@@ -88,7 +88,7 @@ pub fn Project.layout(self) -> Layout {
 
   // A cell that shows art is in neither list, and any other is in just one.
   claim every tile in result.tiles {
-    is_wanted = any want in result.wants { want.piece == tile.piece() }
+    is_wanted = any want in result.missing { want.piece == tile.piece() }
     is_stand_in = any want in result.stand_ins { want.piece == tile.piece() }
     if @tileset.has_art(tile.piece()) {
       not is_wanted and not is_stand_in
@@ -132,12 +132,13 @@ pub fn Project.layout(self) -> Layout {
   ground = strips.lay(@painted, @rules)
   tiles = tiling.choose(ground, @tileset, @seed)
   clashes = ground.spots().filter(spot => strips.is_clashing(ground, @rules, spot))
-  wants = missing.list(tiles, tile => tile is :missing(_))
-  stand_ins = missing.list(tiles, tile => tile is :drawn(shape) and not @tileset.has_art(shape))
-  Layout { ground, tiles, wants, stand_ins, clashes }
+  missing = artist_lists.tally(tiles, tile => tile is :missing(_))
+  stand_ins =
+    artist_lists.tally(tiles, tile => tile is :drawn(shape) and not @tileset.has_art(shape))
+  Layout { ground, tiles, missing, stand_ins, clashes }
 }
 
-pub fn Layout.missing_count(self) -> Int { @wants.sum(want => want.count) }
+pub fn Layout.missing_count(self) -> Int { @missing.sum(want => want.count) }
 
 pub fn Layout.spots_wanting(self, wanted: Piece) -> List<Spot> {
   claim every spot: Spot {

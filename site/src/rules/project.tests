@@ -4,8 +4,8 @@ import ./helpers { grid_of, numbered_rules, piece_of, random_art, random_grid, r
 import ./names
 import ./sample
 
-fn wants_of(project: Project) -> List<Text> {
-  project.layout().wants.map(it => "{it.count} {names.of_shape(it.piece)}")
+fn missing_of(project: Project) -> List<Text> {
+  project.layout().missing.map(it => "{it.count} {names.of_shape(it.piece)}")
 }
 
 fn numbers_of(project: Project) -> List<Int> {
@@ -13,22 +13,22 @@ fn numbers_of(project: Project) -> List<Int> {
 }
 
 test "the starter tileset covers a plump island but not a thin bar" {
-  expect wants_of(Project(grid_of("wwww wssw wssw wwww"))).is_empty()
-  expect wants_of(Project(grid_of("wwwwww wssssw wwwwww")))
+  expect missing_of(Project(grid_of("wwww wssw wssw wwww"))).is_empty()
+  expect missing_of(Project(grid_of("wwwwww wssssw wwwwww")))
     == ["2 East-west neck", "1 East tip", "1 West tip"]
 }
 
 test "a piece leaves the list once it's drawn" {
   var project = Project(grid_of("wwwwww wssssw wwwwww"))
   project.tileset.set([piece_of("www sss www")], true)
-  expect wants_of(project) == ["1 East tip", "1 West tip"]
+  expect missing_of(project) == ["1 East tip", "1 West tip"]
 }
 
 test "letting two terrains touch takes the strip away, and wants pieces for the new border" {
   var project = Project(grid_of("www ggg ggg"))
-  expect wants_of(project).is_empty()
+  expect missing_of(project).is_empty()
   project.rules = rules_of("ws sg gc wg")
-  expect project.layout().wants == [Want { piece: piece_of("www ggg ggg"), count: 3 }]
+  expect project.layout().missing == [Want { piece: piece_of("www ggg ggg"), count: 3 }]
 }
 
 test "the seed changes the looks of center pieces, and nothing else" {
@@ -119,7 +119,7 @@ test "art takes a piece off either list, and changes no cell's piece" {
   plain = Project(grid_of("wswss wswss"))
   var project = copy plain
   project.tileset.add_art(random_art([1, 25]))
-  expect wants_of(project).is_empty() and numbers_of(project) == numbers_of(plain)
+  expect missing_of(project).is_empty() and numbers_of(project) == numbers_of(plain)
   expect project.layout().stand_ins.map(it => (it.count, sheet.number_of(it.piece)))
     == [(2, 20), (1, 3), (1, 5), (1, 7)]
 }

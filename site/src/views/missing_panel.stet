@@ -2,7 +2,7 @@
 import fields
 import icons { Icon }
 import extra/data_table
-import ../rules/missing { Want }
+import ../rules/artist_lists { Want }
 import ../rules/names
 import ../rules/piece { Piece }
 import ../rules/sheet
@@ -30,10 +30,10 @@ pub view MissingPanel() {
 }
 
 view MissingPieces() {
-  live wants = painting.layout.wants
+  live missing = painting.layout.missing
   live cells = painting.layout.missing_count()
 
-  if @wants.is_empty() {
+  if @missing.is_empty() {
     <div class="empty">
       <Icon name={icons.circle_check}/>
       <h2>"Every cell has a tile"</h2>
@@ -43,27 +43,31 @@ view MissingPieces() {
     </div>
   } else {
     <header class="row">
-      <h2>"{@wants.size.with_noun("piece", "pieces")} for {@cells.with_noun("cell", "cells")}"</h2>
-      <button class="small end" on.click={draw(@wants.map(want => want.piece))}>"Draw all"</button>
+      <h2>
+        "{@missing.size.with_noun("piece", "pieces")} for {@cells.with_noun("cell", "cells")}"
+      </h2>
+      <button class="small end" on.click={draw(@missing.map(want => want.piece))}>
+        "Draw all"
+      </button>
     </header>
     <p class="muted">
       "The pink cells want these, most wanted first. Export the list for your artist, or have the page draw a stand-in."
     </p>
-    <WantTable wants={@wants} label="Missing pieces" columns={missing_columns}/>
+    <WantTable wants={@missing} label="Missing pieces" columns={missing_columns}/>
   }
 }
 
 view StandIns() {
-  live wants = painting.layout.stand_ins
-  live cells = @wants.sum(want => want.count)
+  live stand_ins = painting.layout.stand_ins
+  live cells = @stand_ins.sum(want => want.count)
 
   <h2>
-    "{@wants.size.with_noun("stand-in", "stand-ins")} for {@cells.with_noun("cell", "cells")}"
+    "{@stand_ins.size.with_noun("stand-in", "stand-ins")} for {@cells.with_noun("cell", "cells")}"
   </h2>
   <p class="muted">
     "The map shows the page's own pictures of these, until your artist draws them."
   </p>
-  <WantTable wants={@wants} label="Stand-ins" columns={stand_in_columns}/>
+  <WantTable wants={@stand_ins} label="Stand-ins" columns={stand_in_columns}/>
 }
 
 view WantTable(wants: List<Want>, label: Str, columns: List<data_table.Column>) {

@@ -1,16 +1,13 @@
-// The lists for the artist.
+// The two lists for the artist, of missing pieces and of stand-ins, which are made in the same way.
 import ./piece { Piece }
 import ./sheet
 import ./tiling { Tile }
 
-// The color that marks a missing piece, on the map and on the artist's sheet.
-pub const missing_pink = 0xff2d95
-
-// A piece that the artist has yet to draw, and how many cells want it.
+// A row of either list: a piece that the artist has yet to draw, and how many cells want it.
 pub data Want { piece: Piece, count: Int }
 
 // Pieces that are wanted equally often are in the order of their numbers.
-pub fn list(tiles: [Tile], is_listed: fn(Tile) -> Bool) -> List<Want> {
+pub fn tally(tiles: [Tile], is_listed: fn(Tile) -> Bool) -> List<Want> {
   // Every cell that belongs in the list is counted, in just one row, and nothing else is.
   claim every tile in tiles {
     if is_listed(tile) {
