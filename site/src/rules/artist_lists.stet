@@ -6,32 +6,38 @@ import ./tiling { Tile }
 // A row of either list: a piece that the artist has yet to draw, and how many cells want it.
 pub data Want { piece: Piece, count: Int }
 
-// Pieces that are wanted equally often are in the order of their numbers.
-pub fn tally(tiles: [Tile], is_listed: fn(Tile) -> Bool) -> List<Want> {
+// Whether `wants` is the list for the cells that `is_listed` picks.
+pub spec fn is_tally(wants: [Want], tiles: [Tile], is_listed: fn(Tile) -> Bool) -> Bool {
   // Every cell that belongs in the list is counted, in just one row, and nothing else is.
-  claim every tile in tiles {
+  has_every_piece = every tile in tiles {
     if is_listed(tile) {
-      any want in result { want.piece == tile.piece() }
+      any want in wants { want.piece == tile.piece() }
     }
   }
 
-  claim every want in result {
+  has_no_piece_twice = every i, a in wants {
+    every j, b in wants { i == j or a.piece != b.piece }
+  }
+
+  has_right_counts = every want in wants {
     want.count > 0
       and want.count == tiles.count(tile => is_listed(tile) and tile.piece() == want.piece)
   }
 
-  claim every i, a in result {
-    every j, b in result { i == j or a.piece != b.piece }
-  }
-
-  claim result.sum(want => want.count) == tiles.count(tile => is_listed(tile))
+  has_right_total = wants.sum(want => want.count) == tiles.count(tile => is_listed(tile))
 
   // The most wanted piece comes first, and then the one with the lower number.
-  claim every i in 1..result.size { result[i - 1].count >= result[i].count }
-  claim every i in 1..result.size {
-    (a, b) = (result[i - 1], result[i])
-    if a.count == b.count { sheet.number_of(a.piece) <= sheet.number_of(b.piece) }
+  is_in_order = every i in 1..wants.size {
+    (a, b) = (wants[i - 1], wants[i])
+    a.count > b.count
+      or (a.count == b.count and sheet.number_of(a.piece) <= sheet.number_of(b.piece))
   }
+
+  has_every_piece and has_no_piece_twice and has_right_counts and has_right_total and is_in_order
+}
+
+pub fn tally(tiles: [Tile], is_listed: fn(Tile) -> Bool) -> List<Want> {
+  claim is_tally(result, tiles, is_listed)
 
   var counts = Map<Piece, Int>()
   for i, tile in tiles {

@@ -1,6 +1,6 @@
 // A project is all that the game maker decides, and a layout is all that follows from it.
 import ./grid { Grid, Mark, Spot }
-import ./artist_lists { Want }
+import ./artist_lists { Want, is_tally }
 import ./piece { Piece }
 import ./sheet
 import ./strips
@@ -43,57 +43,27 @@ pub fn Project.layout(self) -> Layout {
   // No cell shows a piece that hasn't been drawn, and the artist isn't asked for one that has.
   claim every tile in result.tiles { (tile is :drawn(_)) == @tileset.has(tile.piece()) }
   claim every want in result.missing { not @tileset.has(want.piece) }
-
-  // Each missing piece has one row, with the number of cells that want it. There are no other rows.
-  claim every tile in result.tiles {
-    if tile is :missing(wanted) {
-      any want in result.missing { want.piece == wanted }
-    }
-  }
-
-  claim every want in result.missing {
-    want.count > 0 and want.count == result.tiles.count(tile => tile == :missing(want.piece))
-  }
-
-  claim every i, a in result.missing {
-    every j, b in result.missing { i == j or a.piece != b.piece }
-  }
-
-  claim result.missing_count() == result.tiles.count(tile => tile is :missing(_))
-
-  // The most wanted piece comes first, and then the one with the lower number.
-  claim every i in 1..result.missing.size { result.missing[i - 1].count >= result.missing[i].count }
-  claim every i in 1..result.missing.size {
-    (a, b) = (result.missing[i - 1], result.missing[i])
-    if a.count == b.count { sheet.number_of(a.piece) <= sheet.number_of(b.piece) }
-  }
-
-  // The stand-ins are listed in the same way.
   claim every want in result.stand_ins {
-    @tileset.has(want.piece)
-      and not @tileset.has_art(want.piece)
-      and want.count > 0
-      and want.count == result.tiles.count(tile => tile.piece() == want.piece)
+    @tileset.has(want.piece) and not @tileset.has_art(want.piece)
   }
 
-  claim every i, a in result.stand_ins {
-    every j, b in result.stand_ins { i == j or a.piece != b.piece }
-  }
-
-  claim every i in 1..result.stand_ins.size {
-    (a, b) = (result.stand_ins[i - 1], result.stand_ins[i])
-    a.count > b.count
-      or (a.count == b.count and sheet.number_of(a.piece) <= sheet.number_of(b.piece))
-  }
+  // Each list counts and orders the cells that belong in it.
+  claim is_tally(result.missing, result.tiles, tile => tile is :missing(_))
+  claim is_tally(
+    result.stand_ins,
+    result.tiles,
+    tile => @tileset.has(tile.piece()) and not @tileset.has_art(tile.piece()),
+  )
+  claim result.missing_count() == result.tiles.count(tile => tile is :missing(_))
 
   // A cell that shows art is in neither list, and any other is in just one.
   claim every tile in result.tiles {
-    is_wanted = any want in result.missing { want.piece == tile.piece() }
+    is_missing = any want in result.missing { want.piece == tile.piece() }
     is_stand_in = any want in result.stand_ins { want.piece == tile.piece() }
     if @tileset.has_art(tile.piece()) {
-      not is_wanted and not is_stand_in
+      not is_missing and not is_stand_in
     } else {
-      is_wanted != is_stand_in
+      is_missing != is_stand_in
     }
   }
 
