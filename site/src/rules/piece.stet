@@ -37,21 +37,6 @@ pub spec fn Piece.fits(self, terrain: Terrain, neighbors: [Terrain; 8]) -> Bool 
 // Returns the piece for a cell that has these neighbors, in the order of Direction.
 pub fn Piece.fitting(terrain: Terrain, neighbors: [Terrain; 8]) -> Piece {
   claim result.fits(terrain, neighbors)
-  claim result.terrain == terrain
-
-  // A side has an edge just where the neighbor is lower, and that neighbor shows there.
-  claim every i in 0..4 {
-    neighbor = neighbors[2 * i]
-    result.around[2 * i] == if Int(neighbor) < Int(terrain) { neighbor } else { terrain }
-  }
-
-  // So does a corner, unless an edge beside it has already cut it off.
-  claim every i in 0..4 {
-    (before, neighbor, after) = (neighbors[2 * i], neighbors[2 * i + 1], neighbors[(2 * i + 2) % 8])
-    if Int(before) >= Int(terrain) and Int(after) >= Int(terrain) {
-      result.around[2 * i + 1] == if Int(neighbor) < Int(terrain) { neighbor } else { terrain }
-    }
-  }
 
   var around = [terrain; 8]
   for i in 0..4 {

@@ -77,27 +77,7 @@ pub fn Project.layout(self) -> Layout {
     every i in 0..j { result.clashes[i] != result.clashes[j] }
   }
 
-  // Needed strips are laid if there's room, and no strip is laid without a reason in the paint.
-  claim every spot: Spot { strips.is_mended(@painted, result.ground, @rules, spot) }
-  claim every spot: Spot {
-    if @painted.has(spot) and result.ground.terrain(spot) != @painted.terrain(spot) {
-      strips.may_be_covered(@painted, @rules, spot)
-    }
-  }
-
-  // No strip covers paint that could show without breaking a rule.
-  claim every spot: Spot {
-    if @painted.has(spot) and result.ground.terrain(spot) != @painted.terrain(spot) {
-      strips.would_break_rule(result.ground, @rules, spot, @painted.terrain(spot))
-    }
-  }
-
-  // A strip is water only where no land can link the pair.
-  claim every spot: Spot {
-    if @painted.has(spot) and result.ground.terrain(spot) == :water {
-      @painted.terrain(spot) == :water or strips.needs_water(@painted, @rules, spot)
-    }
-  }
+  claim strips.keeps_promises(@painted, result.ground, @rules)
 
   ground = strips.lay(@painted, @rules)
   tiles = tiling.choose(ground, @tileset, @seed)

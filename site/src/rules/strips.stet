@@ -52,27 +52,7 @@ pub fn lay(painted: Grid, rules: Rules) -> Grid {
     if cell.is_locked { result.cells[i] == cell } else { not result.cells[i].is_locked }
   }
 
-  // Needed strips are laid if there's room, and no strip is laid without a reason in the paint.
-  claim every spot: Spot { is_mended(painted, result, rules, spot) }
-  claim every spot: Spot {
-    if painted.has(spot) and result.terrain(spot) != painted.terrain(spot) {
-      may_be_covered(painted, rules, spot)
-    }
-  }
-
-  // No strip covers paint that could show without breaking a rule.
-  claim every spot: Spot {
-    if painted.has(spot) and result.terrain(spot) != painted.terrain(spot) {
-      would_break_rule(result, rules, spot, painted.terrain(spot))
-    }
-  }
-
-  // A strip is water only where no land can link the pair.
-  claim every spot: Spot {
-    if painted.has(spot) and result.terrain(spot) == :water {
-      painted.terrain(spot) == :water or needs_water(painted, rules, spot)
-    }
-  }
+  claim keeps_promises(painted, result, rules)
 
   relations = Relations(rules)
   halfway = run_pass(painted, relations, :around_locks)

@@ -1,6 +1,34 @@
 // What `lay` promises, in terms of the painting and the ground alone. Nothing here knows of passes.
 part of strips
 
+pub spec fn keeps_promises(painted: Grid, ground: Grid, rules: Rules) -> Bool {
+  lays_needed_strips = every spot: Spot { is_mended(painted, ground, rules, spot) }
+
+  has_reason_in_paint = every spot: Spot {
+    if is_covered(painted, ground, spot) { may_be_covered(painted, rules, spot) }
+  }
+
+  // No strip covers paint that could show without breaking a rule.
+  has_no_needless_strip = every spot: Spot {
+    if is_covered(painted, ground, spot) {
+      would_break_rule(ground, rules, spot, painted.terrain(spot))
+    }
+  }
+
+  // A strip is water only where no land can link the pair.
+  has_no_needless_moat = every spot: Spot {
+    if is_covered(painted, ground, spot) and ground.terrain(spot) == :water {
+      needs_water(painted, rules, spot)
+    }
+  }
+
+  lays_needed_strips and has_reason_in_paint and has_no_needless_strip and has_no_needless_moat
+}
+
+spec fn is_covered(painted: Grid, ground: Grid, spot: Spot) -> Bool {
+  painted.has(spot) and ground.terrain(spot) != painted.terrain(spot)
+}
+
 // Whether a cell touches a terrain that it may not, at a side or a corner.
 pub spec fn has_forbidden_contact(ground: Grid, rules: Rules, spot: Spot) -> Bool {
   ground.has(spot) and any other: Spot {
