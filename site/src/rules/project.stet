@@ -18,7 +18,7 @@ pub data Layout {
   tiles: List<Tile>,
   missing: List<Want>,
   stand_ins: List<Want>,
-  clashes: List<Spot>,
+  forbidden_contacts: List<Spot>,
 }
 
 pub fn Project.new(painted: Grid) -> Project {
@@ -70,22 +70,23 @@ pub fn Project.layout(self) -> Layout {
   // The orange cells are just those that touch a terrain that they may not, and each is counted
   // once.
   claim every spot: Spot {
-    result.clashes.has(spot) == strips.has_forbidden_contact(result.ground, @rules, spot)
+    result.forbidden_contacts.has(spot) == strips.has_forbidden_contact(result.ground, @rules, spot)
   }
 
-  claim every j in 0..result.clashes.size {
-    every i in 0..j { result.clashes[i] != result.clashes[j] }
+  claim every j in 0..result.forbidden_contacts.size {
+    every i in 0..j { result.forbidden_contacts[i] != result.forbidden_contacts[j] }
   }
 
   claim strips.keeps_promises(@painted, result.ground, @rules)
 
   ground = strips.lay(@painted, @rules)
   tiles = tiling.choose(ground, @tileset, @seed)
-  clashes = ground.spots().filter(spot => strips.is_clashing(ground, @rules, spot))
+  forbidden_contacts =
+    ground.spots().filter(spot => strips.is_in_forbidden_contact(ground, @rules, spot))
   missing = artist_lists.tally(tiles, tile => tile is :missing(_))
   stand_ins =
     artist_lists.tally(tiles, tile => tile is :drawn(shape) and not @tileset.has_art(shape))
-  Layout { ground, tiles, missing, stand_ins, clashes }
+  Layout { ground, tiles, missing, stand_ins, forbidden_contacts }
 }
 
 pub fn Layout.missing_count(self) -> Int { @missing.sum(want => want.count) }
@@ -113,7 +114,7 @@ pub proof fn plain_map_has_no_orange(project: Project) {
     }
   }
 
-  claim if project.layout() returns shown { shown.clashes.is_empty() }
+  claim if project.layout() returns shown { shown.forbidden_contacts.is_empty() }
 
   prove every a: Terrain {
     every b: Terrain { project.rules.links(a, b) }
@@ -121,7 +122,8 @@ pub proof fn plain_map_has_no_orange(project: Project) {
 
   prove every spot: Spot { strips.has_room(project.painted, project.rules, spot) }
   prove if project.layout() returns shown {
-    shown.clashes.is_empty() or not shown.clashes.has(shown.clashes[0])
+    shown.forbidden_contacts.is_empty()
+      or not shown.forbidden_contacts.has(shown.forbidden_contacts[0])
   }
 }
 

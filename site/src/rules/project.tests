@@ -65,7 +65,7 @@ test "painting a map cell by cell, in any order and over anything, gives the sam
 test "with the rules in a ring, a beach that runs into a sea cliff is reported" {
   project = Project { ..Project(grid_of("wwww ggcc ggcc")), rules: rules_of("ws sg gc wc") }
   expect project.layout().ground.rows() == ["wwww", "sscc", "gggc"]
-  expect project.layout().clashes.map(it => (it.x, it.y)) == [(1, 1), (2, 1)]
+  expect project.layout().forbidden_contacts.map(it => (it.x, it.y)) == [(1, 1), (2, 1)]
 }
 
 // Lays out three of each row, under the usual rules plus water and cliff.
@@ -76,7 +76,7 @@ fn with_sea_cliffs(rows: [Str]) -> Layout {
 
 test "allowing sea cliffs leaves the sample island as it was" {
   allowed = Project { ..sample.island(), rules: rules_of("ws sg gc wc") }.layout()
-  expect allowed.clashes == []
+  expect allowed.forbidden_contacts == []
   expect allowed.tiles == sample.island().layout().tiles
 }
 
@@ -90,15 +90,15 @@ test "where sea cliffs are allowed, they stay, and other borders get their usual
   )
   layout = with_sea_cliffs([painted])
   expect layout.ground.rows() == [shown, shown, shown]
-  expect layout.clashes == []
+  expect layout.forbidden_contacts == []
 }
 
-test "a beach and a sea cliff are each whole, and only clash where they meet" {
+test "a beach and a sea cliff are each whole, with a forbidden contact only where they meet" {
   layout = with_sea_cliffs(["wwwggg", "wwwggg", "wwwccc", "wwwccc"])
   rows = layout.ground.rows()
   expect rows[..6].all(row => row == "wwwsgg") and rows[7..].all(row => row == "wwwccc")
   expect rows[6] == "wwwcgc"
-  expect layout.clashes.map(it => (it.x, it.y)) == [(3, 5), (3, 6)]
+  expect layout.forbidden_contacts.map(it => (it.x, it.y)) == [(3, 5), (3, 6)]
 }
 
 // The claims say nothing of a call that panics.

@@ -6,7 +6,7 @@
 // which it visits the cells makes no difference. Last, any strip that turns out not to be needed is
 // taken away again.
 //
-// A ring of rules gets the strips of its chain, apart from where its shortcut is painted.
+// A ring of rules gets the strips of its chain, apart from where a sea cliff is painted.
 import ./grid { Direction, Grid, Spot, distance }
 import ./terrain { Terrain }
 import ./touching { Pair, Rules, land_first }
@@ -27,7 +27,7 @@ data Holder { spot: Spot, terrain: Terrain, distance: Int }
 // between the two, and is 0 if nothing joins them.
 data Relation { is_joined: Bool, gap: Int, gives_way: Bool }
 
-type Relations { rows: List<List<Relation>>, shortcut: Pair?, rules: ProofOnly<Rules> }
+type Relations { rows: List<List<Relation>>, sea_cliff_pair: Pair?, rules: ProofOnly<Rules> }
   claim every mine: Terrain {
     every other: Terrain {
       @rows.get(Int(mine)) is some(row)
@@ -37,7 +37,7 @@ type Relations { rows: List<List<Relation>>, shortcut: Pair?, rules: ProofOnly<R
   }
   claim every mine: Terrain {
     every other: Terrain {
-      (@shortcut?.partner_of(mine) == other) == @rules.is_shortcut(mine, other)
+      (@sea_cliff_pair?.partner_of(mine) == other) == @rules.is_sea_cliff_pair(mine, other)
     }
   }
 
@@ -87,7 +87,7 @@ fn Relations.new(rules: Rules) -> Relations {
   proof touching.strips_are_alike(rules, links)
   Relations {
     rows: Terrain.all.map(mine => Terrain.all.map(other => Relation(links, mine, other))),
-    shortcut: rules.shortcut(),
+    sea_cliff_pair: rules.sea_cliff_pair(),
     rules: proof_only(rules),
   }
 }
@@ -124,8 +124,8 @@ fn terrain_for(ground: Grid, spot: Spot, relations: Relations, pass: Pass) -> Te
 
   mine = ground.at(spot).terrain
   var holders = holders_near(ground, spot, relations, pass)
-  if relations.shortcut?.partner_of(mine) is some(partner) {
-    spare_shortcut(edit holders, ground, spot, partner)
+  if relations.sea_cliff_pair?.partner_of(mine) is some(partner) {
+    spare_sea_cliff(edit holders, ground, spot, partner)
   }
 
   // The list now has just the cells that make a demand of this one.
@@ -188,8 +188,8 @@ fn steps(from: Spot, to: Spot) -> Int {
 }
 
 // Drops the holders whose demands would put a strip between a cell and `partner`, which is the
-// terrain at the other end of a ring's shortcut.
-fn spare_shortcut(edit holders: List<Holder>, ground: Grid, spot: Spot, partner: Terrain) {
+// terrain that makes a sea cliff with it.
+fn spare_sea_cliff(edit holders: List<Holder>, ground: Grid, spot: Spot, partner: Terrain) {
   proved require every holder in holders { holder.describes(ground, spot) }
   proved require every holder in holders {
     holder.terrain != ground.terrain(spot) or ground.cell(holder.spot).is_locked
@@ -204,7 +204,8 @@ fn spare_shortcut(edit holders: List<Holder>, ground: Grid, spot: Spot, partner:
   mine = ground.at(spot).terrain
   if holders.all(it => it.terrain == mine) { return }  // Most cells have nothing to drop.
 
-  // Where the two touch, a strip on either would clash with the other, so only a lock forces one.
+  // Where the two touch, a strip on either would make a forbidden contact with the other, so only a
+  // lock forces one.
   if ground.neighbors(spot).has(partner) {
     prove touches(ground, spot, partner)  // A neighbor that's off the map repeats one that's on it.
     holders.retain(it => it.terrain != partner and ground.at(it.spot).is_locked)
@@ -313,9 +314,9 @@ fn could_show(ground: Grid, rules: Rules, spot: Spot, mine: Terrain) -> Bool {
   })
 }
 
-// Whether a cell touches a terrain that it may not, as it can where locks leave no room for a
-// strip.
-pub fn is_clashing(ground: Grid, rules: Rules, spot: Spot) -> Bool {
+// Whether a cell touches a terrain that it may not. Once the strips are laid, it still can where no
+// strip links the two, where locks leave no room for one, or near a sea cliff.
+pub fn is_in_forbidden_contact(ground: Grid, rules: Rules, spot: Spot) -> Bool {
   claim result == has_forbidden_contact(ground, rules, spot)
 
   mine = ground.at(spot).terrain

@@ -6,8 +6,8 @@ fn laid(rows: Str, pairs: Str = "ws sg gc") -> Text {
   lay(grid_of(rows), rules_of(pairs)).rows().join(" ")
 }
 
-fn count_clashing(ground: Grid, rules: Rules) -> Int {
-  ground.spots().count(spot => is_clashing(ground, rules, spot))
+fn count_forbidden(ground: Grid, rules: Rules) -> Int {
+  ground.spots().count(spot => is_in_forbidden_contact(ground, rules, spot))
 }
 
 test "a strip is cut from the higher ground, at corners too" {
@@ -24,12 +24,12 @@ test "a locked cell pushes the strip to the other side" {
 
 test "terrains that may touch get no strip" { expect laid("wwcc", pairs: "ws sg gc wc") == "wwcc" }
 
-test "a clash is left where locks leave no room, or nothing joins the terrains" {
+test "a forbidden contact is left where locks leave no room, or nothing joins the terrains" {
   expect laid("wWGg") == "wWGg"
   expect laid("WgC") == "WgC"
   expect laid("wwcc", pairs: "ws sg") == "wwcc"
-  expect count_clashing(grid_of("wWGg"), Rules.usual()) == 2
-  expect count_clashing(grid_of("ws sg"), Rules.usual()) == 2
+  expect count_forbidden(grid_of("wWGg"), Rules.usual()) == 2
+  expect count_forbidden(grid_of("ws sg"), Rules.usual()) == 2
 }
 
 // In a ring, each terrain touches two others, so there are two kinds of strip for one pair. Rings
@@ -55,7 +55,7 @@ test "no forbidden contact is left wherever there's room for strips" (seed: u64)
   for number in 0..64 {
     rules = numbered_rules(number)
     if joins_all(rules) and not is_ring(rules) and locks_leave_room(painted, rules) {
-      expect count_clashing(lay(painted, rules), rules) == 0
+      expect count_forbidden(lay(painted, rules), rules) == 0
     }
   }
 }
@@ -65,9 +65,9 @@ test "a strip is only laid beside a forbidden contact" (seed: u64) {
   for number in 0..64 {
     rules = numbered_rules(number)
     ground = lay(painted, rules)
-    clashing = painted.spots().filter(it => is_clashing(painted, rules, it))
+    forbidden = painted.spots().filter(it => is_in_forbidden_contact(painted, rules, it))
     for spot in painted.spots().filter(it => ground.at(it) != painted.at(it)) {
-      expect clashing.any(it => (it.x - spot.x).abs() <= 1 and (it.y - spot.y).abs() <= 1)
+      expect forbidden.any(it => (it.x - spot.x).abs() <= 1 and (it.y - spot.y).abs() <= 1)
     }
   }
 }
@@ -88,14 +88,14 @@ test "a straight border gets just the strips that the rules name" {
 }
 
 // A ring of rules, as README.md gives it: a chain, and the pair that joins its ends.
-data Ring { rules: Rules, chain: Rules, shortcut: Pair }
+data Ring { rules: Rules, chain: Rules, sea_cliff_pair: Pair }
 
 fn rings() -> List<Ring> {
   [("ws sg gc", Terrain.cliff), ("wg sg sc", Terrain.cliff), ("ws sc gc", Terrain.grass)].map(
     ((chain, high)) => Ring {
       rules: rules_of("{chain} w{high.letter}"),
       chain: rules_of(chain),
-      shortcut: Pair { low: :water, high },
+      sea_cliff_pair: Pair { low: :water, high },
     }
   )
 }
@@ -109,7 +109,7 @@ fn spots_touching(painted: Grid, mine: Terrain, other: Terrain) -> List<Spot> {
 }
 
 fn Ring.sea_cliffs(self, painted: Grid) -> List<Spot> {
-  spots_touching(painted, @shortcut.high, @shortcut.low)
+  spots_touching(painted, @sea_cliff_pair.high, @sea_cliff_pair.low)
 }
 
 test "there are no other rings" {
@@ -130,7 +130,7 @@ test "a ring leaves a forbidden contact only within two cells of a sea cliff" (s
     for painted in [random_grid(seed), random_grid(seed, locks: 1 + Int(seed % 8))] {
       if not locks_leave_room(painted, ring.chain) { continue }
       (ground, sea_cliffs) = (lay(painted, ring.rules), ring.sea_cliffs(painted))
-      for spot in ground.spots().filter(it => is_clashing(ground, ring.rules, it)) {
+      for spot in ground.spots().filter(it => is_in_forbidden_contact(ground, ring.rules, it)) {
         expect sea_cliffs.any(it => are_within(2, it, spot))
       }
     }
@@ -144,7 +144,7 @@ test "a sea cliff and its water stay as painted, unless a lock pushes a strip on
   locks = painted.spots().filter(it => painted.at(it).is_locked)
   for ring in rings() {
     ground = lay(painted, ring.rules)
-    sea = spots_touching(painted, ring.shortcut.low, ring.shortcut.high)
+    sea = spots_touching(painted, ring.sea_cliff_pair.low, ring.sea_cliff_pair.high)
     shore = sea + ring.sea_cliffs(painted)
     pushed = shore.filter(spot => {
       beside = locks.filter(it => are_within(1, it, spot)).map(it => painted.at(it).terrain)
@@ -197,7 +197,11 @@ test "taking any one cell of strip away leaves a forbidden contact" (seed: u64) 
     rules = numbered_rules(number)
     ground = lay(painted, rules)
     for spot in painted.spots().filter(it => ground.at(it) != painted.at(it)) {
-      expect is_clashing(ground.marked([spot], :paint(painted.at(spot).terrain)), rules, spot)
+      expect is_in_forbidden_contact(
+        ground.marked([spot], :paint(painted.at(spot).terrain)),
+        rules,
+        spot,
+      )
     }
   }
 }
@@ -222,7 +226,7 @@ test "a desert gets no moat, unless only water may touch it" {
   )
   ground = lay(grid_of("{painted} {painted} {painted}"), rules_of(pairs))
   expect ground.rows() == [shown, shown, shown]
-  expect count_clashing(ground, rules_of(pairs)) == 0
+  expect count_forbidden(ground, rules_of(pairs)) == 0
 }
 
 test "where either of two lands could link a pair, and the rules aren't a ring, the lower does" {
@@ -252,7 +256,7 @@ test "land is flooded only near other land that there's no dry way to" (seed: u6
 
 test "a forbidden contact can lie two cells from cramped locks, and strips go on beyond that" {
   expect laid("GcCgggww SgWgggww") == "GcCggsww SgWggsww"
-  expect is_clashing(grid_of("GcC SgW"), Rules.usual(), Spot { x: 0, y: 1 })
+  expect is_in_forbidden_contact(grid_of("GcC SgW"), Rules.usual(), Spot { x: 0, y: 1 })
 }
 
 // Random maps have few locks, and are never one cell wide.

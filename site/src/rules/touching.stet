@@ -47,10 +47,10 @@ pub fn Rules.set(edit self, pair: Pair, may_touch: Bool) {
 }
 
 // If each terrain may touch just two others, the rules form a ring, and a strip could go either way
-// around it. Strips that go different ways don't fit together, so one pair is a shortcut, which may
-// be painted but which no strip takes. It's water and the higher terrain that water may touch, so
-// that no strip is a moat. Returns none unless the rules form a ring.
-pub fn Rules.shortcut(self) -> Pair? {
+// around it. Strips that go different ways don't fit together, so one pair makes a sea cliff, which
+// may be painted but which no strip goes up. It's water and the higher terrain that water may
+// touch, so that no strip is a moat. Returns none unless the rules form a ring.
+pub fn Rules.sea_cliff_pair(self) -> Pair? {
   claim result?.high == @sea_cliff()
   claim if result is some(pair) { pair.low == :water }
 
@@ -59,17 +59,17 @@ pub fn Rules.shortcut(self) -> Pair? {
   Pair { low: :water, high: if @may_touch(:water, :cliff) { :cliff } else { :grass } }
 }
 
-// Returns the rules that strips follow. Without its shortcut, a ring is a chain.
+// Returns the rules that strips follow. Without its sea cliff's pair, a ring is a chain.
 pub fn Rules.for_strips(self) -> Rules {
-  // Only a shortcut is left out.
+  // Only that pair is left out.
   claim every a: Terrain {
     every b: Terrain {
-      result.may_touch(a, b) == (@may_touch(a, b) and @shortcut()?.partner_of(a) != b)
+      result.may_touch(a, b) == (@may_touch(a, b) and @sea_cliff_pair()?.partner_of(a) != b)
     }
   }
 
   // Without it, strips can still join any two terrains.
-  claim if @shortcut() is not none {
+  claim if @sea_cliff_pair() is not none {
     every from: Terrain {
       every to: Terrain {
         any a: Terrain {
@@ -82,7 +82,7 @@ pub fn Rules.for_strips(self) -> Rules {
   }
 
   var links = copy self
-  if @shortcut() is some(pair) { links.set(pair, false) }
+  if @sea_cliff_pair() is some(pair) { links.set(pair, false) }
   links
 }
 
@@ -144,7 +144,7 @@ pub fn Rules.between(self, from: Terrain, to: Terrain) -> List<Terrain>? {
     }
   }
 
-  prove @shortcut() is none
+  prove @sea_cliff_pair() is none
   none
 }
 

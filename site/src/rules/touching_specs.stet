@@ -13,7 +13,8 @@ pub spec fn Rules.sea_cliff(self) -> Terrain? {
   none
 }
 
-pub spec fn Rules.is_shortcut(self, a: Terrain, b: Terrain) -> Bool {
+// Whether these two make a sea cliff where they touch.
+pub spec fn Rules.is_sea_cliff_pair(self, a: Terrain, b: Terrain) -> Bool {
   opaque
 
   (a == :water and @sea_cliff() == b) or (b == :water and @sea_cliff() == a)
@@ -23,7 +24,7 @@ pub spec fn Rules.is_shortcut(self, a: Terrain, b: Terrain) -> Bool {
 pub spec fn Rules.may_link(self, a: Terrain, b: Terrain) -> Bool {
   opaque
 
-  @may_touch(a, b) and not @is_shortcut(a, b)
+  @may_touch(a, b) and not @is_sea_cliff_pair(a, b)
 }
 
 // How many cells of strip two terrains need between them. It's 0 if nothing links them.
@@ -77,10 +78,10 @@ pub spec fn Rules.rank(self, terrain: Terrain) -> Int {
   if terrain == start { 0 } else { @gap(start, terrain) + 1 }
 }
 
-// A shortcut joins the two ends of a ring's chain.
-pub proof fn shortcut_joins_ends(rules: Rules, a: Terrain, b: Terrain) {
-  claim rules.is_shortcut(a, b) == (rules.sea_cliff() is not none and rules.gap(a, b) == 2)
-  claim rules.is_shortcut(a, b) == rules.is_shortcut(b, a)
+// A sea cliff joins the two ends of a ring's chain.
+pub proof fn sea_cliff_joins_ends(rules: Rules, a: Terrain, b: Terrain) {
+  claim rules.is_sea_cliff_pair(a, b) == (rules.sea_cliff() is not none and rules.gap(a, b) == 2)
+  claim rules.is_sea_cliff_pair(a, b) == rules.is_sea_cliff_pair(b, a)
 }
 
 pub proof fn ring_starts_at_water(rules: Rules) {
@@ -95,7 +96,7 @@ pub proof fn gap_is_mutual(rules: Rules, a: Terrain, b: Terrain) {
 
 pub proof fn gap_means_forbidden(rules: Rules, a: Terrain, b: Terrain) {
   claim (rules.gap(a, b) > 0)
-    == (rules.is_shortcut(a, b) or (rules.links(a, b) and not rules.may_touch(a, b)))
+    == (rules.is_sea_cliff_pair(a, b) or (rules.links(a, b) and not rules.may_touch(a, b)))
 }
 
 // In a chain, the gap between two terrains is the number of ranks between them.
@@ -163,7 +164,7 @@ proof fn touching_is_linked(rules: Rules, a: Terrain, b: Terrain) {
   claim if rules.may_touch(a, b) { rules.links(a, b) }
 }
 
-// A ring without its shortcut has the same gaps and ranks.
+// A ring without its sea cliff's pair has the same gaps and ranks.
 pub proof fn strips_are_alike(rules: Rules, cut: Rules) {
   require every a: Terrain {
     every b: Terrain { cut.may_touch(a, b) == rules.may_link(a, b) }

@@ -31,7 +31,9 @@ view Choice(spot: Spot) {
     <strong>"{names.of_family(wanted.family())}: {names.of_shape(wanted)}"</strong>
     <p class="muted">"x {spot.x}, y {spot.y} · {origin(spot)}"</p>
   </div>
-  if painting.layout.clashes.has(spot) { <span class="badge warning">"Breaks a rule"</span> }
+  if painting.layout.forbidden_contacts.has(spot) {
+    <span class="badge warning">"Breaks a rule"</span>
+  }
   match tile {
     :drawn(_) => <span class="badge">"Tile {sheet.number_of(wanted)}"</span>
     :missing(_) => <span class="badge missing">"Wants tile {sheet.number_of(wanted)}"</span>

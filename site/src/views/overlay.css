@@ -26,7 +26,7 @@
   paint-order: stroke;
 }
 
-.clashes {
+.forbidden-contacts {
   stroke: #ff7b1c;
   stroke-width: 0.16;
 }

@@ -1,4 +1,4 @@
-// The marks that lie over the map: its grid, strips, locks and clashes, and the brush.
+// The marks that lie over the map: its grid, strips, locks and forbidden contacts, and the brush.
 import ../art/paths
 import ../rules/stroke
 import ../state/painting
@@ -22,7 +22,7 @@ pub view Overlay() {
       <path class="strips" d={paths.stamped(paths.hatching, @strips)}/>
     }
     <path class="locks" d={paths.stamped(paths.padlock, @locks)}/>
-    <path class="clashes" d={paths.border(painting.layout.clashes)}/>
+    <path class="forbidden-contacts" d={paths.border(painting.layout.forbidden_contacts)}/>
     if not spotlight.spots.is_empty() {
       <path class="shade" d={paths.all_but(spotlight.spots, @painted.width, @painted.height)}/>
       <path class="spotlight" d={paths.border(spotlight.spots)}/>

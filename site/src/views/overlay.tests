@@ -8,7 +8,7 @@ test "locks, strips and broken rules are marked on their own cells" {
   tab.click("Automatic strips")
   expect tab.attribute(css(".strips"), "d") == "M1 0{paths.hatching}"
   expect tab.attribute(css(".locks"), "d") == "M3 0{paths.padlock}M4 0{paths.padlock}"
-  expect tab.attribute(css(".clashes"), "d") == "M3 0h1M3 1h1M3 0v1M4 0h1M4 1h1M5 0v1"
+  expect tab.attribute(css(".forbidden-contacts"), "d") == "M3 0h1M3 1h1M3 0v1M4 0h1M4 1h1M5 0v1"
 }
 
 test "the grid can be shown, and the brush is outlined under the pointer" {

@@ -6,7 +6,7 @@ import ../state/painting
 import ./tiles { Swatch }
 
 pub view RulesPanel() {
-  live clashes = painting.layout.clashes.size
+  live forbidden = painting.layout.forbidden_contacts.size
 
   <h2>"Which terrains may touch?"</h2>
   <p class="muted">
@@ -15,9 +15,9 @@ pub view RulesPanel() {
   <ul>
     for i, pair in all_pairs key i { <PairRow pair={pair} rules={editor.current.rules}/> }
   </ul>
-  if @clashes > 0 {
+  if @forbidden > 0 {
     <p class="alert warning" role="status">
-      "{@clashes} cells, outlined in orange, still touch a terrain that they may not. Unlock or repaint them, or allow another pair."
+      "{@forbidden} cells, outlined in orange, still touch a terrain that they may not. Unlock or repaint them, or allow another pair."
     </p>
   }
 }

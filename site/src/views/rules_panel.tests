@@ -50,14 +50,14 @@ test "where a beach runs into a sea cliff, the two cells are outlined and counte
   tab.click("Rules")
   tab.click("Water and cliff")
   expect tab.texts(css(".alert"))[0].starts_with("2 cells, outlined in orange")
-  expect tab.attribute(css(".clashes"), "d") == "M3 5h1M3 5v1M4 5v1M3 7h1M3 6v1M4 6v1"
+  expect tab.attribute(css(".forbidden-contacts"), "d") == "M3 5h1M3 5v1M4 5v1M3 7h1M3 6v1M4 6v1"
 }
 
 test "a forbidden contact at a sea cliff stays, even where a strip could mend it" {
   tab = open_map("scwww")
   for label in ["Rules", "Water and cliff", "Automatic strips"] { tab.click(label) }
   expect tab.attribute(css(".strips"), "d") == ""
-  expect tab.attribute(css(".clashes"), "d") == "M0 0h1M0 1h1M0 0v1M1 0h1M1 1h1M2 0v1"
+  expect tab.attribute(css(".forbidden-contacts"), "d") == "M0 0h1M0 1h1M0 0v1M1 0h1M1 1h1M2 0v1"
   expect tab.texts(css("[role=tab] .warning")) == ["2"]
 }
 

@@ -38,8 +38,8 @@ pub view SidePanel() {
 // How many cells need the attention of this section, if any do.
 view Count(section: Section) {
   live unfitted = painting.layout.missing_count()
-  live clashing = painting.layout.clashes.size
+  live forbidden = painting.layout.forbidden_contacts.size
 
   if section == :missing and @unfitted > 0 { <span class="badge missing">"{@unfitted}"</span> }
-  if section == :rules and @clashing > 0 { <span class="badge warning">"{@clashing}"</span> }
+  if section == :rules and @forbidden > 0 { <span class="badge warning">"{@forbidden}"</span> }
 }

@@ -197,9 +197,9 @@ spec fn midpoint(ground: Grid, a: Spot, b: Spot) -> Spot {
   Spot { x: (a.x + b.x) / 2, y: (a.y + b.y) / 2 }
 }
 
-proof fn shortcut_is_a_sea_cliff(ground: Grid, rules: Rules, a: Spot, b: Spot) {
+proof fn pair_makes_a_sea_cliff(ground: Grid, rules: Rules, a: Spot, b: Spot) {
   require ground.has(a) and ground.has(b)
-  claim if distance(a, b) <= 1 and rules.is_shortcut(ground.terrain(a), ground.terrain(b)) {
+  claim if distance(a, b) <= 1 and rules.is_sea_cliff_pair(ground.terrain(a), ground.terrain(b)) {
     is_sea_cliff(ground, rules, a) or is_sea_cliff(ground, rules, b)
   }
 }
@@ -212,14 +212,14 @@ proof fn firm_cell_holds(ground: Grid, rules: Rules, pass: Pass, spot: Spot, the
 
   prove every other: Spot {
     if ground.has(other) and distance(spot, other) <= 1 {
-      not rules.is_shortcut(ground.terrain(spot), ground.terrain(other))
+      not rules.is_sea_cliff_pair(ground.terrain(spot), ground.terrain(other))
     }
   } by {
-    shortcut_is_a_sea_cliff(ground, rules, spot, other)
+    pair_makes_a_sea_cliff(ground, rules, spot, other)
   }
 
-  shortcut_is_a_sea_cliff(ground, rules, midpoint(ground, spot, there), there)
-  prove if rules.is_shortcut(ground.terrain(spot), ground.terrain(there)) {
+  pair_makes_a_sea_cliff(ground, rules, midpoint(ground, spot, there), there)
+  prove if rules.is_sea_cliff_pair(ground.terrain(spot), ground.terrain(there)) {
     has_third_between(ground, spot, there)
   }
 }
@@ -269,7 +269,7 @@ proof fn locks_are_in_reach(it: Laying, center: Spot, a: Spot, b: Spot) {
 
   prove not are_cramped_locks(it.painted, it.rules, a, b)
 
-  shortcut_is_a_sea_cliff(it.painted, it.rules, a, b)
+  pair_makes_a_sea_cliff(it.painted, it.rules, a, b)
   touching.gaps_in_a_chain(it.rules, it.painted.terrain(a), it.painted.terrain(b))
 }
 
@@ -391,7 +391,7 @@ proof fn pinched_at_level_two(it: Laying, center: Spot, spot: Spot, low: Spot, h
   } else {
     // At level 3, it would be a sea cliff.
     prove not is_sea_cliff(it.painted, it.rules, spot)
-    shortcut_is_a_sea_cliff(it.painted, it.rules, spot, low)
+    pair_makes_a_sea_cliff(it.painted, it.rules, spot, low)
     touching.gaps_in_a_chain(it.rules, it.painted.terrain(spot), it.painted.terrain(low))
   }
 }

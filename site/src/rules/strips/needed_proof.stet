@@ -33,7 +33,7 @@ proof fn changes_when_pushed(it: Laying, spot: Spot) {
   passes_at(it, spot)
 }
 
-proof fn only_a_beach_pushes_a_shortcut(
+proof fn only_a_beach_pushes_a_sea_cliff(
   ground: Grid,
   rules: Rules,
   pass: Pass,
@@ -41,11 +41,11 @@ proof fn only_a_beach_pushes_a_shortcut(
   there: Spot,
 ) {
   require pushes(ground, rules, pass, spot, there)
-  claim if is_on_shortcut(ground, rules, spot) {
+  claim if is_at_sea_cliff(ground, rules, spot) {
     distance(spot, there) == 1 and is_locked_beach(ground, rules, there)
   }
 
-  touching.shortcut_joins_ends(rules, ground.terrain(spot), ground.terrain(there))
+  touching.sea_cliff_joins_ends(rules, ground.terrain(spot), ground.terrain(there))
 }
 
 proof fn pushing_neighbor_is_forbidden(
@@ -61,7 +61,7 @@ proof fn pushing_neighbor_is_forbidden(
   }
 }
 
-// A cell between the two ends of a chain can't suit both, unless it's one end of a shortcut.
+// A cell between the two ends of a chain can't suit both, unless it makes a sea cliff with one.
 proof fn middle_is_forbidden(ground: Grid, rules: Rules, a: Spot, middle: Spot, b: Spot) {
   require ground.has(a) and ground.has(middle) and ground.has(b)
   require distance(a, middle) == 1 and distance(middle, b) == 1
@@ -73,16 +73,16 @@ proof fn middle_is_forbidden(ground: Grid, rules: Rules, a: Spot, middle: Spot, 
   require rules.gap(first, last) == 2
 
   claim has_forbidden_contact(ground, rules, middle)
-    or (rules.is_shortcut(first, last) and (between == first or between == last))
+    or (rules.is_sea_cliff_pair(first, last) and (between == first or between == last))
 
   prove not (rules.may_link(first, between) and rules.may_link(between, last))
-  touching.shortcut_joins_ends(rules, first, last)
+  touching.sea_cliff_joins_ends(rules, first, last)
 }
 
 proof fn first_pass_covers_for_a_reason(it: Laying, spot: Spot) {
   require it.is_valid() and it.painted.has(spot) and it.moves_first(spot)
   claim it.has_reason(spot)
-  claim if is_on_shortcut(it.painted, it.rules, spot) {
+  claim if is_at_sea_cliff(it.painted, it.rules, spot) {
     has_forbidden_contact(it.painted, it.rules, spot) and any there: Spot {
       distance(spot, there) == 1 and is_locked_beach(it.painted, it.rules, there)
     }
@@ -92,14 +92,14 @@ proof fn first_pass_covers_for_a_reason(it: Laying, spot: Spot) {
   prove every there: Spot {
     if pushes(it.painted, it.rules, :around_locks, spot, there) {
       it.has_reason(spot)
-        and if is_on_shortcut(it.painted, it.rules, spot) {
+        and if is_at_sea_cliff(it.painted, it.rules, spot) {
           has_forbidden_contact(it.painted, it.rules, spot)
             and distance(spot, there) == 1
             and is_locked_beach(it.painted, it.rules, there)
         }
     }
   } by {
-    only_a_beach_pushes_a_shortcut(it.painted, it.rules, :around_locks, spot, there)
+    only_a_beach_pushes_a_sea_cliff(it.painted, it.rules, :around_locks, spot, there)
     if distance(spot, there) == 2 {
       pushes_past_a_third(it.painted, it.rules, :around_locks, spot, there)
       prove every middle: Spot {
@@ -119,7 +119,7 @@ spec fn is_third(ground: Grid, rules: Rules, a: Spot, middle: Spot, b: Spot) -> 
   ground.has(middle)
     and distance(a, middle) == 1
     and distance(middle, b) == 1
-    and if rules.is_shortcut(first, last) { between != first and between != last }
+    and if rules.is_sea_cliff_pair(first, last) { between != first and between != last }
 }
 
 proof fn pushes_past_a_third(ground: Grid, rules: Rules, pass: Pass, spot: Spot, there: Spot) {
@@ -128,7 +128,7 @@ proof fn pushes_past_a_third(ground: Grid, rules: Rules, pass: Pass, spot: Spot,
     and distance(spot, there) == 2
   claim any middle: Spot { is_third(ground, rules, spot, middle, there) }
 
-  if not rules.is_shortcut(ground.terrain(spot), ground.terrain(there)) {
+  if not rules.is_sea_cliff_pair(ground.terrain(spot), ground.terrain(there)) {
     prove is_third(ground, rules, spot, midpoint(ground, spot, there), there)
   }
 }
@@ -196,12 +196,12 @@ proof fn pushed_by_a_strip(it: Laying, spot: Spot, there: Spot) {
   }
 }
 
-proof fn shortcut_stays(it: Laying, spot: Spot, other: Spot) {
+proof fn sea_cliff_stays(it: Laying, spot: Spot, other: Spot) {
   require it.is_valid()
     and it.painted.has(spot)
     and it.painted.has(other)
     and distance(spot, other) == 1
-  require it.rules.is_shortcut(it.painted.terrain(spot), it.painted.terrain(other))
+  require it.rules.is_sea_cliff_pair(it.painted.terrain(spot), it.painted.terrain(other))
   claim it.ground.terrain(spot) == it.painted.terrain(spot) or any there: Spot {
     distance(spot, there) <= 2 and is_locked_beach(it.painted, it.rules, there)
   }
@@ -212,7 +212,7 @@ proof fn shortcut_stays(it: Laying, spot: Spot, other: Spot) {
     first_pass_covers_for_a_reason(it, other)
   } else {
     // Both ends have come through the first pass, so the second spares them too.
-    prove is_on_shortcut(it.halfway, it.rules, spot)
+    prove is_at_sea_cliff(it.halfway, it.rules, spot)
     changes_when_pushed(it, spot)
   }
 }
@@ -226,13 +226,13 @@ proof fn covers_for_a_reason(it: Laying, spot: Spot) {
   prove every other: Spot {
     if it.painted.has(other)
         and distance(spot, other) == 1
-        and it.rules.is_shortcut(it.painted.terrain(spot), it.painted.terrain(other)) {
+        and it.rules.is_sea_cliff_pair(it.painted.terrain(spot), it.painted.terrain(other)) {
       any there: Spot {
         distance(spot, there) <= 2 and is_locked_beach(it.painted, it.rules, there)
       }
     }
   } by {
-    shortcut_stays(it, spot, other)
+    sea_cliff_stays(it, spot, other)
   }
 
   if it.moves_first(spot) {

@@ -39,7 +39,7 @@ spec fn has_third_between(ground: Grid, spot: Spot, there: Spot) -> Bool {
   }
 }
 
-// Whether a ring's shortcut to `partner` lets `spot` ignore `there`.
+// Whether `spot` may ignore `there`, in a ring where it can make a sea cliff with `partner`.
 spec fn is_spared(ground: Grid, spot: Spot, partner: Terrain, there: Spot) -> Bool {
   if touches(ground, spot, partner) {
     ground.terrain(there) == partner or not ground.cell(there).is_locked
@@ -53,7 +53,7 @@ spec fn holds(ground: Grid, rules: Rules, pass: Pass, spot: Spot, there: Spot) -
   opaque
 
   is_firm(ground, rules, pass, spot, there) and every partner: Terrain {
-    if rules.is_shortcut(ground.terrain(spot), partner) {
+    if rules.is_sea_cliff_pair(ground.terrain(spot), partner) {
       not is_spared(ground, spot, partner, there)
     }
   }

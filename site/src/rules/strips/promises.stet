@@ -115,7 +115,7 @@ pub spec fn may_be_covered(painted: Grid, rules: Rules, spot: Spot) -> Bool {
     and (any there: Spot {
       distance(spot, there) <= 1 and has_forbidden_contact(painted, rules, there)
     })
-    and if is_on_shortcut(painted, rules, spot) {
+    and if is_at_sea_cliff(painted, rules, spot) {
       any there: Spot {
         distance(spot, there) <= 2 and is_locked_beach(painted, rules, there)
       }
@@ -143,13 +143,13 @@ pub spec fn needs_water(painted: Grid, rules: Rules, spot: Spot) -> Bool {
 }
 
 // Whether a cell is a sea cliff, or water that touches one.
-pub spec fn is_on_shortcut(painted: Grid, rules: Rules, spot: Spot) -> Bool {
+pub spec fn is_at_sea_cliff(painted: Grid, rules: Rules, spot: Spot) -> Bool {
   opaque
 
   any other: Spot {
     painted.has(other)
       and distance(spot, other) == 1
-      and rules.is_shortcut(painted.terrain(spot), painted.terrain(other))
+      and rules.is_sea_cliff_pair(painted.terrain(spot), painted.terrain(other))
   }
 }
 
