@@ -13,8 +13,9 @@ import ./touching { Pair, Rules, land_first }
 
 part strips/promises
 part strips/pass_specs
+part strips/laying
 part strips/mended_proof
-part strips/needed_proof
+part strips/covered_proof
 part strips/water_proof
 
 const deepest_strip = 2
@@ -77,6 +78,13 @@ pub fn lay(painted: Grid, rules: Rules) -> Grid {
   }
 
   remove_needless(edit ground, painted, rules)
+
+  // The claim about locks goes by a cell's index, and `remove_needless` goes by its spot.
+  prove every i, cell in painted.cells {
+    spot = painted.spot_of(i)
+    painted.has(spot) and painted.cell(spot) == cell and ground.cell(spot) == ground.cells[i]
+  }
+
   ground
 }
 
@@ -250,7 +258,8 @@ fn suits(mine: Terrain, holders: [Holder], relations: Relations) -> Bool {
 }
 
 // A pass makes room for a whole strip, even if a lock is in its way or another strip covers what it
-// was for. Where two cells could each show their paint but not both, the first one does.
+// was for. Where two cells could each show their paint but not both, the first one does. The claims
+// here are the whole proof that no strip is needless.
 fn remove_needless(edit ground: Grid, painted: Grid, rules: Rules) {
   proved require ground.width == painted.width and ground.height == painted.height
   claim terminates

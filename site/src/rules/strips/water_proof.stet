@@ -1,4 +1,4 @@
-// Why a strip is water only where no land can link the pair.
+// Proves `needs_water`: why a strip is water only where no land can link the pair.
 //
 // Without a chain, any land that links the pair would suit the cell, and be chosen first. In a
 // chain, a cell moves only toward a holder, so it stops at water only if that lies between them.

@@ -1,5 +1,7 @@
-// Why each strip answers something in the painting. A pass changes a cell only for a holder that's
-// too close, and if that holder is itself a strip, the first pass laid it for a lock.
+// Proves `may_be_covered`: why each strip answers something in the painting.
+//
+// A pass changes a cell only for a holder that's too close, and if that holder is itself a strip,
+// the first pass laid it for a lock.
 part of strips
 
 spec fn pushes(ground: Grid, rules: Rules, pass: Pass, spot: Spot, there: Spot) -> Bool {
@@ -8,10 +10,6 @@ spec fn pushes(ground: Grid, rules: Rules, pass: Pass, spot: Spot, there: Spot) 
     and 1 <= distance(spot, there) <= rules.gap(ground.terrain(spot), ground.terrain(there))
     and (ground.cell(there).is_locked
       or (pass == :everywhere and level(ground, rules, there) < level(ground, rules, spot)))
-}
-
-spec fn Laying.moves_first(self, spot: Spot) -> Bool {
-  @halfway.terrain(spot) != @painted.terrain(spot)
 }
 
 spec fn Laying.has_reason(self, spot: Spot) -> Bool {
