@@ -126,6 +126,11 @@ pub fn sheet_png(rows: Size, slots: [(Int, List<Int>)], chunks: [u8] = []) -> Li
   png.encode(256, 16 * rows, bytes_of(sheet_with(rows, slots)), chunks: chunks)
 }
 
+// The same from every slot in order, as `exported_tiles` gives them.
+pub fn png_of(slots: [List<Int>]) -> List<u8> {
+  sheet_png(slots.size / 16, List.filled_by(slots.size, i => (i + 1, copy slots[i])))
+}
+
 pub fn blue_and_red() -> List<u8> { sheet_png(2, [(1, solid(blue)), (25, solid(red))]) }
 
 pub fn numbers(tab: BrowserTab) -> Text { exported(tab, "map.csv").text().lines().join(" ") }

@@ -1,7 +1,7 @@
 import test_tabs { BrowserTab, becomes_true, css, open_tab, wait }
 import ../driver {
   blue_and_red, cell_colors, choose_art, click_at, drawn_rows, exported, exported_tiles, listed,
-  load_art, numbers, open_map, open_project, sheet_png, store_art, stored,
+  load_art, numbers, open_map, open_project, png_of, sheet_png, store_art, stored,
 }
 import ../png
 import ../rules/helpers {
@@ -264,10 +264,6 @@ test "an untouched sheet brings no art when its greens are a little off" {
   expect load_art(tab, "off.png", sheet_to_draw(tab, it => with_green_moved(it, amount)))
     == [no_art_came]
   expect missing_on(tab) == [27, 22, 262, 267, 271] and tab.is_disabled("Undo")
-}
-
-fn png_of(slots: [List<Int>]) -> List<u8> {
-  sheet_png(slots.size / 16, List.filled_by(slots.size, i => (i + 1, copy slots[i])))
 }
 
 test "one pixel that's off by 4 makes a slot art, just as it's written, and one off by 3 doesn't" {
