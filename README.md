@@ -10,7 +10,7 @@ It's a web page with no server, written in Stet. To start it, run the first of t
 
 ## From painting to the artist, and back
 
-A piece has *art*, which is the artist's picture, or a *stand-in*, which is the page's own picture, or else it's *missing*. The page first opens on a sample island, whose nine pink cells want five missing pieces. This example starts there, and a test follows it step by step.
+A piece has *art*, which is the artist's picture, or a *stand-in*, which is the page's own picture, or else it's *missing*. This example starts on the sample island that the page first shows, where nine pink cells want five missing pieces.
 
 1. **Paint.** Choose Sand, set Size to 1, and click the sea in the second row and the second column. The cell turns pink, and the line under the map says "x 1, y 1" and "Wants tile 31".
 2. **Read the list.** Missing now says "6 pieces for 10 cells", with the most wanted piece first. Below those it lists the stand-ins that the map uses.
@@ -30,22 +30,13 @@ You can also paint with a box or a fill, and `?` shows the keys. Rules says whic
 
 ## What's proved, and what's only tested
 
-The compiler proves these things, for every map and all 64 sets of rules:
-
-- Each cell's piece fits its neighbors, and two strokes that don't disagree give the same tiles in either order.
-- A strip never overwrites a locked cell, and none is needless. A needed one is left out only in three known cases.
-- Each cell that has no art is counted in just one row of the artist's lists.
-- A cell's exported number is that of its own piece, or 0 if that's missing.
-- Given a sheet's pixels, just the slots that should bring art do, and no other piece changes.
-- The text that Save writes reads back as the same project.
+For every map and all 64 sets of rules, it's proved that each piece fits its neighbors, that no strip is needless or covers a locked cell, and that the lists and the tile numbers agree with the map. It's also proved which slots of a sheet bring art, and that the text that Save writes reads back as the same project. A rule below is proved only where it says so.
 
 The proofs cover what the page works out, and not what it shows or does. The controls, Undo, the browser's storage, the drawing, the panels, and the reading and writing of files are only tested, partly by reading pixels back. So it's proved which cells are missing, for example, and only tested that they're drawn pink.
 
 The proofs also say that an answer is right, and not that there always is one. That the page never stops with an error is only tested, from the smallest maps to the largest. Stet's pages are experimental, and this one has been tried only in Chromium.
 
 ## The rules
-
-A rule is proved only where it says so.
 
 ### Painting
 
@@ -66,14 +57,13 @@ The terrains rise from water through sand and grass to cliff, and the higher of 
 - Proved: each cell's piece is of that cell's terrain, once the strips are laid. It has an edge just where the neighbor on that side is lower, and an inner corner just where a corner's neighbor is lower and neither side's is. The edge or corner is against that lower terrain.
 - Where three terrains meet, an edge hides the corners beside it, which can leave a seam that no art can mend.
 - The seed picks among four looks of each center piece, and changes nothing else. They're "Center 1" to "Center 4" in the lists and in Tileset, and just "Center" under the map.
-- Only tested: each piece's name and picture, and what the seed does.
+- Only tested: each piece's name, its picture and its look.
 
 ### Strips
 
 Cells that meet at a corner count as touching. A *forbidden contact* is a cell touching a terrain that it may not. A strip is usually cut from the higher terrain, and Rules says which for each pair. A lock pushes it to the other side.
 
-**An automatic strip never overwrites a locked cell.**
-- Proved: under any rules, a locked cell keeps its terrain, and its piece is of that terrain.
+**An automatic strip never overwrites a locked cell.** It's proved that such a cell keeps its terrain, and that its piece is of that terrain.
 
 **Strips are laid where they're needed.**
 - Proved: a cell is left with a forbidden contact only in these three cases. In the last two, it may stay even where a strip could mend it.
@@ -87,7 +77,7 @@ Cells that meet at a corner count as touching. A *forbidden contact* is a cell t
 - Only tested: that the map uses the strips that Rules names, if it has no locks, and that locking one side of a straight border pushes the strip to the other.
 
 **A strip is water only where no land can link the pair,** since a moat changes where a player can walk. If only sand and cliff may not touch, the strip is grass. If only sand and grass, it's cliff, and if only grass and cliff, it's sand.
-- Proved: under any rules and with any locks, land is covered with water only if it's painted too close to a terrain that no land can link it to.
+- Proved: with any locks, land is covered with water only if it's painted too close to a terrain that no land can link it to.
 - Proved: the strip that Rules names for a pair has water in it only if no land can link the two.
 - Only tested: where either of two kinds of land could be the strip, and the rules aren't a ring, the lower one is.
 
@@ -114,7 +104,7 @@ Two other sets of rules form a ring, in which each terrain may touch just two ot
 
 ### Exports
 
-Export gives the tile numbers as CSV or as a map for Tiled, the tile sheet, the artist's list, the sheet to paint over, and a picture of the map. The Tiled file follows that editor's format, but hasn't been opened in it. Every piece has a fixed number, which is that of its *slot* on either sheet. Slots are 16 by 16 pixels, 16 to a row, and count from 1.
+Besides the four files in the example, Export gives a picture of the map, map.png, and a map for Tiled, which follows that editor's format but hasn't been opened in it. Every piece has a fixed number, which is that of its *slot* on either sheet. Slots are 16 by 16 pixels, 16 to a row, and count from 1.
 
 **An exported number finds its tile.**
 - Proved: a cell's number is 0 exactly when its piece is missing. Any other number is that of the slot that's chosen for the cell's own piece in tiles.png.
@@ -128,7 +118,7 @@ Export gives the tile numbers as CSV or as a map for Tiled, the tile sheet, the 
 
 ### Loading a sheet
 
-A sheet is a PNG of 256 pixels by 1 to 74 whole rows, so the artist may cut it off below any row. Any other file is refused with the reason, and changes nothing. So is a PNG that's cut short or fails a checksum. So is a *flattened* sheet, which has four rows or more and no pixel that isn't opaque, although slots 63 and 64 have no piece.
+A sheet is a PNG of 256 pixels by 1 to 74 whole rows, so the artist may cut it off below any row. Any other file, or one that's cut short or fails a checksum, is refused with the reason, and changes nothing. So is a *flattened* sheet, which has four rows or more and no pixel that isn't opaque, although slots 63 and 64 have no piece.
 
 Colors are taken as written, whatever the color profile. A PNG with 16 bits to a color is taken at 8, and its opacity too. Two pixels *match* if both are opaque, and their red, green and blue each differ by 3 at most. All ten badges count on any piece, since the list may have changed while the artist had the sheet. Each slot takes the first rule that fits:
 
@@ -181,7 +171,7 @@ A project is its paint, locks, rules, drawn pieces, art and seed. New replaces o
 - If there's room for the map but not the art, the page tries again at each change. After a reload, the map would have the art that was last kept.
 - Only tested: all of this. That the latest strokes and art outlast a crash of the browser was tried by hand.
 
-**An open tab never loses its project because the browser's copy was removed,** as it is when the site's data is cleared. The tab goes on showing the project, art included, and Save and Undo work as before. The page warns that the browser no longer has it, and the browser asks before you leave. The next change keeps the whole project in the browser again, and ends the warning.
+**An open tab never loses its project because the browser's copy was removed,** as it is when the site's data is cleared. The tab goes on showing the project, art included, and Save and Undo work as before. The page warns, and the browser asks before you leave. The next change keeps the whole project in the browser again, and ends the warning.
 - Other tabs that had the same project then follow that change. One that has work which the changing tab slept through keeps its own project, and goes on warning.
 - A tab that's opened after the removal starts on the sample, as a separate project. Neither tab takes the other's. The browser keeps the one that was changed last. The other tab warns, and if it has been closed, its project is lost.
 - Only tested: all of this, partly by random runs that remove any part of what's stored, whether or not the tab hears of it.
@@ -206,6 +196,6 @@ site/src has four folders. rules/ has plain functions and their claims, art/ dra
 | The open project | state/editor.stet has its changes and Undo, and files.stet has Save and Open. |
 | The browser's copy | state/browser_copy.stet has all that follows another tab, warns or writes. It asks rules/inventory.stet whether the browser still has this tab's project. |
 
-A file's tests are beside it. driver.tests has the helpers for driving the page, and rules/helpers.tests has those for making maps and pictures. A spec function may look like a copy of the code that it checks, and is kept apart so that one slip can't change both.
+A file's tests are beside it. driver.tests has the helpers for driving the page, and rules/helpers.tests has those for making maps and pictures.
 
 The page uses Stet's look, data_table, zoomable, undo, uploads, icons, dialog, toasts, tabs, menus, tooltips and shortcuts. A load's report isn't a toast, since it can list over a thousand slots. The page leaves out extra/panes, since the side columns gain nothing from resizing and have to stack on a phone, and extra/code_view, since the exports are files for other programs to read.
